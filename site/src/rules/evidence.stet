@@ -1,0 +1,70 @@
+// All that a player is shown, and the questions that it raises.
+import json { Json }
+import ./memories { Band, Letter }
+import ./pieces { Piece }
+import ./river { River }
+
+// A larva stays in one reach, and adds one ring each night.
+pub data Case { reach: Int, rings: Int }
+
+// Lint comes from the wash, on every Monday.
+pub type Content = band(Band) | lint | fragment(Piece)
+
+// A ring that holds more than sand. Ring 0 is the oldest, at the tail of its case.
+pub data Mark { case: Int, ring: Int, content: Content }
+
+pub data Evidence {
+  evenings: Int,
+  river: River,
+  // The night of the flood grit, which is the only date that's given.
+  storm: Int,
+  bands: List<Band>,
+  cases: List<Case>,
+  marks: List<Mark>,
+  finds: List<Piece>,
+  letters: List<Letter>,
+}
+
+// Every answer is a number: that of an evening, a bridge or a letter. `start` asks for the night of
+// a case's first ring, and `liar` for the letter of whoever threw their piece in.
+pub type Question =
+  | start(case: Int)
+  | night(Band)
+  | owner(Piece)
+  | bridge(Piece)
+  | evening(Piece)
+  | liar
+
+pub Question is Json
+
+// The three questions on a find's tag.
+pub fn tag_questions(piece: Piece) -> List<Question> {
+  [:owner(piece), :bridge(piece), :evening(piece)]
+}
+
+pub fn Evidence.questions(self) -> List<Question> {
+  starts = numbers_below(@cases.size).map(case => Question.start(case))
+  nights = @bands.map(band => Question.night(band))
+  starts + nights + @finds.flat_map(tag_questions) + [Question.liar]
+}
+
+// A question's answers run from 0 up to this number, but don't include it.
+pub fn Evidence.answer_count(self, question: Question) -> Int {
+  match question {
+    :start(case) => if @cases.get(case) is some(found) { @evenings - found.rings + 1 } else { 0 }
+    :night(_) | :evening(_) => @evenings
+    :owner(_) | :liar => @letters.size
+    :bridge(_) => @river.bridges.size
+  }
+}
+
+pub fn Evidence.answers(self, question: Question) -> List<Int> {
+  numbers_below(@answer_count(question))
+}
+
+// Whether something that fell from this bridge could come to this case.
+pub fn Evidence.can_reach(self, bridge: Int, case: Int) -> Bool {
+  @cases.get(case) is some(found) and @river.carries(bridge, found.reach)
+}
+
+pub fn numbers_below(count: Int) -> List<Int> { List.filled_by(max(count, 0), number => number) }
