@@ -42,7 +42,18 @@ pub fn tag_questions(piece: Piece) -> List<Question> {
   [:owner(piece), :bridge(piece), :evening(piece)]
 }
 
+pub fn Evidence.asks(self, question: Question) -> Bool {
+  match question {
+    :start(case) => 0 <= case < @cases.size
+    :night(band) => @bands.has(band)
+    :owner(piece) | :bridge(piece) | :evening(piece) => @finds.has(piece)
+    :liar => true
+  }
+}
+
 pub fn Evidence.questions(self) -> List<Question> {
+  claim every question: Question { result.has(question) == @asks(question) }
+
   starts = numbers_below(@cases.size).map(case => Question.start(case))
   nights = @bands.map(band => Question.night(band))
   starts + nights + @finds.flat_map(tag_questions) + [Question.liar]
@@ -67,4 +78,8 @@ pub fn Evidence.can_reach(self, bridge: Int, case: Int) -> Bool {
   @cases.get(case) is some(found) and @river.carries(bridge, found.reach)
 }
 
-pub fn numbers_below(count: Int) -> List<Int> { List.filled_by(max(count, 0), number => number) }
+pub fn numbers_below(count: Int) -> List<Int> {
+  claim every number: Int { result.has(number) == (0 <= number < count) }
+
+  List.filled_by(max(count, 0), number => number)
+}
