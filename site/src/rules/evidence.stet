@@ -5,16 +5,16 @@ import ./pieces { Piece }
 import ./river { River }
 
 // A larva stays in one reach, and adds one ring each night.
-pub data Case { reach: Int, rings: Int }
+pub data Case { reach: Int, rings: Size }
 
 // Lint comes from the wash, on every Monday.
 pub type Content = band(Band) | lint | fragment(Piece)
 
 // A ring that holds more than sand. Ring 0 is the oldest, at the tail of its case.
-pub data Mark { case: Int, ring: Int, content: Content }
+pub data Mark { case: Int, ring: Size, content: Content }
 
 pub data Evidence {
-  evenings: Int,
+  evenings: Size,
   river: River,
   // The night of the flood grit, which is the only date that's given.
   storm: Int,
@@ -76,6 +76,11 @@ pub fn Evidence.answers(self, question: Question) -> List<Int> {
 // Whether something that fell from this bridge could come to this case.
 pub fn Evidence.can_reach(self, bridge: Int, case: Int) -> Bool {
   @cases.get(case) is some(found) and @river.carries(bridge, found.reach)
+}
+
+// The first ring of this case that holds this.
+pub fn Evidence.ring_with(self, case: Int, content: Content) -> Int? {
+  @marks.first_where(mark => mark.case == case and mark.content == content)?.ring
 }
 
 pub fn numbers_below(count: Int) -> List<Int> {

@@ -36,6 +36,11 @@ pub fn Reason.question(self) -> Question {
   }
 }
 
+// The answers to the reason's question that are still possible after it.
+pub fn Reason.leaves(self, evidence: Evidence, known: Options) -> List<Int> {
+  known.answers(@question()).filter(answer => @allows(evidence, known, answer))
+}
+
 // Whether this answer to the reason's question survives it.
 pub fn Reason.allows(self, evidence: Evidence, known: Options, answer: Int) -> Bool {
   match self {

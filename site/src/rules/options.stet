@@ -27,6 +27,10 @@ pub spec fn Options.admit(self, story: Story) -> Bool {
   every question, answers in @left { answers.has(story.answer(question)) }
 }
 
+pub fn Options.answers(self, question: Question) -> [Int] {
+  @left.get(question) else panic("the evidence doesn't raise this question")
+}
+
 pub fn Options.could(self, question: Question, passes: fn(Int) -> Bool) -> Bool {
   answers = @left.get(question) else return true
   answers.any(passes)

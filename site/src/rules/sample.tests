@@ -62,7 +62,7 @@ pub fn sample_evidence() -> Evidence {
 }
 
 pub fn sample_truth() -> Story {
-  answers: List<(Question, Int)> = [
+  answers: List<(Question, Size)> = [
     (:start(0), 2), (:start(1), 1), (:start(2), 5),
     (:night(:grit), 4), (:night(:weed), 6),
     (:owner(:pearls), 2), (:bridge(:pearls), 1), (:evening(:pearls), 1),

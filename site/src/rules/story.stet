@@ -5,7 +5,7 @@ import ./memories { Day }
 import ./pieces { Piece }
 import ./river { lies_loose }
 
-pub data Story { answers: Map<Question, Int> = Map() }
+pub data Story { answers: Map<Question, Size> = Map() }
 
 // A story that leaves a question out gives this answer, which never fits.
 const unanswered = -1

@@ -8,7 +8,7 @@ test "what happened fits the evidence, and an empty story doesn't" {
 test "changing any one answer spoils the story" {
   evidence = sample_evidence()
   for question in evidence.questions() {
-    for answer in -1..=evidence.evenings {
+    for answer in 0..=evidence.evenings {
       var story = sample_truth()
       story.answers[question] = answer
       expect story.fits(evidence) == (answer == sample_truth().answer(question))

@@ -1,0 +1,84 @@
+// The page can only show a Mystery, and only `certify` can make one.
+import ./evidence { Evidence }
+import ./inference { Reason }
+import ./options { Options }
+import ./soundness { is_sound }
+import ./story { Story }
+
+// One inference: what was known before it, and the answers that it leaves to its question.
+pub data Step { reason: Reason, before: Options, left: List<Int> }
+
+pub type Mystery {
+  pub readonly evidence: Evidence,
+  pub readonly truth: Story,
+  pub readonly steps: List<Step>,
+}
+  // There's a solution, and there's no other.
+  claim @truth.fits(@evidence)
+  claim every other: Story {
+    if other.fits(@evidence) {
+      every question in @evidence.questions() { other.answer(question) == @truth.answer(question) }
+    }
+  }
+  // No step is a guess, and between them the steps answer every question.
+  claim every step in @steps { step.is_safe(@evidence) }
+  claim every question in @evidence.questions() {
+    any step in @steps { step.reason.question() == question and step.left.size == 1 }
+  }
+
+// Whether the answers that it rules out are wrong in every story that fits.
+pub spec fn Step.is_safe(self, evidence: Evidence) -> Bool {
+  every story: Story {
+    if story.fits(evidence) { @left.has(story.answer(@reason.question())) }
+  }
+}
+
+// Returns none unless the story fits, and these reasons lead to it.
+pub fn certify(take evidence: Evidence, take truth: Story, reasons: [Reason]) -> Mystery? {
+  if not truth.fits(evidence) { return none }
+  steps = follow(evidence, reasons)
+  is_complete = evidence.questions()
+    .all(question => steps.any(step => step.reason.question() == question and step.left.size == 1))
+  if not is_complete { return none }
+  Mystery { evidence, truth, steps }
+}
+
+fn follow(evidence: Evidence, reasons: [Reason]) -> List<Step> {
+  claim every step in result { step.is_safe(evidence) }
+
+  var known = Options.at_first(evidence), steps = List<Step>()
+  for reason in reasons {
+    invariant every story: Story {
+      if story.fits(evidence) { known.admit(story) }
+    }
+
+    invariant every step in steps { step.is_safe(evidence) }
+
+    question = reason.question()
+    if not evidence.asks(question) or not known.left.has(question) { continue }
+    left = reason.leaves(evidence, known)
+    prove every story: Story {
+      if story.fits(evidence) { left.has(story.answer(question)) }
+    } by {
+      is_sound(reason, evidence, known, story)
+    }
+
+    steps.push(Step { reason, before: known, left })
+    known.left[question] = left
+  }
+
+  steps
+}
+
+// The brief's two laws, stated without the helpers that the rules use.
+pub proof fn obeys_the_river(mystery: Mystery) {
+  spec cases = mystery.evidence.cases
+  spec truth = mystery.truth
+  claim every mark in mystery.evidence.marks {
+    if mark.content is :fragment(piece) {
+      cases.get(mark.case) is some(case)
+        and truth.answer(:bridge(piece)) <= case.reach
+        and truth.answer(:evening(piece)) <= truth.answer(:start(mark.case)) + mark.ring
+    }
+  }
+}
