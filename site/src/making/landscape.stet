@@ -1,0 +1,89 @@
+// Lays out a river and its larvae, before anything has been dropped in it.
+import random { Rng }
+import ../rules/calendar { weekday_of }
+import ../rules/evidence { Content, numbers_below }
+import ../rules/memories { Band }
+import ../rules/river { Bridge, Build, River }
+import ./waters { Water }
+
+const bridge_names: List<Text> = [
+  "Abbot's", "Drovers'", "Toll", "Kissing", "Packhorse", "Tanners'", "Swan", "Chapel", "Eel",
+  "Market",
+]
+
+pub data Larva { reach: Int, start: Int, nights: Int }
+
+pub fn Larva.builds_on(self, night: Int) -> Bool { @start <= night < @start + @nights }
+
+pub data Landscape { river: River, larvae: List<Larva>, bands: Map<Int, Band> }
+
+// What every larva that's building on this night puts in its ring, if anything.
+pub fn Landscape.drift_on(self, night: Int) -> Content? {
+  if is_wash_day(night) { return :lint }
+  :band(try @bands.get(night))
+}
+
+fn is_wash_day(night: Int) -> Bool { weekday_of(night) == :monday }
+
+pub fn lay_out(edit rng: Rng, water: Water) -> Landscape? {
+  var larvae = hatch(edit rng, water)
+  nights = try linking_nights(edit rng, larvae)
+  for _ in 0..water.strays { larvae.push(try stray(edit rng, water, nights)) }
+
+  rng.shuffle(edit larvae)
+  larvae.sort_by(larva => larva.reach)
+  bands = name_bands(edit rng, nights, larvae)
+  Landscape { river: build_river(edit rng, water), larvae, bands }
+}
+
+fn build_river(edit rng: Rng, water: Water) -> River {
+  bridges = rng.sample(bridge_names, water.bridges)
+    .map(name => Bridge { name, build: Build.all[rng.below(3)], has_lamp: rng.chance(0.5) })
+  River { bridges, mill: rng.between(water.bridges / 2, water.bridges.ceil_div(2)) }
+}
+
+// Spreads the larvae over the summer and along the river.
+fn hatch(edit rng: Rng, water: Water) -> List<Larva> {
+  var reaches = List.filled_by(water.cases, index => water.bridges - 1 - index % water.bridges)
+  rng.shuffle(edit reaches)
+  List.filled_by(water.cases, index => {
+    nights = water.shortest_case + rng.below(3)
+    latest = water.evenings - nights
+    start = index * latest / (water.cases - 1) + rng.between(-1, 1)
+    Larva { reach: reaches[index], start: start.clamp(0, latest), nights }
+  })
+}
+
+// Chooses nights for the bands, so that each case shares one with the case before it.
+fn linking_nights(edit rng: Rng, larvae: [Larva]) -> List<Int>? {
+  var nights = List<Int>()
+  for index in 1..larvae.size {
+    (earlier, later) = (larvae[index - 1], larvae[index])
+    shared = numbers_below(later.start + later.nights).filter(
+      night => earlier.builds_on(night) and later.builds_on(night) and not is_wash_day(night)
+    )
+    if not shared.any(night => nights.has(night)) {
+      // An early night is in few of the later cases, which makes the chain longer.
+      nights.push(try rng.choice(shared[..min(shared.size, 3)]))
+    }
+  }
+
+  nights
+}
+
+fn stray(edit rng: Rng, water: Water, band_nights: [Int]) -> Larva? {
+  (reach, nights) = (rng.below(water.bridges), 6)
+  choices = numbers_below(water.evenings - nights + 1).map(start => Larva { reach, start, nights })
+  rng.choice(choices.filter(larva => not band_nights.any(night => larva.builds_on(night))))
+}
+
+// The storm gets the night that's in the most cases.
+fn name_bands(edit rng: Rng, nights: [Int], larvae: [Larva]) -> Map<Int, Band> {
+  var others = Band.all.filter(band => band != :grit), bands = Map<Int, Band>()
+  rng.shuffle(edit others)
+  for rank, night in nights.sorted_by(night => -larvae.count(larva => larva.builds_on(night))) {
+    bands[night] = if rank == 0 { :grit } else { others[rank - 1] }
+  }
+
+  bands
+}

@@ -1,0 +1,57 @@
+// Drops jewelry in the river, and lets the larvae pick it up.
+import random { Rng }
+import ../rules/evidence { Mark, numbers_below }
+import ../rules/pieces { Piece }
+import ./landscape { Landscape }
+
+pub data Loss { piece: Piece, bridge: Int, evening: Int }
+
+pub fn drift_marks(land: Landscape) -> List<Mark> {
+  var marks = List<Mark>()
+  for case, larva in land.larvae {
+    for ring in 0..larva.nights {
+      if land.drift_on(larva.start + ring) is some(content) {
+        marks.push(Mark { case, ring, content })
+      }
+    }
+  }
+
+  marks
+}
+
+// Adds the piece's fragments to `marks`. With `is_exact`, they span all three nights that they lie
+// loose, so the cases give the evening without any help from a letter.
+pub fn drop_piece(
+  edit rng: Rng,
+  land: Landscape,
+  edit marks: List<Mark>,
+  piece: Piece,
+  evenings: Size,
+  is_exact: Bool,
+) -> Loss? {
+  bridge = rng.below(land.river.bridges.size)
+  for evening in rng.sample(numbers_below(evenings), evenings) {
+    loss = Loss { piece, bridge, evening }
+    delays = if is_exact { [0, 2] } else if rng.chance(0.5) { [0, 1] } else { [1, 2] }
+    rings = delays.map(delay => free_rings(land, marks, loss, evening + delay))
+    if rings.any(choices => choices.is_empty()) { continue }
+    for choices in rings { marks.append(rng.sample(choices, 2)) }
+
+    return loss
+  }
+
+  none
+}
+
+// The rings of that night which the fragments could get to, and which hold nothing yet.
+fn free_rings(land: Landscape, marks: [Mark], loss: Loss, night: Int) -> List<Mark> {
+  var free = List<Mark>()
+  for case, larva in land.larvae {
+    if not larva.builds_on(night) or not land.river.carries(loss.bridge, larva.reach) { continue }
+    ring = night - larva.start
+    if marks.any(mark => mark.case == case and mark.ring == ring) { continue }
+    free.push(Mark { case, ring, content: :fragment(loss.piece) })
+  }
+
+  free
+}

@@ -1,0 +1,20 @@
+// The sizes of mystery, and the numbers that tell one from another.
+import json { Json }
+
+// `strays` are extra cases that have no band, and have to be dated by their lint.
+pub table Water | title: Str | evenings: Size | bridges: Size | cases: Size | strays: Size
+    | shortest_case: Size | finds: Size {
+  brook  | "Brook"  | 14 | 3 | 4 | 0 | 6 | 3
+  stream | "Stream" | 21 | 4 | 6 | 0 | 7 | 4
+  river  | "River"  | 28 | 5 | 8 | 1 | 8 | 6
+}
+
+pub const last_number = 200
+
+pub type Number = Int where 1 <= it <= last_number, "Choose a number from 1 to 200."
+
+// The same site always has the same mystery.
+pub data Site { water: Water = :brook, number: Number = 1 }
+
+pub Water is Json
+pub Site is Json
