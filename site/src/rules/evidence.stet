@@ -73,6 +73,15 @@ pub fn Evidence.answers(self, question: Question) -> List<Int> {
   numbers_below(@answer_count(question))
 }
 
+pub fn Evidence.offers(self, question: Question, answer: Int) -> Bool {
+  @asks(question) and 0 <= answer < @answer_count(question)
+}
+
+// The questions that a player has to answer. The others are only a means to these.
+pub fn Evidence.verdicts(self) -> List<Question> {
+  @finds.flat_map(tag_questions) + [Question.liar]
+}
+
 // Whether something that fell from this bridge could come to this case.
 pub fn Evidence.can_reach(self, bridge: Int, case: Int) -> Bool {
   @cases.get(case) is some(found) and @river.carries(bridge, found.reach)

@@ -8,6 +8,10 @@ import ./story { Story }
 // One inference: what was known before it, and the answers that it leaves to its question.
 pub data Step { reason: Reason, before: Options, left: List<Int> }
 
+pub fn Step.ruled_out(self) -> List<Int> {
+  @before.answers(@reason.question()).filter(answer => not @left.has(answer))
+}
+
 pub type Mystery {
   pub readonly evidence: Evidence,
   pub readonly truth: Story,

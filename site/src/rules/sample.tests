@@ -6,9 +6,13 @@
 //   case 2                       .  W  L  c  .      below bridge 2
 //
 // G is flood grit, W is cut weed and L is lint. The small letters are garnets, pearls and coral.
+import ./desk { Desk }
 import ./evidence { Case, Evidence, Mark, Question }
+import ./game { Game }
 import ./memories { Letter }
+import ./mystery { certify }
 import ./river { Bridge, River }
+import ./solver { solve }
 import ./story { Story }
 
 pub fn sample_evidence() -> Evidence {
@@ -71,4 +75,9 @@ pub fn sample_truth() -> Story {
     (:liar, 1),
   ]
   Story { answers: Map.of(answers, pair => pair) }
+}
+
+pub fn sample_game(take desk: Desk = Desk {}) -> Game {
+  mystery = certify(sample_evidence(), sample_truth(), solve(sample_evidence()).reasons)
+  Game(Frozen.of(mystery else panic("the sample has one solution")), desk)
 }

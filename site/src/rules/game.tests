@@ -1,0 +1,51 @@
+import ./evidence { tag_questions }
+import ./sample { sample_game, sample_truth }
+
+fn pin_rightly(edit game: Game, questions: [Question]) {
+  for question in questions { game.pin(question, sample_truth().answer(question)) }
+}
+
+test "a tag is confirmed only when all three pins are right, and then it can't be changed" {
+  var game = sample_game()
+  pin_rightly(edit game, tag_questions(:coral))
+  game.pin(:evening(:coral), 7)
+  expect not game.check(tag_questions(:coral)) and game.desk.misses == 1
+  game.pin(:evening(:coral), 6)
+  expect game.check(tag_questions(:coral)) and game.desk.misses == 1
+
+  before = copy game.desk
+  game.toggle_pin(:evening(:coral), 6)
+  game.toggle_strike(:owner(:coral), 0)
+  expect game.check(tag_questions(:coral)) and game.desk == before
+}
+
+test "an answer is never both pinned and crossed out" {
+  var game = sample_game()
+  game.toggle_pin(:liar, 2)
+  game.toggle_strike(:liar, 2)
+  expect game.desk.pin_on(:liar) is none and game.desk.is_struck(:liar, 2)
+  game.toggle_pin(:liar, 2)
+  expect game.desk.pin_on(:liar) == 2 and not game.desk.is_struck(:liar, 2)
+  game.toggle_pin(:liar, 2)
+  expect game.desk == Desk {}
+}
+
+test "the last decision comes last, and is made once" {
+  var game = sample_game()
+  verdicts = game.mystery.evidence.verdicts()
+  pin_rightly(edit game, verdicts)
+  game.decide(:posted)
+  expect game.desk.fate is none and game.check(verdicts)
+  game.decide(:sunk)
+  game.decide(:posted)
+  expect game.desk.fate == :sunk
+  expect sample_game(desk: game.desk).desk == game.desk
+}
+
+test "a desk that has been tampered with is cleared" {
+  var off_the_sheet = Desk {}
+  off_the_sheet.pins[:start(0)] = 6
+  for desk in [off_the_sheet, Desk { confirmed: [:liar] }, Desk { fate: :sunk }] {
+    expect sample_game(desk: desk).desk == Desk {}
+  }
+}
