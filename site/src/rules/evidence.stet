@@ -87,6 +87,11 @@ pub fn Evidence.can_reach(self, bridge: Int, case: Int) -> Bool {
   @cases.get(case) is some(found) and @river.carries(bridge, found.reach)
 }
 
+// This is none for a ring of plain sand.
+pub fn Evidence.content_at(self, case: Int, ring: Int) -> Content? {
+  @marks.first_where(mark => mark.case == case and mark.ring == ring)?.content
+}
+
 // The first ring of this case that holds this.
 pub fn Evidence.ring_with(self, case: Int, content: Content) -> Int? {
   @marks.first_where(mark => mark.case == case and mark.content == content)?.ring

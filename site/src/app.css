@@ -1,0 +1,9 @@
+.page {
+  min-height: 100dvh;
+  padding: 10px max(16px, 50% - 780px) 20px;
+  background: var(--night);
+  color: var(--chalk);
+}
+
+.masthead { display: flex; flex-wrap: wrap; align-items: center; gap: 4px 14px; margin-bottom: 10px }
+h1 { margin: 0; font-size: 26px; font-style: italic; font-weight: 400; letter-spacing: 0 }

@@ -1,0 +1,28 @@
+// The mystery that's being played, and what's saved of it.
+import storage
+import ./drawing/sheet { Sheet }
+import ./making/generator { mystery_at }
+import ./making/waters { Site }
+import ./rules/crossdating { crossdate }
+import ./rules/desk { Desk }
+import ./rules/game { Game }
+
+live saved_site = storage.slot("site", Site {})
+live saved_desks = storage.slot("desks", Map<Site, Desk>())
+
+pub live site = @saved_site.value
+live mystery = Frozen.of(mystery_at(@site))
+pub live game = Game(@mystery, @saved_desks.value.get(@site) else Desk {})
+
+pub live evidence = @mystery.evidence
+pub live sheet = Sheet(@evidence)
+pub live desk = @game.desk
+pub live dating = crossdate(@evidence, @desk)
+
+// Makes a move, and saves it.
+pub fn play(move: fn(edit Game)) {
+  var changed = copy @game
+  move(edit changed)
+  place = @site
+  @saved_desks.change(desks => desks[place] = changed.desk)
+}

@@ -1,0 +1,35 @@
+.blueprint {
+  padding: 8px;
+  background: radial-gradient(ellipse at 35% 25%, #1c559f, var(--blue) 60%, #123f80);
+  outline: 1px solid var(--faint);
+  outline-offset: -6px;
+  box-shadow: var(--lifted);
+}
+
+.scroller { overflow-x: auto }
+.sheet { display: block; width: 100%; min-width: 760px; max-width: none; user-select: none }
+
+text { fill: var(--chalk); text-anchor: middle }
+.month { font-size: 17px; font-weight: 700; text-anchor: end }
+.flow-note { font-size: 13px; font-style: italic; text-anchor: start; fill: var(--pale) }
+.weekday { font-size: 13px; fill: var(--pale) }
+.day { font-size: 16px; font-weight: 700 }
+.rule { stroke: #ffffff20 }
+.rule.week { stroke: #ffffff60 }
+.dated-night { fill: #ffffff22 }
+
+.key {
+  display: flex;
+  flex-wrap: wrap;
+  gap: 6px 18px;
+  margin: 0;
+  padding: 8px 10px 6px;
+  border-top: 1px solid var(--faint);
+  font-size: 13px;
+  line-height: 1.15;
+  list-style: none;
+}
+
+.key li { display: flex; align-items: center; gap: 7px; color: var(--pale) }
+.key b, .key i { display: block }
+.key b { color: var(--chalk) }

@@ -1,0 +1,77 @@
+import ../drawing/sheet { calendar_left, calendar_width, ruler_height, sheet_width }
+import ../office
+import ../rules/calendar { weekday_of }
+import ../words/names { date_name }
+import ./case_drawing { Unrolled }
+import ./materials { Patch, Swatch }
+import ./river_plan { RiverPlan }
+
+pub view Blueprint() {
+  <section class="blueprint" aria-label="Blueprint of the cases">
+    <div class="scroller">
+      <svg class="sheet" viewBox="0 0 {sheet_width} {office.sheet.height}">
+        <Calendar/>
+        <RiverPlan/>
+        for case in 0..office.evidence.cases.size {
+          <g transform="translate({calendar_left} {office.sheet.cases[case]})">
+            <Unrolled case={case}/>
+          </g>
+        }
+      </svg>
+    </div>
+    <Key/>
+  </section>
+}
+
+view Calendar() {
+  live sheet = office.sheet
+
+  <g aria-hidden="true">
+    <text class="month" x={calendar_left - 14.0} y="60">"July 1907"</text>
+    <text class="flow-note" x="18" y="28">"↓ The river runs this way"</text>
+    <path class="rule week" d="M{calendar_left} {ruler_height - 4.0}h{calendar_width}"/>
+    for night in 0..=office.evidence.evenings {
+      <path
+        class="rule"
+        class.week={weekday_of(night) == :monday}
+        d="M{@sheet.left_of(night)} 36V{@sheet.height}"
+      />
+    }
+    for band, night in office.dating.nights {
+      <rect
+        class="dated-night"
+        x={@sheet.left_of(night)}
+        y="4"
+        width={@sheet.night_width}
+        height={@sheet.height - 4.0}
+        rx="4"
+      />
+      <g transform="translate({@sheet.middle_of(night)} 20)">
+        <Patch content={some(:band(band))} width={@sheet.night_width - 6.0} height={24.0}/>
+      </g>
+    }
+    for night in 0..office.evidence.evenings {
+      <text class="weekday" x={@sheet.middle_of(night)} y="48">{weekday_of(night).title[..2]}</text>
+      <text class="day" x={@sheet.middle_of(night)} y="65">"{night + 1}"</text>
+    }
+  </g>
+}
+
+view Key() {
+  <ul class="key" aria-label="Key to the bands">
+    for band in office.evidence.bands {
+      <li>
+        <Swatch content={:band(band)}/>
+        <span>
+          "{band.stuff}, from {band.event} "
+          if office.dating.nights.get(band) is some(night) {
+            <b>{date_name(night)}</b>
+          } else {
+            <i>"not dated yet"</i>
+          }
+        </span>
+      </li>
+    }
+    <li><Swatch content={:lint}/><span>"lint, from the wash " <b>"every Monday"</b></span></li>
+  </ul>
+}
