@@ -37,8 +37,14 @@ pub fn lay_out(edit rng: Rng, water: Water) -> Landscape? {
 }
 
 fn build_river(edit rng: Rng, water: Water) -> River {
-  bridges = rng.sample(bridge_names, water.bridges)
-    .map(name => Bridge { name, build: Build.all[rng.below(3)], has_lamp: rng.chance(0.5) })
+  names = rng.sample(bridge_names, water.bridges)
+  var bridges = List.filled_by(water.bridges, index => Bridge {
+    name: names[index],
+    build: Build.all[rng.below(3)],
+    has_lamp: index % 2 == 0,
+  })
+
+  rng.shuffle(edit bridges)
   River { bridges, mill: rng.between(water.bridges / 2, water.bridges.ceil_div(2)) }
 }
 
