@@ -28,6 +28,9 @@ fn propose(edit rng: Rng, water: Water) -> Mystery? {
     losses.push(try drop_piece(edit rng, land, edit marks, piece, water.evenings, is_exact))
   }
 
+  above_mill = losses.count(loss => land.river.is_above_mill(loss.bridge))
+  if above_mill == 0 or above_mill == losses.size { return none }
+
   truth = story_of(land, losses, liar)
   var evidence = gather(land, water, marks, losses, truth.answer(:night(:grit)))
   known = solve(evidence).known
