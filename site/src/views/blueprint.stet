@@ -2,7 +2,7 @@ import ../drawing/sheet { calendar_left, calendar_width, ruler_height, sheet_wid
 import ../office
 import ../rules/calendar { weekday_of }
 import ../words/names { date_name }
-import ./case_drawing { Unrolled }
+import ./lane { Lane }
 import ./materials { Patch, Swatch }
 import ./river_plan { RiverPlan }
 
@@ -13,9 +13,7 @@ pub view Blueprint() {
         <Calendar/>
         <RiverPlan/>
         for case in 0..office.evidence.cases.size {
-          <g transform="translate({calendar_left} {office.sheet.cases[case]})">
-            <Unrolled case={case}/>
-          </g>
+          <Lane case={case}/>
         }
       </svg>
     </div>
@@ -39,7 +37,7 @@ view Calendar() {
     }
     for band, night in office.dating.nights {
       <rect
-        class="dated-night"
+        class="dated-night {band.name}"
         x={@sheet.left_of(night)}
         y="4"
         width={@sheet.night_width}

@@ -1,0 +1,64 @@
+// In the first brook the storm was on Sunday 7 July. Case B has 7 rings, with brick in the third
+// and flood grit in the fifth.
+import test_tabs { css, open_blank_tab, open_tab }
+
+with test_tabs
+
+const dated_cases = css(".lane.dated .label")
+
+test "a case is dated when its grit is under the storm's, and that dates its brick" {
+  tab = open_tab("/")
+  tab.click("Unroll case B")
+  expect tab.is_focused("Case B")
+  tab.press("right")
+  expect tab.count(dated_cases) == 0
+  tab.press("right")
+  expect tab.texts(dated_cases) == ["B"]
+  expect tab.attribute("Case B", "aria-valuetext") == "Begins on Wednesday 3 July, matched"
+  expect tab.texts(css(".key b")) == ["Sunday 7 July", "Friday 5 July", "every Monday"]
+
+  tab.reload()
+  expect tab.texts(dated_cases) == ["B"]
+  tab.press_in("Case B", "right")
+  expect tab.texts(css(".key b")) == ["Sunday 7 July", "every Monday"]
+}
+
+test "a case can't be pushed off either end of the calendar" {
+  tab = open_tab("/")
+  tab.click("Unroll case B")
+  tab.press("left")
+  expect tab.attribute("Case B", "aria-valuenow") == "0"
+  tab.press("end")
+  tab.press("right")
+  expect tab.attribute("Case B", "aria-valuenow") == "7"
+}
+
+test "a dragged case settles on the nearest night, with its grit drawn in the storm's column" {
+  tab = open_tab("/")
+  tab.click("Unroll case B")
+  night = tab.bounding_box("Case B").width / 7.0
+  tab.point_at("Case B", 10.0, 10.0)
+  tab.pointer_down()
+  tab.point_at("Case B", 10.0 + night * 1.7, 10.0)
+  tab.pointer_up()
+  expect tab.attribute("Case B", "aria-valuenow") == "2"
+
+  tab.reload()
+  grit = tab.bounding_box(css("[data-case=B] .grit"))
+  storm = tab.bounding_box(css(".dated-night.grit"))
+  expect storm.x < grit.x + grit.width / 2.0 < storm.x + storm.width
+}
+
+test "a finger slides a case, unless it's interrupted" {
+  tab = open_blank_tab()
+  tab.add_touch_screen()
+  tab.visit("/")
+  tab.tap("Unroll case B")
+  night = tab.bounding_box("Case B").width / 7.0
+  is_interrupted = each(false, true)
+  tab.finger_down("Case B", 10.0, 10.0)
+  tab.finger_move("Case B", 10.0 + night * 3.0, 10.0)
+  if is_interrupted { tab.cancel_touch() } else { tab.finger_up() }
+  expect tab.attribute("Case B", "aria-valuenow") == if is_interrupted { "0" } else { "3" }
+  expect tab.count(css(".held")) == 0
+}
