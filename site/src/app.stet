@@ -1,4 +1,5 @@
 import ./views/blueprint { Blueprint }
+import ./views/letters { Letters }
 
 view Page() {
   <div class="page light">
@@ -6,7 +7,12 @@ view Page() {
       <h1>"The River's Lost Property"</h1>
     </header>
     <main>
-      <Blueprint/>
+      <div class="column">
+        <Blueprint/>
+      </div>
+      <div class="column">
+        <Letters/>
+      </div>
     </main>
   </div>
 }

@@ -10,7 +10,7 @@ pub table Band | stuff: Str    | event: Str {
   charcoal     | "charcoal"    | "the rick fire"
   weed         | "cut weed"    | "the weed-cutting"
   shell        | "snail shell" | "the dredging"
-  brick        | "brick"       | "the wall's fall"
+  brick        | "brick"       | "the barge wreck"
   confetti     | "confetti"    | "the wedding"
   barley       | "barley"      | "the cart spill"
 }

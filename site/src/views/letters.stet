@@ -1,0 +1,48 @@
+import ../office
+import ../rules/memories { Letter }
+import ../words/phrases { day_phrase, look_phrase, place_phrase }
+import ../words/voices { voice_of }
+
+pub view Letters() {
+  <section class="letters" aria-label="Letters">
+    <h2>"The letters " <small>"One of them gets the day wrong."</small></h2>
+    for owner, letter in office.evidence.letters key owner {
+      <Folded letter={letter} owner={owner} is_open={owner == 0}/>
+    }
+  </section>
+}
+
+view Folded(letter: Letter, owner: Int, is_open: Bool) {
+  live is_doubted = office.desk.pin_on(:liar) == owner
+
+  voice = voice_of(letter.writer)
+  (look, place, day) =
+    (look_phrase(letter.look), place_phrase(letter.place), day_phrase(letter.day))
+
+  <details class="letter" class.doubted={@is_doubted} open={is_open}>
+    <summary>
+      <span>
+        <b>{voice.name}</b>
+        <span class="gist">"{look} · {place} · " <span class="day">{day}</span></span>
+      </span>
+    </summary>
+    <p>
+      "{voice.to_look} " <mark>{look}</mark>
+      " {voice.to_place} " <mark>{place}</mark>
+      " {voice.to_day} " <mark class="day">{day}</mark>
+      ". {voice.closing}"
+    </p>
+    <footer>
+      <i>{voice.signature}</i>
+      <button
+        class="small"
+        aria-label="Doubt the day that {voice.name} gives"
+        aria-pressed={@is_doubted}
+        disabled={office.desk.has_confirmed([:liar])}
+        on.click={office.play(game => game.toggle_pin(:liar, owner))}
+      >
+        "Doubt the day"
+      </button>
+    </footer>
+  </details>
+}
