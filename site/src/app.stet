@@ -1,5 +1,6 @@
 import ./views/blueprint { Blueprint }
 import ./views/letters { Letters }
+import ./views/tags { Tags }
 
 view Page() {
   <div class="page light">
@@ -9,6 +10,7 @@ view Page() {
     <main>
       <div class="column">
         <Blueprint/>
+        <Tags/>
       </div>
       <div class="column">
         <Letters/>

@@ -5,7 +5,9 @@ import ./making/generator { mystery_at }
 import ./making/waters { Site }
 import ./rules/crossdating { crossdate }
 import ./rules/desk { Desk }
+import ./rules/evidence { tag_questions }
 import ./rules/game { Game }
+import ./rules/pieces { Piece }
 
 live saved_site = storage.slot("site", Site {})
 live saved_desks = storage.slot("desks", Map<Site, Desk>())
@@ -18,6 +20,15 @@ pub live evidence = @mystery.evidence
 pub live sheet = Sheet(@evidence)
 pub live desk = @game.desk
 pub live dating = crossdate(@evidence, @desk)
+
+var chosen: Piece? = none
+
+// The find whose tag is showing.
+pub live selected = @evidence.finds.first_where(piece => piece == @chosen) else @evidence.finds[0]
+
+pub fn select(piece: Piece) { @chosen = piece }
+
+pub fn is_traced(piece: Piece) -> Bool { @desk.has_confirmed(tag_questions(piece)) }
 
 // Makes a move, and saves it.
 pub fn play(move: fn(edit Game)) {

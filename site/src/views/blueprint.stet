@@ -4,6 +4,7 @@ import ../rules/calendar { weekday_of }
 import ../words/names { date_name }
 import ./lane { Lane }
 import ./materials { Patch, Swatch }
+import ./pins { Pin, Wake }
 import ./river_plan { RiverPlan }
 
 pub view Blueprint() {
@@ -15,6 +16,8 @@ pub view Blueprint() {
         for case in 0..office.evidence.cases.size {
           <Lane case={case}/>
         }
+        <Wake/>
+        for piece in office.evidence.finds { <Pin piece={piece}/> }
       </svg>
     </div>
     <Key/>

@@ -30,7 +30,7 @@ view Ring(content: Content?, width: F64, height: F64, seed: Int) {
   <Patch content={content} width={width - 4.0} height={height - 4.0} seed={seed}/>
   if content is some(:fragment(piece)) {
     <g transform="scale({min(width, height) / 30.0})">
-      <circle class="setting" r="13.5"/>
+      <circle class="setting" class.selected={piece == office.selected} r="13.5"/>
       <Fragment piece={piece}/>
     </g>
   }

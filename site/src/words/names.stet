@@ -1,7 +1,12 @@
 // What the page calls things.
 import ../rules/calendar { weekday_of }
-import ../rules/evidence { Content, Evidence }
+import ../rules/evidence { Content, Evidence, Question }
+import ../rules/mystery { Mystery }
+import ../rules/pieces { Piece }
 import ../rules/river { Bridge }
+import ./voices { voice_of }
+
+pub fn capitalized(words: Str) -> Text { words[..1].upper_ascii() + words[1..] }
 
 pub fn date_name(evening: Int) -> Text { "{weekday_of(evening).title} {evening + 1} July" }
 
@@ -21,6 +26,25 @@ fn content_name(content: Content) -> Text {
 
 pub fn bridge_name(evidence: Evidence, bridge: Int) -> Text {
   "{evidence.river.bridges[bridge].name} Bridge"
+}
+
+pub fn owner_name(evidence: Evidence, owner: Int) -> Text {
+  voice_of(evidence.letters[owner].writer).name
+}
+
+pub fn answer_name(evidence: Evidence, question: Question, answer: Int) -> Text {
+  match question {
+    :start(_) | :night(_) | :evening(_) => date_name(answer)
+    :owner(_) | :liar => owner_name(evidence, answer)
+    :bridge(_) => bridge_name(evidence, answer)
+  }
+}
+
+pub fn loss_described(mystery: Mystery, piece: Piece) -> Text {
+  owner = owner_name(mystery.evidence, mystery.truth.answer(:owner(piece)))
+  bridge = bridge_name(mystery.evidence, mystery.truth.answer(:bridge(piece)))
+  evening = date_name(mystery.truth.answer(:evening(piece)))
+  "It belongs to {owner}, and went into the river from {bridge} on {evening}."
 }
 
 // What a case's drawing shows, for someone who can't see it.

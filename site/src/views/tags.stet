@@ -1,0 +1,123 @@
+// Each find has a tag, on which it's pinned to an owner, a bridge and an evening.
+import icons { Icon }
+import widgets/tabs
+import ../office
+import ../rules/calendar { weekday_of }
+import ../rules/evidence { Question, tag_questions }
+import ../rules/pieces { Piece }
+import ../words/names { answer_name, capitalized, loss_described }
+import ./materials { Swatch }
+
+type Tool = pin | pencil
+
+var tool = Tool.pin
+
+pub view Tags() {
+  <section class="tags" aria-label="Finds">
+    <tabs.Tabs
+      id="finds"
+      aria-label="Finds"
+      items={office.evidence.finds}
+      selected={office.selected}
+      on.select={office.select(value)}
+    >
+      view label(piece) {
+        <Swatch content={:fragment(piece)}/>
+        <span class="title">{capitalized(piece.fragments)}</span>
+        if office.is_traced(piece) {
+          <span role="img" aria-label="traced"><Icon name={icons.check}/></span>
+        }
+      }
+    </tabs.Tabs>
+    <tabs.Panel id="finds" class="tag">
+      if office.is_traced(office.selected) {
+        <Traced piece={office.selected}/>
+      } else {
+        <Form key={office.selected} piece={office.selected}/>
+      }
+    </tabs.Panel>
+  </section>
+}
+
+view Form(piece: Piece) {
+  var refused = List<List<Int?>>()
+  live pins = tag_questions(piece).map(question => office.desk.pin_on(question))
+  live is_complete = @pins.all(pin => pin is not none)
+  live is_refused = @refused.has(@pins)
+
+  fn check() {
+    office.play(game => _ = game.check(tag_questions(piece)))
+    if not office.is_traced(piece) { @refused.push(@pins) }
+  }
+
+  <Choices label="Owner" question={:owner(piece)}/>
+  <Choices label="Bridge" question={:bridge(piece)}/>
+  <Choices label="Evening" question={:evening(piece)}/>
+  <footer>
+    <div class="segmented" role="group" aria-label="What a click does">
+      <button aria-pressed={@tool == :pin} on.click={@tool = :pin}>
+        <Icon name={icons.pin}/>"Pin"
+      </button>
+      <button aria-pressed={@tool == :pencil} on.click={@tool = :pencil}>
+        <Icon name={icons.pencil}/>"Cross out"
+      </button>
+    </div>
+    <p role="status" class.refused={@is_refused}>
+      if @is_refused {
+        "That doesn't fit. At least one pin is wrong."
+      } else {
+        "These fragments are {piece.color.name} {piece.form.name}. Pin one answer in each row."
+      }
+    </p>
+    <button class="primary" disabled={not @is_complete or @is_refused} on.click={check()}>
+      "Check this tag"
+    </button>
+  </footer>
+}
+
+view Choices(label: Str, question: Question) {
+  <div class="choices" role="group" aria-label={label}>
+    <span class="label">{label}</span>
+    <div class="answers" class.calendar={question is :evening(_)}>
+      for answer in office.evidence.answers(question) {
+        <Choice question={question} answer={answer}/>
+      }
+    </div>
+  </div>
+}
+
+view Choice(question: Question, answer: Int) {
+  live name = answer_name(office.evidence, question, answer)
+  live is_struck = office.desk.is_struck(question, answer)
+
+  fn mark(using: Tool) {
+    office.play(game => match using {
+      :pin => game.toggle_pin(question, answer)
+      :pencil => game.toggle_strike(question, answer)
+    })
+  }
+
+  <button
+    class="plain choice"
+    class.struck={@is_struck}
+    aria-label={@name}
+    aria-description={if @is_struck { "crossed out" } else { "" }}
+    aria-pressed={office.desk.pin_on(question) == answer}
+    on.click={mark(@tool)}
+    on.contextmenu.prevent={mark(:pencil)}
+  >
+    if question is :evening(_) {
+      <small>{weekday_of(answer).title[..2]}</small>
+      "{answer + 1}"
+    } else {
+      {@name}
+    }
+  </button>
+}
+
+view Traced(piece: Piece) {
+  <div class="traced">
+    <h3>"The {piece.whole}"</h3>
+    <p>{loss_described(office.game.mystery, piece)}</p>
+  </div>
+}

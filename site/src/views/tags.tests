@@ -1,0 +1,58 @@
+import test_tabs { css, open_tab }
+import ./playing { pin_tag, trace_pearls }
+
+with test_tabs
+
+const pinned = css(".choice[aria-pressed=true]")
+const refusal = "That doesn't fit. At least one pin is wrong."
+
+test "a right tag is traced, and stays so after a reload" {
+  tab = open_tab("/")
+  trace_pearls(tab)
+  tab.reload()
+  expect tab.texts(css(".traced p"))
+    == ["It belongs to Col. Brack, and went into the river from Tanners' Bridge on Tuesday 2 July."]
+}
+
+test "a tag can't be checked half filled, or twice with the same wrong pins" {
+  tab = open_tab("/")
+  pin_tag(tab, "Seed pearls", ["Widow Ashby", "Tanners' Bridge"])
+  expect tab.is_disabled("Check this tag")
+  tab.click("Tuesday 2 July")
+  tab.click("Check this tag")
+  expect tab.is_visible(refusal) and tab.is_disabled("Check this tag")
+  tab.click("Col. Brack")
+  expect not tab.is_visible(refusal) and not tab.is_disabled("Check this tag")
+}
+
+test "each find keeps its own pins and crossings" {
+  tab = open_tab("/")
+  pin_tag(tab, "Crystals", ["Widow Ashby"])
+  tab.right_click("Dr. Quill")
+  pin_tag(tab, "Gold curls", ["Market Bridge", "Cross out", "Kissing Bridge"])
+  expect tab.texts(pinned) == ["Market Bridge"] and tab.texts(css(".struck")) == ["Kissing Bridge"]
+  pin_tag(tab, "Crystals", [])
+  expect tab.texts(pinned) == ["Widow Ashby"] and tab.texts(css(".struck")) == ["Dr. Quill"]
+}
+
+test "two tabs work on one desk" {
+  (first, second) = (open_tab("/"), open_tab("/"))
+  first.click("Col. Brack")
+  second.click("Market Bridge")
+  first.reload()
+  expect first.texts(pinned) == ["Col. Brack", "Market Bridge"]
+}
+
+test "a pin's wake covers three nights, from its bridge down to the mill" {
+  tab = open_tab("/")
+  pin_tag(tab, "Gold curls", ["Market Bridge", "Sunday 7 July"])
+  wake = tab.bounding_box(css(".wake"))
+  storm = tab.bounding_box(css(".dated-night.grit"))
+  expect (wake.x - storm.x).abs() < 2.0 and (wake.width - 3.0 * storm.width).abs() < 3.0
+  expect wake.y < tab.bounding_box("Unroll case A").y
+  expect tab.bounding_box("Unroll case B").y
+    < wake.y + wake.height
+    < tab.bounding_box(css(".pond")).y
+  pin = tab.bounding_box(css(".pin.gold"))
+  expect storm.x < pin.x < storm.x + storm.width and pin.y < wake.y < pin.y + pin.height
+}
