@@ -1,4 +1,5 @@
 import ./views/blueprint { Blueprint }
+import ./views/keeper { Keeper }
 import ./views/letters { Letters }
 import ./views/tags { Tags }
 
@@ -13,6 +14,7 @@ view Page() {
         <Tags/>
       </div>
       <div class="column">
+        <Keeper/>
         <Letters/>
       </div>
     </main>

@@ -1,6 +1,6 @@
 // Chooses which inference to make next. It needs no proof, since mystery.stet checks its work.
 import ./evidence { Evidence }
-import ./inference { Reason }
+import ./inference { Reason, could_own }
 import ./options { Options }
 import ./pieces { Piece }
 
@@ -22,7 +22,7 @@ pub fn solve(evidence: Evidence) -> Attempt {
 }
 
 fn is_useful(reason: Reason, evidence: Evidence, known: Options) -> Bool {
-  if not is_ready(reason, known) { return false }
+  if not is_ready(reason, evidence, known) { return false }
   left = reason.leaves(evidence, known).size
 
   // A player can slide a case to one place, but has no way to note down several.
@@ -33,10 +33,14 @@ fn is_useful(reason: Reason, evidence: Evidence, known: Options) -> Bool {
   }
 }
 
-fn is_ready(reason: Reason, known: Options) -> Bool {
+// Holds back a step that would be sound, but hard to follow.
+fn is_ready(reason: Reason, evidence: Evidence, known: Options) -> Bool {
   match reason {
     :dated_case(case, _) => known.settled(:start(case)) is not none
     :shared_band(_, band) => known.settled(:night(band)) is not none
+    :caught_out(owner) => evidence.finds.all(
+      piece => evidence.letters[owner].look.describes(piece) or not could_own(known, piece, owner)
+    )
     else => true
   }
 }

@@ -10,3 +10,7 @@ pub fn trace_pearls(tab: BrowserTab) {
   pin_tag(tab, "Seed pearls", ["Col. Brack", "Tanners' Bridge", "Tuesday 2 July"])
   tab.click("Check this tag")
 }
+
+pub fn take_hint(tab: BrowserTab) {
+  for stage in ["Give me a hint", "Spell it out", "Mark it for me"] { tab.click(stage) }
+}

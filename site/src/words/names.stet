@@ -8,6 +8,11 @@ import ./voices { voice_of }
 
 pub fn capitalized(words: Str) -> Text { words[..1].upper_ascii() + words[1..] }
 
+pub fn listed(items: [Text], joiner: Str) -> Text {
+  if items.size < 2 { return items.join("") }
+  "{items[..items.size - 1].join(", ")} {joiner} {items[items.size - 1]}"
+}
+
 pub fn date_name(evening: Int) -> Text { "{weekday_of(evening).title} {evening + 1} July" }
 
 pub fn case_name(case: Int) -> Text { "{Char(u8('A' + case))}" }
@@ -57,4 +62,5 @@ pub fn rings_described(evidence: Evidence, case: Int) -> Text {
   "From just below {bridge_name(evidence, found.reach)}, {side} the mill. It has {found.rings} rings, with {marks.join(", ")}."
 }
 
+expect listed(["a"], "or") == "a" and listed(["a", "b", "c"], "or") == "a, b or c"
 expect date_name(9) == "Wednesday 10 July" and case_name(2) == "C"

@@ -1,0 +1,85 @@
+// The keeper says what to do next, and gives a hint in two stages when asked.
+import icons { Icon }
+import ../office
+import ../rules/hints { next_hint, pencil_in }
+import ../words/advice { explanation, nudge }
+
+pub view Keeper() {
+  // These are positions of steps, so a hint goes away by itself once the player has acted on it.
+  var asked: Int? = none
+  var explained: Int? = none
+  live next = next_hint(office.game)
+
+  fn ask(position: Int) {
+    @asked = position
+    office.play(game => game.note_hint(position))
+    show_tag(position)
+  }
+
+  fn accept(position: Int) {
+    step = copy office.game.mystery.steps[position]
+    office.play(game => pencil_in(edit game, step))
+    show_tag(position)
+  }
+
+  <section class="keeper" aria-label="The keeper's advice">
+    <p aria-live="polite" class.hint={@asked is not none and @asked == @next}>
+      if @next is some(position) and @asked == position {
+        step = office.game.mystery.steps[position]
+        if @explained == position {
+          {explanation(office.evidence, step)}
+        } else {
+          {nudge(step.reason)}
+        }
+      } else {
+        {guidance(@next is none)}
+      }
+    </p>
+    // One button goes through the stages, so that it keeps the focus.
+    if @next is some(position) {
+      <button
+        class="small"
+        on.click={
+          if @asked != position {
+            ask(position)
+          } else if @explained != position {
+            @explained = position
+          } else {
+            accept(position)
+          }
+        }
+      >
+        <Icon name={icons.lightbulb}/>
+        if @asked != position {
+          "Give me a hint"
+        } else if @explained != position {
+          "Spell it out"
+        } else {
+          "Mark it for me"
+        }
+      </button>
+    }
+  </section>
+}
+
+fn show_tag(position: Int) {
+  question = office.game.mystery.steps[position].reason.question()
+  if question is :owner(piece) | :bridge(piece) | :evening(piece) { office.select(piece) }
+}
+
+fn guidance(is_all_pinned: Bool) -> Text {
+  dated = office.dating.cases
+  if is_all_pinned {
+    "Everything has a pin. Check each tag."
+  } else if dated.size == 0 {
+    "Caddis larvae have built this summer's lost jewelry into their cases, one ring a night. "
+      + "Unroll a case, and slide it until its white flood grit lies under the storm's."
+  } else if office.evidence.marks.any(
+    mark => mark.content is :band(_) and not dated.has(mark.case)
+  ) {
+    "A matched case lights up. The same band in two cases is the same night, so line up the rest."
+  } else {
+    "Now trace each find. It fell upstream of all its fragments, and they were used that night "
+      + "or in the next two. The letters have the rest."
+  }
+}

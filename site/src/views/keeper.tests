@@ -1,0 +1,39 @@
+import test_tabs { css, open_tab }
+import ./playing { take_hint }
+
+with test_tabs
+
+const hint = css(".keeper .hint")
+
+test "a hint points, then explains, then slides the case" {
+  tab = open_tab("/")
+  tab.click("Give me a hint")
+  expect tab.texts(hint) == ["Case A has a band whose night you already know."]
+  tab.click("Spell it out")
+  expect tab.texts(hint) == [
+    "Flood grit came down only on Sunday 7 July, and it's in ring 1 of case A. "
+      + "So that case begins on Sunday 7 July.",
+  ]
+  tab.click("Mark it for me")
+  expect tab.attribute("Case A", "aria-valuetext") == "Begins on Sunday 7 July, matched"
+  expect tab.count(hint) == 0 and tab.is_focused("Give me a hint")
+}
+
+test "a hint goes away when the player acts on it" {
+  tab = open_tab("/")
+  tab.click("Give me a hint")
+  tab.click("Unroll case A")
+  expect tab.count(hint) == 1
+  tab.press("end")
+  expect tab.count(hint) == 0
+}
+
+test "a hint opens the tag that it's about, and corrects a wrong pin" {
+  tab = open_tab("/")
+  tab.click("Friday 12 July")
+  tab.click(css("[role=tab]", text: "Gold curls"))
+  for _ in 0..5 { take_hint(tab) }
+  expect tab.texts(css("[role=tab][aria-selected=true]")) == ["Seed pearls"]
+  expect tab.attribute("Tuesday 2 July", "aria-pressed") == "true"
+  expect tab.attribute("Friday 12 July", "aria-pressed") == "false"
+}

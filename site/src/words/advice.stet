@@ -1,0 +1,143 @@
+// Puts a step of the reasoning into words.
+import ../rules/evidence { Evidence, Question }
+import ../rules/inference { Reason, could_own }
+import ../rules/memories { Band, Day }
+import ../rules/mystery { Step }
+import ../rules/pieces { Piece }
+import ./names { answer_name, bridge_name, capitalized, case_name, date_name, listed, owner_name }
+import ./phrases { day_phrase, look_phrase, place_phrase }
+
+// Says where to look, without saying what's there.
+pub fn nudge(reason: Reason) -> Text {
+  match reason {
+    :almanac | :dated_case(_, _) => "Read the nights of the bands off the calendar."
+    :shared_band(case, _) => "Case {case_name(case)} has a band whose night you already know."
+    :wash_day(case, _) => "Case {case_name(case)} can be dated by its lint and its fragments."
+    :fragment_nights(piece) => "On which nights were the {piece.fragments} first and last used?"
+    :fragment_reaches(piece) => "How far upstream do the {piece.fragments} turn up?"
+    :looks(piece) => "Whose letters could be describing the {piece.fragments}?"
+    :places(piece) => "Compare where the {piece.fragments} fell with the bridges in the letters."
+    :days(piece) => "Compare when the {piece.fragments} fell with the days in the honest letters."
+    :others_claimed(piece) => "Someone who might own the {piece.fragments} is accounted for."
+    :only_find(_, _) => "One of the writers has only one find left that could be theirs."
+    :letter_place(piece) => "What does the owner of the {piece.fragments} say about the bridge?"
+    :letter_day(piece) => "What does the owner of the {piece.fragments} say about the day?"
+    :caught_out(_) => "You know enough to tell which letter has the day wrong."
+  }
+}
+
+pub fn explanation(evidence: Evidence, step: Step) -> Text {
+  "{grounds(evidence, step)} {conclusion(evidence, step)}"
+}
+
+fn conclusion(evidence: Evidence, step: Step) -> Text {
+  question = step.reason.question()
+  left = listed(step.left.map(answer => answer_name(evidence, question, answer)), "or")
+  match question {
+    :start(_) => "So that case begins on {left}."
+    :night(band) => "So {band.event} was on {left}."
+    :owner(piece) => "So the {piece.fragments} belong to {left}."
+    :bridge(_) => "So they fell from {left}."
+    :evening(_) => "So they fell on {left}."
+    :liar => "So {left} has the day wrong, and every other letter can be trusted."
+  }
+}
+
+fn grounds(evidence: Evidence, step: Step) -> Text {
+  match step.reason {
+    :almanac => "The storm is marked on the calendar."
+    :dated_case(case, band) => "Case {case_name(case)} is dated, and has a band of {band.stuff}."
+    :shared_band(case, band) => band_grounds(evidence, step, case, band)
+    :wash_day(case, piece) => "{fell_on(evidence, step, piece)} Case {case_name(case)} has some, and also lint, which comes on Mondays. Only one Monday lets the larva use them while they lay loose."
+    :fragment_nights(piece) => night_grounds(evidence, step, piece)
+    :fragment_reaches(piece) => reach_grounds(evidence, piece)
+    :looks(piece) => "The {piece.fragments} are {piece.color.name} {piece.form.name}. But "
+      + excuses(evidence, step, owner => "lost {look_phrase(evidence.letters[owner].look)}")
+    :places(piece) =>
+      "The {piece.fragments} fell from {known(evidence, step, :bridge(piece))}. But "
+        + excuses(evidence, step, owner => "was on {place_phrase(evidence.letters[owner].place)}")
+    :days(piece) => "{only_liar(evidence, step)} {fell_on(evidence, step, piece)} But "
+      + excuses(evidence, step, owner => gives_day(evidence, step, owner))
+    :others_claimed(_) => "Nobody lost two things. "
+      + excuses(evidence, step, owner => "owns the {find_of(evidence, step, owner).fragments}")
+    :only_find(_, owner) =>
+      "Everybody lost one thing, and no other find can belong to {owner_name(evidence, owner)}."
+    :letter_place(piece) => {
+      owner = owner_of(step, piece)
+      "The {piece.fragments} fell from {known(evidence, step, :bridge(piece))}. Their owner, {owner_name(evidence, owner)}, was on {place_phrase(evidence.letters[owner].place)}."
+    }
+    :letter_day(piece) => {
+      owner = owner_of(step, piece)
+      "{only_liar(evidence, step)} {fell_on(evidence, step, piece)} Their owner, {owner_name(evidence, owner)}, {gives_day(evidence, step, owner)}."
+    }
+    :caught_out(owner) => lie_grounds(evidence, step, owner)
+  }
+}
+
+fn band_grounds(evidence: Evidence, step: Step, case: Int, band: Band) -> Text {
+  ring = evidence.ring_with(case, :band(band)) else panic("the step is about this band")
+  night = known(evidence, step, :night(band))
+  "{capitalized(band.stuff)} came down only on {night}, and it's in ring {ring + 1} of case {case_name(case)}."
+}
+
+fn night_grounds(evidence: Evidence, step: Step, piece: Piece) -> Text {
+  nights = evidence.marks
+    .filter(mark => mark.content == :fragment(piece))
+    .filter_map(mark => step.before.settled(:start(mark.case)).map(start => start + mark.ring))
+    .sorted()
+  (first, last) = (date_name(nights[0]), date_name(nights[nights.size - 1]))
+  used = if first == last { "only on {first}" } else { "first on {first} and last on {last}" }
+  "The dated cases use the {piece.fragments} {used}. A fragment is used on the night that it falls, or one of the next two."
+}
+
+fn reach_grounds(evidence: Evidence, piece: Piece) -> Text {
+  mark = evidence.marks
+      .filter(mark => mark.content == :fragment(piece))
+      .min_by(mark => evidence.cases[mark.case].reach)
+    else panic("every find has a fragment")
+  reach = evidence.cases[mark.case].reach
+  mill = if evidence.river.is_above_mill(reach) { "" } else { ", and none gets past the mill pond" }
+  "Case {case_name(mark.case)} has the {piece.fragments}, and is from just below {bridge_name(evidence, reach)}. Fragments only travel downstream{mill}."
+}
+
+fn lie_grounds(evidence: Evidence, step: Step, owner: Int) -> Text {
+  finds = evidence.finds.filter(piece => could_own(step.before, piece, owner))
+  names = listed(finds.map(piece => "the {piece.fragments}"), "or")
+  falls = finds.map(piece => fell_on(evidence, step, piece)).join(" ")
+  "{owner_name(evidence, owner)} {gives_day(evidence, step, owner)}, and can only own {names}. {falls}"
+}
+
+// Says why each of the owners that the step rules out can't be the one.
+fn excuses(evidence: Evidence, step: Step, excuse: fn(Int) -> Text) -> Text {
+  listed(step.ruled_out().map(owner => "{owner_name(evidence, owner)} {excuse(owner)}"), "and")
+    + "."
+}
+
+fn gives_day(evidence: Evidence, step: Step, owner: Int) -> Text {
+  day = evidence.letters[owner].day
+  said = "says it was {day_phrase(day)}"
+  :by_event(_, band) = day else return said
+  "{said} (which was on {known(evidence, step, :night(band))})"
+}
+
+fn only_liar(evidence: Evidence, step: Step) -> Text {
+  "Only {known(evidence, step, :liar)} has the day wrong."
+}
+
+fn fell_on(evidence: Evidence, step: Step, piece: Piece) -> Text {
+  "The {piece.fragments} fell on {known(evidence, step, :evening(piece))}."
+}
+
+// The answers that were still open before the step.
+fn known(evidence: Evidence, step: Step, question: Question) -> Text {
+  listed(step.before.answers(question).map(answer => answer_name(evidence, question, answer)), "or")
+}
+
+fn owner_of(step: Step, piece: Piece) -> Int {
+  step.before.settled(:owner(piece)) else panic("the step rests on a known owner")
+}
+
+fn find_of(evidence: Evidence, step: Step, owner: Int) -> Piece {
+  evidence.finds.first_where(piece => step.before.settled(:owner(piece)) == owner)
+    else panic("the step rests on a known owner")
+}
