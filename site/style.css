@@ -15,6 +15,9 @@
   --pale: #c5d9f4;
   --chalk: #f4f9ff;
   --brass: #ffd98a;
+  --jewel-white: #fff;
+  --jewel-red: #ff6f61;
+  --jewel-yellow: #ffd23f;
   --paper: #f6efdd;
   --manila: #e9d7a9;
   --ink: #26221c;

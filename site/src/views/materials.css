@@ -8,8 +8,8 @@ path { fill: none; stroke: var(--chalk); stroke-linejoin: round; stroke-linecap:
 .confetti { stroke-width: 1.6 }
 
 .fragment { stroke: var(--deep); stroke-width: 0.9 }
-.white { fill: #fff }
-.red { fill: #ff6f61 }
-.yellow { fill: #ffd23f }
+.white { fill: var(--jewel-white) }
+.red { fill: var(--jewel-red) }
+.yellow { fill: var(--jewel-yellow) }
 
 .swatch { flex: none; width: 26px; height: 26px; border-radius: 3px; background: var(--deep) }

@@ -6,11 +6,13 @@ import ../rules/calendar { weekday_of }
 import ../rules/evidence { Question, tag_questions }
 import ../rules/pieces { Piece }
 import ../words/names { answer_name, capitalized, loss_described }
+import ./jewel { Miniature, Plate }
 import ./materials { Swatch }
 
 type Tool = pin | pencil
 
 var tool = Tool.pin
+var on_show: Piece? = none
 
 pub view Tags() {
   <section class="tags" aria-label="Finds">
@@ -37,6 +39,9 @@ pub view Tags() {
       }
     </tabs.Panel>
   </section>
+  if @on_show is some(piece) and office.is_traced(piece) {
+    <Plate piece={piece} on.close={@on_show = none}/>
+  }
 }
 
 view Form(piece: Piece) {
@@ -47,7 +52,7 @@ view Form(piece: Piece) {
 
   fn check() {
     office.play(game => _ = game.check(tag_questions(piece)))
-    if not office.is_traced(piece) { @refused.push(@pins) }
+    if office.is_traced(piece) { @on_show = piece } else { @refused.push(@pins) }
   }
 
   <Choices label="Owner" question={:owner(piece)}/>
@@ -117,7 +122,11 @@ view Choice(question: Question, answer: Int) {
 
 view Traced(piece: Piece) {
   <div class="traced">
-    <h3>"The {piece.whole}"</h3>
-    <p>{loss_described(office.game.mystery, piece)}</p>
+    <Miniature piece={piece}/>
+    <div>
+      <h3>"The {piece.whole}"</h3>
+      <p>{loss_described(office.game.mystery, piece)}</p>
+      <button on.click={@on_show = piece}>"See the exploded view"</button>
+    </div>
   </div>
 }

@@ -14,6 +14,18 @@ test "a right tag is traced, and stays so after a reload" {
     == ["It belongs to Col. Brack, and went into the river from Tanners' Bridge on Tuesday 2 July."]
 }
 
+test "a right tag is redrawn in exploded view, with as many pearls as its labels say" {
+  tab = open_tab("/")
+  trace_pearls(tab)
+  expect tab.texts(css("dialog h2")) == ["The seed-pearl necklace"]
+  expect tab.is_visible("Inner strand of 40 pearls") and tab.is_visible("Outer strand of 48 pearls")
+  expect tab.count(css(".moving .found path")) == 88
+  tab.click("Back to the river")
+  expect tab.count(css(".exploded")) == 0
+  tab.click("See the exploded view")
+  expect tab.count(css(".exploded")) == 1
+}
+
 test "a tag can't be checked half filled, or twice with the same wrong pins" {
   tab = open_tab("/")
   pin_tag(tab, "Seed pearls", ["Widow Ashby", "Tanners' Bridge"])
@@ -21,6 +33,7 @@ test "a tag can't be checked half filled, or twice with the same wrong pins" {
   tab.click("Tuesday 2 July")
   tab.click("Check this tag")
   expect tab.is_visible(refusal) and tab.is_disabled("Check this tag")
+  expect tab.count(css(".exploded")) == 0
   tab.click("Col. Brack")
   expect not tab.is_visible(refusal) and not tab.is_disabled("Check this tag")
 }
