@@ -1,4 +1,6 @@
+import ./office
 import ./views/blueprint { Blueprint }
+import ./views/finale { Finale }
 import ./views/keeper { Keeper }
 import ./views/letters { Letters }
 import ./views/tags { Tags }
@@ -14,7 +16,8 @@ view Page() {
         <Tags/>
       </div>
       <div class="column">
-        <Keeper/>
+        if office.is_all_traced { <Finale/> }
+        if not office.is_liar_caught { <Keeper/> }
         <Letters/>
       </div>
     </main>

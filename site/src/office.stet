@@ -30,6 +30,9 @@ pub fn select(piece: Piece) { @chosen = piece }
 
 pub fn is_traced(piece: Piece) -> Bool { @desk.has_confirmed(tag_questions(piece)) }
 
+pub live is_all_traced = @evidence.finds.all(piece => is_traced(piece))
+pub live is_liar_caught = @desk.has_confirmed([:liar])
+
 // Makes a move, and saves it.
 pub fn play(move: fn(edit Game)) {
   var changed = copy @game

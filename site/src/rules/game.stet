@@ -67,6 +67,12 @@ pub fn Game.check(edit self, questions: [Question]) -> Bool {
   true
 }
 
+// Checks who the liar is, and leaves no doubt on someone who's been cleared.
+pub fn Game.accuse(edit self, owner: Int) {
+  @pin(:liar, owner)
+  if not @check([:liar]) { @toggle_pin(:liar, owner) }
+}
+
 pub fn Game.note_hint(edit self, position: Int) {
   if not @desk.hinted.has(position) { @desk.hinted.push(position) }
 }

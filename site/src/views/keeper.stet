@@ -69,7 +69,9 @@ fn show_tag(position: Int) {
 
 fn guidance(is_all_pinned: Bool) -> Text {
   dated = office.dating.cases
-  if is_all_pinned {
+  if office.is_all_traced {
+    "Every find has an owner. Compare the evening on each tag with the day in that owner's letter."
+  } else if is_all_pinned {
     "Everything has a pin. Check each tag."
   } else if dated.size == 0 {
     "Caddis larvae have built this summer's lost jewelry into their cases, one ring a night. "

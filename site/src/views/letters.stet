@@ -38,7 +38,7 @@ view Folded(letter: Letter, owner: Int, is_open: Bool) {
         class="small"
         aria-label="Doubt the day that {voice.name} gives"
         aria-pressed={@is_doubted}
-        disabled={office.desk.has_confirmed([:liar])}
+        disabled={office.is_liar_caught}
         on.click={office.play(game => game.toggle_pin(:liar, owner))}
       >
         "Doubt the day"

@@ -14,3 +14,14 @@ pub fn trace_pearls(tab: BrowserTab) {
 pub fn take_hint(tab: BrowserTab) {
   for stage in ["Give me a hint", "Spell it out", "Mark it for me"] { tab.click(stage) }
 }
+
+pub fn trace_everything(tab: BrowserTab) {
+  trace_pearls(tab)
+  tab.click("Back to the river")
+  pin_tag(tab, "Crystals", ["Widow Ashby", "Tanners' Bridge", "Monday 8 July"])
+  tab.click("Check this tag")
+  tab.click("Back to the river")
+  pin_tag(tab, "Gold curls", ["Dr. Quill", "Market Bridge", "Tuesday 9 July"])
+  tab.click("Check this tag")
+  tab.click("Back to the river")
+}
