@@ -27,3 +27,7 @@
 }
 
 body { background: var(--night) }
+
+dialog { background: var(--paper); color: var(--ink) }
+dialog footer { background: var(--paper) }
+dialog h2 { font-size: 24px; font-style: italic; font-weight: 400; outline: none }

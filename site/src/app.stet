@@ -1,5 +1,9 @@
+import icons { Icon }
+import widgets/dialog
 import ./office
 import ./views/blueprint { Blueprint }
+import ./views/chooser { Chooser }
+import ./views/field_guide { FieldGuide }
 import ./views/finale { Finale }
 import ./views/keeper { Keeper }
 import ./views/letters { Letters }
@@ -7,19 +11,54 @@ import ./views/tags { Tags }
 
 view Page() {
   <div class="page light">
-    <header class="masthead">
-      <h1>"The River's Lost Property"</h1>
-    </header>
-    <main>
-      <div class="column">
-        <Blueprint/>
-        <Tags/>
-      </div>
-      <div class="column">
-        if office.is_all_traced { <Finale/> }
-        if not office.is_liar_caught { <Keeper/> }
-        <Letters/>
-      </div>
-    </main>
+    <Masthead/>
+    // The key makes the views forget one sitting's hints and refusals before the next.
+    <Workroom key={(office.site, office.fresh_starts)}/>
+    <dialog.ConfirmDialog/>
   </div>
+}
+
+view Masthead() {
+  var is_reading_guide = false
+  var is_choosing = false
+
+  action start_over() {
+    skip if running
+
+    site = office.site
+    if await dialog.confirm(
+      "Start {site.title()} over?",
+      detail: "Its cases will be rolled up, and its tags wiped.",
+      accept: "Wipe them",
+      is_destructive: true,
+    ) {
+      office.start_over(site)
+    }
+  }
+
+  <header class="masthead">
+    <h1>"The River's Lost Property"</h1>
+    <p class="site">{office.site.title()}</p>
+    <button on.click={@is_reading_guide = true}>
+      <Icon name={icons.book_open}/>"How to read a case"
+    </button>
+    <button on.click={@is_choosing = true}><Icon name={icons.map}/>"Other waters"</button>
+    <button on.click={start_over()}><Icon name={icons.rotate_ccw}/>"Start over"</button>
+  </header>
+  if @is_reading_guide { <FieldGuide on.close={@is_reading_guide = false}/> }
+  if @is_choosing { <Chooser on.close={@is_choosing = false}/> }
+}
+
+view Workroom() {
+  <main>
+    <div class="column advice">
+      if office.is_all_traced { <Finale/> }
+      if not office.is_liar_caught { <Keeper/> }
+    </div>
+    <div class="column bench">
+      <Blueprint/>
+      <Tags/>
+    </div>
+    <Letters/>
+  </main>
 }

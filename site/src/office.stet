@@ -2,7 +2,7 @@
 import storage
 import ./drawing/sheet { Sheet }
 import ./making/generator { mystery_at }
-import ./making/waters { Site }
+import ./making/waters { Site, Water }
 import ./rules/crossdating { crossdate }
 import ./rules/desk { Desk }
 import ./rules/evidence { tag_questions }
@@ -39,4 +39,20 @@ pub fn play(move: fn(edit Game)) {
   move(edit changed)
   place = @site
   @saved_desks.change(desks => desks[place] = changed.desk)
+}
+
+pub fn visit(place: Site) {
+  @saved_site.set(place)
+  @chosen = none
+}
+
+pub var fresh_starts = 0
+
+pub fn start_over(place: Site) {
+  @saved_desks.change(desks => desks.retain((other, _) => other != place))
+  @fresh_starts += 1
+}
+
+pub fn closed_count(water: Water) -> Int {
+  @saved_desks.value.count((place, saved) => place.water == water and saved.fate is not none)
 }

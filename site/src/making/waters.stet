@@ -18,3 +18,16 @@ pub data Site { water: Water = :brook, number: Number = 1 }
 
 pub Water is Json
 pub Site is Json
+
+pub fn Site.title(self) -> Text { "{@water.title} no. {@number}" }
+
+// Leads down to larger waters, and then from one river to the next.
+pub fn Site.next(self) -> Site {
+  match @water {
+    :brook => Site { water: :stream, number: @number }
+    :stream => Site { water: :river, number: @number }
+    :river => Site { water: :river, number: @number % last_number + 1 }
+  }
+}
+
+expect Site { water: :river, number: last_number }.next() == Site { water: :river, number: 1 }

@@ -106,5 +106,8 @@ view Afterward(fate: Fate, on.close) {
       "{office.desk.misses.with_noun("wrong answer", "wrong answers")}."
     </p>
     <button on.click={on.close()}>"Back to the river"</button>
+    <button class="primary" on.click={office.visit(office.site.next())}>
+      "On to {office.site.next().title()}"
+    </button>
   </footer>
 }

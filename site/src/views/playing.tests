@@ -25,3 +25,10 @@ pub fn trace_everything(tab: BrowserTab) {
   tab.click("Check this tag")
   tab.click("Back to the river")
 }
+
+pub fn go_to(tab: BrowserTab, water: Str, number: Int) {
+  tab.click("Other waters")
+  tab.click(water)
+  tab.type(css("dialog input"), "{number}")
+  tab.click("Go there")
+}
