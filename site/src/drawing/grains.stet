@@ -8,7 +8,7 @@ import ./paths { Point, line, polygon }
 // Fills a box, centered on the origin, with a ring's grains. Fragments are drawn on top of sand.
 pub fn mosaic(content: Content?, width: F64, height: F64, seed: Int) -> Text {
   var rng = random.new(seed), path = ""
-  spacing = if content is some(:band(_)) { 11.5 } else { 8.5 }
+  spacing = if content is some(:band(_)) { 10.0 } else { 8.5 }
   columns = (width / spacing).round().to_int_clamped(1, 99)
   rows = (height / spacing).round().to_int_clamped(1, 99)
   (across, down) = (width / F64(columns), height / F64(rows))

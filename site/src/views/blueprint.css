@@ -8,10 +8,15 @@
 
 .scroller { overflow-x: auto }
 .sheet { display: block; width: 100%; min-width: 760px; max-width: none; user-select: none }
+.scroll-note { margin: 4px 10px; color: var(--pale); font-size: 14px; font-style: italic }
+
+@media (min-width: 804px) {
+  .scroll-note { display: none }
+}
 
 text { fill: var(--chalk); text-anchor: middle }
 .month { font-size: 17px; font-weight: 700; text-anchor: end }
-.flow-note { font-size: 13px; font-style: italic; text-anchor: start; fill: var(--pale) }
+.note { font-size: 14px; font-style: italic; text-anchor: start; fill: var(--pale) }
 .weekday { font-size: 13px; fill: var(--pale) }
 .day { font-size: 16px; font-weight: 700 }
 .rule { stroke: #ffffff20 }

@@ -20,6 +20,7 @@ pub view Blueprint() {
         for piece in office.evidence.finds { <Pin piece={piece}/> }
       </svg>
     </div>
+    <p class="scroll-note">"Swipe an empty part of the sheet to see the rest →"</p>
     <Key/>
   </section>
 }
@@ -29,7 +30,7 @@ view Calendar() {
 
   <g aria-hidden="true">
     <text class="month" x={calendar_left - 14.0} y="60">"July 1907"</text>
-    <text class="flow-note" x="18" y="28">"↓ The river runs this way"</text>
+    <text class="note" x="18" y="28">"↓ The river runs this way"</text>
     <path class="rule week" d="M{calendar_left} {ruler_height - 4.0}h{calendar_width}"/>
     for night in 0..=office.evidence.evenings {
       <path
@@ -50,6 +51,10 @@ view Calendar() {
       <g transform="translate({@sheet.middle_of(night)} 20)">
         <Patch content={some(:band(band))} width={@sheet.night_width - 6.0} height={24.0}/>
       </g>
+    }
+    // Later there may be no room for this, and the key has every band's name.
+    if office.dating.nights.size == 1 {
+      <text class="note" x={@sheet.left_of(office.evidence.storm + 1) + 8.0} y="24">"← The storm"</text>
     }
     for night in 0..office.evidence.evenings {
       <text class="weekday" x={@sheet.middle_of(night)} y="48">{weekday_of(night).title[..2]}</text>

@@ -36,17 +36,22 @@ view Ring(content: Content?, width: F64, height: F64, seed: Int) {
   }
 }
 
+const rolled_ring = 24.0
+
+// The jewels show on the outside, but the bands can't be read until the case is unrolled.
 pub view Rolled(case: Int) {
   live rings = office.evidence.cases[case].rings
 
   for ring in 0..@rings {
-    height = office.sheet.case_height * (girth(ring, @rings) - 0.42)
-    <g transform="translate({ring * 18 + 9} 0)">
-      <Ring content={none} width={18.0} height={height} seed={case * 100 + ring}/>
+    height = office.sheet.case_height * (1.4 * girth(ring, @rings) - 0.64)
+    content = office.evidence.content_at(case, ring)
+    jewel = if content is some(:fragment(_)) { content } else { none }
+    <g transform="translate({(F64(ring) + 0.5) * rolled_ring} 0)">
+      <Ring content={jewel} width={rolled_ring} height={height} seed={case * 100 + ring}/>
     </g>
   }
-  <Larva left={F64(@rings * 18)}/>
-  <text class="invitation" x={@rings * 18 + 42} y="5">"Unroll"</text>
+  <Larva left={F64(@rings) * rolled_ring}/>
+  <text class="invitation" x={F64(@rings) * rolled_ring + 42.0} y="5">"Unroll"</text>
 }
 
 view Larva(left: F64) {

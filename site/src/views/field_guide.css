@@ -2,4 +2,4 @@
 ul { display: grid; grid-template-columns: repeat(auto-fit, minmax(270px, 1fr)); gap: 16px 22px; padding: 0; list-style: none }
 li { display: flex; gap: 10px; margin: 0; line-height: 1.35 }
 b { display: block }
-footer p { margin: 0 auto 0 0; font-style: italic }
+footer p { margin: auto auto auto 0; font-style: italic }

@@ -11,7 +11,7 @@
   outline-offset: -8px;
 }
 
-footer { display: flex; flex-wrap: wrap; align-items: end; gap: 10px 20px; margin: 0; padding: 12px 6px 2px; border-top: 1px solid var(--faint); background: none }
+.plate footer { display: flex; flex-wrap: wrap; align-items: end; gap: 10px 20px; margin: 0; padding: 12px 6px 2px; border-top: 1px solid var(--faint); background: none }
 footer div { flex: 1 1 280px }
 h2 { margin: 0; font-size: 26px; font-style: italic; font-weight: 400 }
 p { margin: 0; color: var(--pale) }

@@ -75,11 +75,15 @@ fn guidance(is_all_pinned: Bool) -> Text {
     "Everything has a pin. Check each tag."
   } else if dated.size == 0 {
     "Caddis larvae have built this summer's lost jewelry into their cases, one ring a night. "
-      + "Unroll a case, and slide it until its white flood grit lies under the storm's."
+      + "To learn who lost what, unroll them. Then slide each band of white flood grit "
+      + "under the storm's."
   } else if office.evidence.marks.any(
     mark => mark.content is :band(_) and not dated.has(mark.case)
   ) {
     "A matched case lights up. The same band in two cases is the same night, so line up the rest."
+  } else if dated.size < office.evidence.cases.size {
+    "One case has no band, and won't light up. Place it by its Monday lint and its fragments, "
+      + "which are used on the night that they fall or the next two. Then trace each find."
   } else {
     "Now trace each find. It fell upstream of all its fragments, and they were used that night "
       + "or in the next two. The letters have the rest."

@@ -27,7 +27,7 @@ pub view Lane(case: Int) {
         <rect
           class="handle rolled"
           y={-@height / 2.0}
-          width="300"
+          width="340"
           height={@height}
           rx="6"
           role="button"

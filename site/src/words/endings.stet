@@ -37,7 +37,7 @@ pub fn ending_of(writer: Writer, thing: Str) -> Ending {
       if_sunk: "It is never found in anyone's box. You mention that your office needs a clerk, and she starts on Monday.",
     }
     :doctor => Ending {
-      thanks: "A remarkable reconstruction. I have lost patients in fewer pieces.",
+      thanks: "A remarkable reconstruction. I have sent patients home with fewer parts.",
       confession: "The bicycle is innocent. The Harker boy's mother pressed that {thing} on me for sitting up five nights with him, and on the sixth I went home to sleep. She would not take it back. I could hear it in the drawer.",
       if_posted: "He calls on Mrs. Harker to try once more. She tells him that it was for the five nights. He keeps it on his desk.",
       if_sunk: "You tell him that it now houses some young caddis, all doing well. He asks if he might look in on them, and sleeps a little better.",
