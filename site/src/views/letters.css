@@ -14,6 +14,7 @@ h2 small { color: var(--pale); font-size: 14px; font-style: italic; font-weight:
 
 summary { margin: 0; padding: 8px 0; line-height: 1.25; cursor: pointer }
 .gist { display: block; color: var(--pencil); font-size: 14px; font-style: italic; font-weight: 400 }
+.attached { display: flex; align-items: center; gap: 6px; margin-top: 4px; font-size: 14px; font-weight: 400 }
 p { margin: 0; padding-top: 8px; border-top: 1px solid #0002; line-height: 1.4 }
 mark { padding: 0; background: none; color: var(--blue); font-weight: 700 }
 .doubted .day { color: var(--wax); text-decoration: line-through }

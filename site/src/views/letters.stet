@@ -1,7 +1,10 @@
 import ../office
 import ../rules/memories { Letter }
+import ../rules/pieces { Piece }
+import ../words/names { capitalized, date_name }
 import ../words/phrases { day_phrase, look_phrase, place_phrase }
 import ../words/voices { voice_of }
+import ./materials { Swatch }
 
 pub view Letters() {
   <section class="letters" aria-label="Letters">
@@ -24,6 +27,9 @@ view Folded(letter: Letter, owner: Int, is_open: Bool) {
       <span>
         <b>{voice.name}</b>
         <span class="gist">"{look} · {place} · " <span class="day">{day}</span></span>
+        for piece in office.evidence.finds if office.desk.pin_on(:owner(piece)) == owner {
+          <Attached piece={piece}/>
+        }
       </span>
     </summary>
     <p>
@@ -45,4 +51,13 @@ view Folded(letter: Letter, owner: Int, is_open: Bool) {
       </button>
     </footer>
   </details>
+}
+
+// A find that's pinned to this letter's writer, with its evening to compare with theirs.
+view Attached(piece: Piece) {
+  evening = office.desk.pin_on(:evening(piece)).map(pinned => ", {date_name(pinned)}") else ""
+
+  <span class="attached">
+    <Swatch content={:fragment(piece)}/>"{capitalized(piece.fragments)}{evening}"
+  </span>
 }

@@ -21,3 +21,20 @@ test "a doubt can be taken back" {
   tab.click("Doubt the day that Widow Ashby gives")
   expect tab.count(css(".doubted")) == 0
 }
+
+test "a find is attached to the letter of whoever it's pinned to" {
+  tab = open_tab("/")
+  tab.click("Widow Ashby")
+  expect tab.texts(css(".letter:first-of-type .attached")) == ["Seed pearls"]
+  tab.click("Dr. Quill")
+  tab.click("Friday 5 July")
+  expect tab.texts(css(".letter:last-of-type .attached")) == ["Seed pearls, Friday 5 July"]
+  expect tab.count(css(".attached")) == 1
+}
+
+test "a letter that's been unfolded stays so while the player works" {
+  tab = open_tab("/")
+  tab.click(css(".letter:last-of-type summary"))
+  tab.click("Dr. Quill")
+  expect tab.is_visible("In haste, J. Quill, M.D.")
+}
