@@ -54,7 +54,9 @@ view Calendar() {
     }
     // Later there may be no room for this, and the key has every band's name.
     if office.dating.nights.size == 1 {
-      <text class="note" x={@sheet.left_of(office.evidence.storm + 1) + 8.0} y="24">"← The storm"</text>
+      <text class="note" x={@sheet.left_of(office.evidence.storm + 1) + 8.0} y="24">
+        "← The storm"
+      </text>
     }
     for night in 0..office.evidence.evenings {
       <text class="weekday" x={@sheet.middle_of(night)} y="48">{weekday_of(night).title[..2]}</text>

@@ -14,7 +14,7 @@ pub view Patch(content: Content?, width: F64, height: F64, seed: Int = 0) {
 }
 
 pub view Fragment(piece: Piece) {
-  <path class="fragment {piece.color.name}" d={fragment_outline(piece)}/>
+  <path class="fragment {piece.name} {piece.color.name}" d={fragment_outline(piece)}/>
 }
 
 // A small sample, to stand beside its name.
