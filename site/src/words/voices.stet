@@ -2,13 +2,21 @@
 // them.
 import ../rules/memories { Writer }
 
-pub data Voice { name: Str, to_look: Str, to_place: Str, to_day: Str, closing: Str, signature: Str }
+pub data Voice {
+  name: Text,
+  to_look: Text,
+  to_place: Text,
+  to_day: Text,
+  closing: Text,
+  signature: Text,
+}
 
 pub fn voice_of(writer: Writer) -> Voice {
   match writer {
     :widow => Voice {
       name: "Widow Ashby",
-      to_look: "My late husband gave me so many things that I cannot say which has gone, but I recall",
+      to_look: "My late husband gave me so many things that I cannot say which has gone, but I "
+        + "recall",
       to_place: "going down through the water. I had stopped for breath on",
       to_day: "where we used to walk. This was",
       closing: "One has little else to do but keep count of the days.",
