@@ -24,7 +24,8 @@ pub type Mystery {
       every question in @evidence.questions() { other.answer(question) == @truth.answer(question) }
     }
   }
-  // No step is a guess, and between them the steps answer every question.
+  // No step is a guess or a mistake, and between them the steps answer every question.
+  claim is_chain(@evidence, @steps)
   claim every step in @steps { step.is_safe(@evidence) }
   claim every question in @evidence.questions() {
     any step in @steps { step.reason.question() == question and step.left.size == 1 }
@@ -34,6 +35,24 @@ pub type Mystery {
 pub spec fn Step.is_safe(self, evidence: Evidence) -> Bool {
   every story: Story {
     if story.fits(evidence) { @left.has(story.answer(@reason.question())) }
+  }
+}
+
+// Whether each step applies its reason to just what the steps before it have established.
+pub spec fn is_chain(evidence: Evidence, steps: [Step]) -> Bool {
+  (every step in steps { step.left == step.reason.leaves(evidence, step.before) })
+    and every position in 0..steps.size {
+      is_known_after(evidence, steps[..position], steps[position].before)
+    }
+}
+
+pub spec fn is_known_after(evidence: Evidence, steps: [Step], known: Options) -> Bool {
+  every question, answers in known.left {
+    match steps.last() {
+      none => answers == evidence.answers(question)
+      some(last) if last.reason.question() == question => answers == last.left
+      some(last) => last.before.left.get(question) == answers
+    }
   }
 }
 
@@ -48,6 +67,7 @@ pub fn certify(take evidence: Evidence, take truth: Story, reasons: [Reason]) ->
 }
 
 fn follow(evidence: Evidence, reasons: [Reason]) -> List<Step> {
+  claim is_chain(evidence, result)
   claim every step in result { step.is_safe(evidence) }
 
   var known = Options.at_first(evidence), steps = List<Step>()
@@ -56,6 +76,7 @@ fn follow(evidence: Evidence, reasons: [Reason]) -> List<Step> {
       if story.fits(evidence) { known.admit(story) }
     }
 
+    invariant is_chain(evidence, steps) and is_known_after(evidence, steps, known)
     invariant every step in steps { step.is_safe(evidence) }
 
     question = reason.question()

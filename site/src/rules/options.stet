@@ -6,6 +6,7 @@ import ./story { Story }
 pub data Options { left: Map<Question, List<Int>> }
 
 pub fn Options.at_first(evidence: Evidence) -> Options {
+  claim every question, answers in result.left { answers == evidence.answers(question) }
   claim every story: Story {
     if story.fits(evidence) { result.admit(story) }
   }
