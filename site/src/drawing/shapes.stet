@@ -93,7 +93,8 @@ fn disc(radius: F64) -> List<Text> {
 }
 
 fn dome(radius: F64) -> List<Text> {
-  outline = "M{-radius} 0A{radius} {radius * 0.55} 0 0 1 {radius} 0A{radius} {radius * tilt} 0 0 1 {-radius} 0Z"
+  outline = "M{-radius} 0A{radius} {radius * 0.55} 0 0 1 {radius} 0"
+    + "A{radius} {radius * tilt} 0 0 1 {-radius} 0Z"
   top = origin.moved(0.0, -radius * 0.2)
   petals = top.circle_of(8, radius * 0.3, radius * 0.12)
     .map(center => ellipse(center, radius * 0.18, radius * 0.07))
@@ -138,7 +139,8 @@ fn gem(center: Point, size: F64) -> List<Text> {
 
 fn drop(radius: F64) -> Text {
   (top, belly) = (-1.5 * radius, 0.5 * radius)
-  "M0 {top}Q{radius} {-belly / 2.0} {radius} {belly}A{radius} {radius} 0 0 1 {-radius} {belly}Q{-radius} {-belly / 2.0} 0 {top}Z"
+  "M0 {top}Q{radius} {-belly / 2.0} {radius} {belly}"
+    + "A{radius} {radius} 0 0 1 {-radius} {belly}Q{-radius} {-belly / 2.0} 0 {top}Z"
 }
 
 fn comb(length: F64) -> List<Text> {

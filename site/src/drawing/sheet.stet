@@ -1,7 +1,7 @@
 // Where things go on the blueprint. The river runs down the page and the summer runs across it, so
 // a fragment is always below and to the right of its fall.
 import ../rules/evidence { Evidence }
-import ./paths { Point, line }
+import ./paths { Point }
 
 pub const sheet_width = 1080.0
 pub const calendar_left = 208.0

@@ -1,7 +1,7 @@
 // The kinds of reasoning that a player needs. Each rules out some answers to one question, and none
 // involves trying an answer to see where it leads.
 import ./calendar { weekday_of }
-import ./evidence { Evidence, Mark, Question }
+import ./evidence { Evidence, Question }
 import ./memories { Band, Day }
 import ./options { Options }
 import ./pieces { Piece }

@@ -13,6 +13,7 @@ pub view Chooser(on.close) {
 
   <dialog.Dialog aria-label="Other waters" on.close={on.close()}>
     <h2>"Other waters"</h2>
+    <p>"Your work on each is kept in this browser."</p>
     <form on.submit={go()}>
       <div class="waters" role="group" aria-label="Size">
         for choice in Water.all {
@@ -35,7 +36,7 @@ pub view Chooser(on.close) {
         "Number"
         <input inputmode="numeric" value={edit @number}/>
         <small>
-          "From 1 to {last_number}. A friend who picks the same one gets the same mystery. " "Your work on each is kept in this browser."
+          "From 1 to {last_number}. A friend who picks the same one gets the same mystery."
         </small>
       </label>
       <footer>

@@ -9,7 +9,7 @@ pub view FieldGuide(on.close) {
     <ul>
       <Rule sample={:band(:grit)} title="A case is a diary.">
         "A larva stays just below one bridge, and adds a ring at the front each night. Drag its "
-        "case along the calendar, or use the arrow keys."
+        "case, or use the arrow keys. Nothing happened outside the calendar."
       </Rule>
       <Rule sample={:band(:weed)} title="The same band is the same night.">
         "Each kind of band came down only once. The storm's is dated, so start there."
@@ -26,7 +26,7 @@ pub view FieldGuide(on.close) {
         "good deal, so plain sand proves nothing."
       </Rule>
       <Rule sample={:fragment(:gold)} title="One letter gets the day wrong.">
-        "Each writer lost one thing, on an evening in the calendar. One of them threw it, and "
+        "Each writer lost one thing. One of them threw it, and "
         "lies about the day. Everything else in bold is true."
       </Rule>
     </ul>

@@ -11,13 +11,31 @@
   outline-offset: -8px;
 }
 
-.plate footer { display: flex; flex-wrap: wrap; align-items: end; gap: 10px 20px; margin: 0; padding: 12px 6px 2px; border-top: 1px solid var(--faint); background: none }
+.plate footer {
+  display: flex;
+  flex-wrap: wrap;
+  align-items: end;
+  gap: 10px 20px;
+  margin: 0;
+  padding: 12px 6px 2px;
+  border-top: 1px solid var(--faint);
+  background: none;
+}
+
 footer div { flex: 1 1 280px }
 h2 { margin: 0; font-size: 26px; font-style: italic; font-weight: 400 }
 p { margin: 0; color: var(--pale) }
 
 .exploded { display: block; width: 100% }
-.miniature { flex: none; width: var(--miniature, 140px); border-radius: 3px; background: var(--blue); stroke-width: 1.8 }
+
+.miniature {
+  flex: none;
+  width: var(--miniature, 140px);
+  border-radius: 3px;
+  background: var(--blue);
+  stroke-width: 1.8;
+}
+
 text { fill: var(--chalk); font-size: 16px; font-style: italic }
 .caption { font-size: 14px; text-anchor: middle }
 .axis { stroke: var(--faint); stroke-dasharray: 16 4 2 4 }

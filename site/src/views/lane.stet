@@ -49,6 +49,7 @@ view Slider(case: Int, start: Int, takes_focus: Bool) {
   var drag: Drag? = none
   live latest = office.evidence.answer_count(:start(case)) - 1
   live rings = office.evidence.cases[case].rings
+  live match_note = if office.dating.cases.has(case) { ", matched" } else { "" }
   live position = (F64(start) + (@drag?.nights else 0.0)).clamp(0.0, F64(@latest))
 
   fn slide_to(night: Int) {
@@ -105,7 +106,7 @@ view Slider(case: Int, start: Int, takes_focus: Bool) {
       aria-valuemin="0"
       aria-valuemax={@latest}
       aria-valuenow={start}
-      aria-valuetext="Begins on {date_name(start)}{if office.dating.cases.has(case) { ", matched" } else { "" }}"
+      aria-valuetext="Begins on {date_name(start)}{@match_note}"
       on.pointerdown={grab(event)}
       on.pointermove={follow(event)}
       on.pointerup={let_go(event)}

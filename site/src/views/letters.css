@@ -13,11 +13,36 @@ h2 small { color: var(--pale); font-size: 14px; font-style: italic; font-weight:
 }
 
 summary { margin: 0; padding: 8px 0; line-height: 1.25; cursor: pointer }
-.gist { display: block; color: var(--pencil); font-size: 14px; font-style: italic; font-weight: 400 }
-.attached { display: flex; align-items: center; gap: 6px; margin-top: 4px; font-size: 14px; font-weight: 400 }
+
+.gist {
+  display: block;
+  color: var(--pencil);
+  font-size: 14px;
+  font-style: italic;
+  font-weight: 400;
+}
+
+.attached {
+  display: flex;
+  align-items: center;
+  gap: 6px;
+  margin-top: 4px;
+  font-size: 14px;
+  font-weight: 400;
+}
+
 p { margin: 0; padding-top: 8px; border-top: 1px solid #0002; line-height: 1.4 }
 mark { padding: 0; background: none; color: var(--blue); font-weight: 700 }
 .doubted .day { color: var(--wax); text-decoration: line-through }
-footer { display: flex; align-items: center; justify-content: space-between; gap: 8px; margin: 0; padding: 8px 0 12px }
+
+footer {
+  display: flex;
+  align-items: center;
+  justify-content: space-between;
+  gap: 8px;
+  margin: 0;
+  padding: 8px 0 12px;
+}
+
 footer i { font-size: 15px; line-height: 1.2 }
 footer button { flex: none }

@@ -1,7 +1,7 @@
 // Puts a step of the reasoning into words.
 import ../rules/evidence { Evidence, Question }
 import ../rules/inference { Reason, could_own }
-import ../rules/memories { Band, Day }
+import ../rules/memories { Band }
 import ../rules/mystery { Step }
 import ../rules/pieces { Piece }
 import ./names { answer_name, bridge_name, capitalized, case_name, date_name, listed, owner_name }
@@ -48,7 +48,9 @@ fn grounds(evidence: Evidence, step: Step) -> Text {
     :almanac => "The storm is marked on the calendar."
     :dated_case(case, band) => "Case {case_name(case)} is dated, and has a band of {band.stuff}."
     :shared_band(case, band) => band_grounds(evidence, step, case, band)
-    :wash_day(case, piece) => "{fell_on(evidence, step, piece)} Case {case_name(case)} has some, and also lint, which comes on Mondays. Only one Monday lets the larva use them while they lay loose."
+    :wash_day(case, piece) => "{fell_on(evidence, step, piece)} Case {case_name(case)} has some, "
+      + "and also lint, which comes on Mondays. "
+      + "Only one Monday lets the larva use them while they lay loose."
     :fragment_nights(piece) => night_grounds(evidence, step, piece)
     :fragment_reaches(piece) => reach_grounds(evidence, piece)
     :looks(piece) => "The {piece.fragments} are {piece.color.name} {piece.form.name}. But "
@@ -64,11 +66,14 @@ fn grounds(evidence: Evidence, step: Step) -> Text {
       "Everybody lost one thing, and no other find can belong to {owner_name(evidence, owner)}."
     :letter_place(piece) => {
       owner = owner_of(step, piece)
-      "The {piece.fragments} fell from {known(evidence, step, :bridge(piece))}. Their owner, {owner_name(evidence, owner)}, was on {place_phrase(evidence.letters[owner].place)}."
+      "The {piece.fragments} fell from {known(evidence, step, :bridge(piece))}. "
+        + "Their owner, {owner_name(evidence, owner)}, "
+        + "was on {place_phrase(evidence.letters[owner].place)}."
     }
     :letter_day(piece) => {
       owner = owner_of(step, piece)
-      "{only_liar(evidence, step)} {fell_on(evidence, step, piece)} Their owner, {owner_name(evidence, owner)}, {gives_day(evidence, step, owner)}."
+      "{only_liar(evidence, step)} {fell_on(evidence, step, piece)} "
+        + "Their owner, {owner_name(evidence, owner)}, {gives_day(evidence, step, owner)}."
     }
     :caught_out(owner) => lie_grounds(evidence, step, owner)
   }
@@ -77,7 +82,8 @@ fn grounds(evidence: Evidence, step: Step) -> Text {
 fn band_grounds(evidence: Evidence, step: Step, case: Int, band: Band) -> Text {
   ring = evidence.ring_with(case, :band(band)) else panic("the step is about this band")
   night = known(evidence, step, :night(band))
-  "{capitalized(band.stuff)} came down only on {night}, and it's in ring {ring + 1} of case {case_name(case)}."
+  "{capitalized(band.stuff)} came down only on {night}, "
+    + "and it's in ring {ring + 1} of case {case_name(case)}."
 }
 
 fn night_grounds(evidence: Evidence, step: Step, piece: Piece) -> Text {
@@ -87,7 +93,8 @@ fn night_grounds(evidence: Evidence, step: Step, piece: Piece) -> Text {
     .sorted()
   (first, last) = (date_name(nights[0]), date_name(nights[nights.size - 1]))
   used = if first == last { "only on {first}" } else { "first on {first} and last on {last}" }
-  "The dated cases use the {piece.fragments} {used}. A fragment is used on the night that it falls, or one of the next two."
+  "The dated cases use the {piece.fragments} {used}. "
+    + "A fragment is used on the night that it falls, or one of the next two."
 }
 
 fn reach_grounds(evidence: Evidence, piece: Piece) -> Text {
@@ -97,7 +104,8 @@ fn reach_grounds(evidence: Evidence, piece: Piece) -> Text {
     else panic("every find has a fragment")
   reach = evidence.cases[mark.case].reach
   mill = if evidence.river.is_above_mill(reach) { "" } else { ", and none gets past the mill pond" }
-  "Case {case_name(mark.case)} has the {piece.fragments}, and is from just below {bridge_name(evidence, reach)}. Fragments only travel downstream{mill}."
+  "Case {case_name(mark.case)} has the {piece.fragments}, and is from just below "
+    + "{bridge_name(evidence, reach)}. Fragments only travel downstream{mill}."
 }
 
 fn lie_grounds(evidence: Evidence, step: Step, owner: Int) -> Text {

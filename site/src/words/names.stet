@@ -59,7 +59,8 @@ pub fn rings_described(evidence: Evidence, case: Int) -> Text {
   marks = evidence.marks
     .filter(mark => mark.case == case)
     .map(mark => "{content_name(mark.content)} in ring {mark.ring + 1}")
-  "From just below {bridge_name(evidence, found.reach)}, {side} the mill. It has {found.rings} rings, with {marks.join(", ")}."
+  "From just below {bridge_name(evidence, found.reach)}, {side} the mill. "
+    + "It has {found.rings} rings, with {marks.join(", ")}."
 }
 
 expect listed(["a"], "or") == "a" and listed(["a", "b", "c"], "or") == "a, b or c"

@@ -1,5 +1,5 @@
 // Memories in words. Letters and hints both use these, so they always agree.
-import ../rules/memories { Date, Day, Look, Place, Timing }
+import ../rules/memories { Day, Look, Place, Timing }
 
 pub fn look_phrase(look: Look) -> Text {
   match look {
