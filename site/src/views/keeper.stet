@@ -4,67 +4,57 @@ import ../office
 import ../rules/hints { next_hint, pencil_in }
 import ../words/advice { explanation, nudge }
 
+table Stage | button: Str {
+  unasked   | "Give me a hint"
+  nudged    | "Spell it out"
+  explained | "Mark it for me"
+}
+
+data Hint { position: Int, stage: Stage }
+
 pub view Keeper() {
-  // These are positions of steps, so a hint goes away by itself once the player has acted on it.
-  var asked: Int? = none
-  var explained: Int? = none
+  var latest: Hint? = none
   live next = next_hint(office.game)
 
-  fn ask(position: Int) {
-    @asked = position
-    office.play(game => game.note_hint(position))
-    show_tag(position)
+  // A hint goes away by itself once the player has acted on it, since another step is then next.
+  live stage = if @latest is some(hint) and hint.position == @next {
+    hint.stage
+  } else {
+    Stage.unasked
   }
 
-  fn accept(position: Int) {
+  fn advance(position: Int) {
     step = copy office.game.mystery.steps[position]
-    office.play(game => pencil_in(edit game, step))
-    show_tag(position)
+    if step.reason.question() is :owner(piece) | :bridge(piece) | :evening(piece) {
+      office.select(piece)
+    }
+
+    match @stage {
+      :unasked => {
+        @latest = Hint { position, stage: :nudged }
+        office.play(game => game.note_hint(position))
+      }
+      :nudged => @latest = Hint { position, stage: :explained }
+      :explained => office.play(game => pencil_in(edit game, step))
+    }
   }
 
   <section class="keeper" aria-label="The keeper's advice">
-    <p aria-live="polite" class.hint={@asked is not none and @asked == @next}>
-      if @next is some(position) and @asked == position {
-        step = office.game.mystery.steps[position]
-        if @explained == position {
-          {explanation(office.evidence, step)}
-        } else {
-          {nudge(step.reason)}
-        }
-      } else {
-        {guidance(@next is none)}
+    <p aria-live="polite" class.hint={@stage != :unasked}>
+      steps = office.game.mystery.steps
+      match (@stage, @next) {
+        (:nudged, some(position)) => "{nudge(steps[position].reason)}"
+        (:explained, some(position)) => "{explanation(office.evidence, steps[position])}"
+        else => "{guidance(@next is none)}"
       }
     </p>
     // One button goes through the stages, so that it keeps the focus.
     if @next is some(position) {
-      <button
-        class="small"
-        on.click={
-          if @asked != position {
-            ask(position)
-          } else if @explained != position {
-            @explained = position
-          } else {
-            accept(position)
-          }
-        }
-      >
-        <Icon name={icons.lightbulb}/>
-        if @asked != position {
-          "Give me a hint"
-        } else if @explained != position {
-          "Spell it out"
-        } else {
-          "Mark it for me"
-        }
+      <button class="small" on.click={advance(position)}>
+        <Icon name={icons.lightbulb}/>{@stage.button}
       </button>
     }
   </section>
-}
-
-fn show_tag(position: Int) {
-  question = office.game.mystery.steps[position].reason.question()
-  if question is :owner(piece) | :bridge(piece) | :evening(piece) { office.select(piece) }
 }
 
 fn guidance(is_all_pinned: Bool) -> Text {
