@@ -48,6 +48,12 @@ text { fill: var(--chalk); font-size: 16px; font-style: italic }
 .found.red { fill: var(--jewel-red) }
 .found.yellow { fill: var(--jewel-yellow) }
 
+/* A phone has room only for the exploded part of the drawing. */
+@media (max-width: 520px) {
+  .worn { display: none }
+  .exploded { width: 136%; max-width: none; margin-left: -36% }
+}
+
 @media (prefers-reduced-motion: no-preference) {
   .moving { animation: explode 1100ms 400ms cubic-bezier(0.5, 0, 0.1, 1) backwards }
   .callout { animation: appear 500ms 1200ms backwards }

@@ -28,8 +28,8 @@ pub view Exploded(piece: Piece) {
     role="img"
     aria-label="An exploded view: {parts.map(part => part.label).join("; ")}"
   >
-    <g transform="translate(-232 0) scale(0.72)"><Assembled piece={piece}/></g>
-    <text class="caption" x="-232" y="125">"As it was worn"</text>
+    <g class="worn" transform="translate(-232 0) scale(0.72)"><Assembled piece={piece}/></g>
+    <text class="caption worn" x="-232" y="125">"As it was worn"</text>
     <path class="axis" d="M0-222V222"/>
     for index, part in reverse parts key index {
       <g transform="translate(0 {middles[index]})">
