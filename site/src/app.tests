@@ -9,6 +9,14 @@ test "the first brook has three bridges, and only the storm is dated" {
   expect tab.count(css(".dated-night")) == 1
 }
 
+test "the field guide gives six rules, and closes again" {
+  tab = open_tab("/")
+  tab.click("How to read a case")
+  expect tab.count(css(".field-guide li")) == 6
+  tab.click("Back to the river")
+  expect tab.count(css(".field-guide")) == 0
+}
+
 test "each site keeps its own work, and a hint doesn't follow to another" {
   tab = open_tab("/")
   tab.click("Unroll case B")

@@ -25,6 +25,10 @@ test "the first brook's bridges, cases and mill are drawn in their order down th
   }
 }
 
+test "a lamp is drawn on just the lamplit bridges" {
+  expect open_tab("/").texts(css(".crossing:has(.lamp) .name")) == ["Market", "Tanners'"]
+}
+
 test "a dated case's rings are drawn under their days, and described for a screen reader" {
   tab = open_tab("/")
   tab.click("Unroll case C")
