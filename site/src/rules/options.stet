@@ -12,13 +12,7 @@ pub fn Options.at_first(evidence: Evidence) -> Options {
   }
 
   var left = Map<Question, List<Int>>()
-  for question in evidence.questions() {
-    invariant every asked, answers in left {
-      evidence.questions().has(asked) and answers == evidence.answers(asked)
-    }
-
-    left[question] = evidence.answers(question)
-  }
+  for question in evidence.questions() { left[question] = evidence.answers(question) }
 
   Options { left }
 }
