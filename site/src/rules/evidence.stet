@@ -56,7 +56,16 @@ pub fn Evidence.questions(self) -> List<Question> {
 
   starts = numbers_below(@cases.size).map(case => Question.start(case))
   nights = @bands.map(band => Question.night(band))
-  starts + nights + @finds.flat_map(tag_questions) + [Question.liar]
+  tags = @finds.flat_map(tag_questions)
+
+  // Without these steps, the proof takes a long search.
+  prove every case in 0..@cases.size { starts[case] == :start(case) }
+  prove every band in @bands { nights.has(:night(band)) }
+  prove every piece in @finds {
+    every question in tag_questions(piece) { tags.has(question) }
+  }
+
+  starts + nights + tags + [Question.liar]
 }
 
 // A question's answers run from 0 up to this number, but don't include it.
