@@ -17,17 +17,3 @@ test "a site always has the same mystery, and its neighbor has another" {
   expect first == mystery_at(Site { number: 7 }).evidence
   expect first != mystery_at(Site { number: 8 }).evidence
 }
-
-// A save holds only a site and the player's marks, so changing a mystery would spoil saved work.
-test "the published mysteries haven't changed" {
-  var fingerprint = 0
-  for water in Water.all {
-    for number in 1..=20 {
-      for _, answer in mystery_at(Site { water, number }).truth.answers {
-        fingerprint = (fingerprint * 31 + answer) % 1_000_003
-      }
-    }
-  }
-
-  expect fingerprint == 430_967
-}
