@@ -31,3 +31,20 @@ pub fn Desk.is_struck(self, question: Question, answer: Int) -> Bool {
 pub fn Desk.has_confirmed(self, questions: [Question]) -> Bool {
   questions.all(question => @confirmed.has(question))
 }
+
+// Whether every other question has just the pin and the crossings-out that it had before.
+pub spec fn Desk.keeps_other_marks(self, before: Desk, question: Question) -> Bool {
+  (every other: Question { other == question or @pin_on(other) == before.pin_on(other) })
+    and every choice: Choice {
+      choice.question == question or @struck.has(choice) == before.struck.has(choice)
+    }
+}
+
+// Whether nothing has changed but this question's pin, and the crossing-out of this one answer.
+pub spec fn Desk.differs_only_at(self, before: Desk, question: Question, answer: Int) -> Bool {
+  @keeps_other_marks(before, question)
+    and (every choice: Choice {
+      choice.answer == answer or @struck.has(choice) == before.struck.has(choice)
+    })
+    and identical(self, Desk { ..before, pins: @pins, struck: @struck })
+}

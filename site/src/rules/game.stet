@@ -12,9 +12,21 @@ pub type Game { pub readonly mystery: Frozen<Mystery>, pub readonly desk: Desk }
   claim every question, answer in @desk.pins { @mystery.evidence.offers(question, answer) }
   // The last decision waits until everything else is known.
   claim @desk.fate is none or @desk.has_confirmed(@mystery.evidence.verdicts())
+  // This covers moves that are added later, too.
+  claim every method { keeps_progress(old self, self) }
+
+// Whether it's the same mystery, what was confirmed still is, and the last decision stands.
+spec fn keeps_progress(before: Game, after: Game) -> Bool {
+  identical(after.mystery, before.mystery)
+    and (every question in before.desk.confirmed { after.desk.confirmed.has(question) })
+    and (before.desk.fate is none or after.desk.fate == before.desk.fate)
+}
 
 // Starts afresh if the desk couldn't have come from playing this mystery.
 pub fn Game.new(take mystery: Frozen<Mystery>, take desk: Desk) -> Game {
+  claim identical(result.mystery, mystery)
+  claim identical(result.desk, desk) or result.desk == Desk {}
+
   is_genuine = desk.confirmed.all(
     question => desk.pin_on(question) == mystery.truth.answer(question)
   )
@@ -23,26 +35,62 @@ pub fn Game.new(take mystery: Frozen<Mystery>, take desk: Desk) -> Game {
   Game { mystery, desk: if is_genuine { desk } else { Desk {} } }
 }
 
+// The page makes its Game anew from the saved desk after every move. That never loses any work.
+pub proof fn resumes_any_game(game: Game) { claim identical(Game(game.mystery, game.desk), game) }
+
 pub fn Game.is_right(self, question: Question) -> Bool {
   @desk.pin_on(question) == @mystery.truth.answer(question)
 }
 
 fn Game.can_mark(self, question: Question, answer: Int) -> Bool {
+  // A player can always give the right answer, and can't touch one that's been confirmed.
+  claim if @desk.confirmed.has(question) {
+    not result
+  } else if @mystery.evidence.asks(question) and answer == @mystery.truth.answer(question) {
+    result
+  }
+
   @mystery.evidence.offers(question, answer) and not @desk.confirmed.has(question)
 }
 
 pub fn Game.pin(edit self, question: Question, answer: Int) {
+  claim @desk.differs_only_at(old @desk, question, answer)
+  claim if old @can_mark(question, answer) {
+    @desk.pin_on(question) == answer and not @desk.is_struck(question, answer)
+  } else {
+    identical(self, old self)
+  }
+
   if not @can_mark(question, answer) { return }
   @desk.pins[question] = answer
   @desk.struck.retain(other => other != Choice { question, answer })
 }
 
 pub fn Game.toggle_pin(edit self, question: Question, answer: Int) {
+  claim @desk.differs_only_at(old @desk, question, answer)
+  claim if not old @can_mark(question, answer) {
+    identical(self, old self)
+  } else if (old @desk).pin_on(question) == answer {
+    @desk.pin_on(question) is none and @desk.struck == old @desk.struck
+  } else {
+    @desk.pin_on(question) == answer and not @desk.is_struck(question, answer)
+  }
+
   if @desk.pin_on(question) != answer { return @pin(question, answer) }
   if @can_mark(question, answer) { _ = @desk.pins.swap_remove(question) }
 }
 
 pub fn Game.toggle_strike(edit self, question: Question, answer: Int) {
+  spec was_struck = (old @desk).is_struck(question, answer)
+  spec pinned = (old @desk).pin_on(question)
+  claim @desk.differs_only_at(old @desk, question, answer)
+  claim if old @can_mark(question, answer) {
+    @desk.is_struck(question, answer) != was_struck
+      and @desk.pin_on(question) == if pinned == answer and not was_struck { none } else { pinned }
+  } else {
+    identical(self, old self)
+  }
+
   if not @can_mark(question, answer) { return }
   choice = Choice { question, answer }
   if @desk.struck.has(choice) { return @desk.struck.retain(other => other != choice) }
@@ -57,6 +105,12 @@ pub fn Game.check(edit self, questions: [Question]) -> Bool {
   }
 
   claim if result { @desk.has_confirmed(questions) } else { @desk.confirmed == old @desk.confirmed }
+  claim every question in @desk.confirmed {
+    questions.has(question) or (old @desk).confirmed.has(question)
+  }
+
+  claim @desk.misses == old @desk.misses + if result { 0 } else { 1 }
+  claim identical(@desk, Desk { ..old @desk, confirmed: @desk.confirmed, misses: @desk.misses })
 
   if not questions.all(question => @is_right(question)) {
     @desk.misses += 1
@@ -69,16 +123,32 @@ pub fn Game.check(edit self, questions: [Question]) -> Bool {
 
 // Checks who the liar is, and leaves no doubt on someone who's been cleared.
 pub fn Game.accuse(edit self, owner: Int) {
+  claim @desk.keeps_other_marks(old @desk, :liar)
+  claim if old @can_mark(:liar, owner) {
+    if owner == @mystery.truth.answer(:liar) {
+      @desk.confirmed.has(:liar)
+    } else {
+      not @desk.confirmed.has(:liar) and @desk.pin_on(:liar) is none
+    }
+  }
+
   @pin(:liar, owner)
   if not @check([:liar]) { @toggle_pin(:liar, owner) }
 }
 
 pub fn Game.note_hint(edit self, position: Int) {
+  claim identical(@desk, Desk { ..old @desk, hinted: @desk.hinted })
+
   if not @desk.hinted.has(position) { @desk.hinted.push(position) }
 }
 
 pub fn Game.decide(edit self, fate: Fate) {
   claim if old @desk.fate is not none { @desk.fate == old @desk.fate }
+  claim if old @desk.fate is none and @desk.has_confirmed(@mystery.evidence.verdicts()) {
+    @desk.fate == fate
+  }
+
+  claim identical(@desk, Desk { ..old @desk, fate: @desk.fate })
 
   if @desk.fate is none and @desk.has_confirmed(@mystery.evidence.verdicts()) { @desk.fate = fate }
 }

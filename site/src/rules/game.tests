@@ -1,3 +1,4 @@
+import json
 import ./evidence { tag_questions }
 import ./sample { sample_game, sample_truth }
 
@@ -48,4 +49,40 @@ test "a desk that has been tampered with is cleared" {
   for desk in [off_the_sheet, Desk { confirmed: [:liar] }, Desk { fate: :sunk }] {
     expect sample_game(desk: desk).desk == Desk {}
   }
+}
+
+// Each u8 chooses a question, an answer or a step.
+type Move =
+  | pin(u8, u8)
+  | strike(u8, u8)
+  | check(u8)
+  | solve(u8)
+  | accuse(u8)
+  | hint(u8)
+  | finish(Fate)
+
+test "any game comes back the same from its save" (moves: List<Move>) {
+  var game = sample_game()
+  questions = game.mystery.evidence.questions()
+  for move in moves {
+    match move {
+      :pin(which, answer) => game.toggle_pin(questions[which % questions.size], answer % 10)
+      :strike(which, answer) => game.toggle_strike(questions[which % questions.size], answer % 10)
+      :check(which) => _ = game.check([questions[which % questions.size]])
+      :solve(which) => confirm(edit game, [questions[which % questions.size]])
+      :accuse(owner) => game.accuse(owner % 3)
+      :hint(position) => game.note_hint(position)
+      :finish(fate) => {
+        confirm(edit game, questions)
+        game.decide(fate)
+      }
+    }
+
+    expect sample_game(desk: json.decode<Desk>(json.encode(game.desk))).desk == game.desk
+  }
+}
+
+fn confirm(edit game: Game, questions: [Question]) {
+  pin_rightly(edit game, questions)
+  expect game.check(questions)
 }
