@@ -1,11 +1,13 @@
+import ../making/generator { mystery_at }
+import ../making/waters { Site, Water, last_number }
+import ./crossdating { crossdate }
 import ./sample { sample_game }
 
 test "the first hint matches the flood grit, and comes back if the case is moved" {
   var game = sample_game()
   first = next_hint(game) else panic("there's always a hint")
-  step = copy game.mystery.steps[first]
-  expect step.reason == :shared_band(0, :grit)
-  pencil_in(edit game, step)
+  expect game.mystery.steps[first].reason == :shared_band(0, :grit)
+  pencil_in(edit game, first)
   expect game.desk.pin_on(:start(0)) == 2 and next_hint(game) != first
   game.pin(:start(0), 3)
   expect next_hint(game) == first
@@ -23,9 +25,29 @@ test "hints lead to the solution from any muddle" (marks: List<(u8, u8, Bool)>) 
   while next_hint(game) is some(position) {
     expect position > last
     last = position
-    step = copy game.mystery.steps[position]
-    pencil_in(edit game, step)
+    pencil_in(edit game, position)
   }
 
   expect game.check(game.mystery.evidence.verdicts())
+}
+
+// No hint is given for a band's night, so the claims leave this out.
+test "at every site, the key has each band's date before a hint relies on it" {
+  set_time_limit(5m)
+  water = each(Water.all)
+  for number in 1..=last_number {
+    var game = Game(Frozen.of(mystery_at(Site { water, number })), Desk {})
+    evidence = copy game.mystery.evidence
+    while next_hint(game) is some(position) {
+      key = crossdate(evidence, game.desk).nights
+      for band in evidence.bands {
+        nights = game.mystery.steps[position].before.answers(:night(band))
+        expect nights.size == evidence.evenings or (nights is [night] and key.get(band) == night)
+      }
+
+      pencil_in(edit game, position)
+    }
+
+    expect crossdate(evidence, game.desk).cases.size == water.cases
+  }
 }

@@ -1,5 +1,5 @@
 // The page can only show a Mystery, and only `certify` can make one.
-import ./evidence { Evidence }
+import ./evidence { Evidence, Question }
 import ./inference { Reason }
 import ./options { Options }
 import ./soundness { is_sound }
@@ -30,12 +30,29 @@ pub type Mystery {
   claim every question in @evidence.questions() {
     any step in @steps { step.reason.question() == question and step.left.size == 1 }
   }
+  // No step takes an answer to be wrong unless an earlier one has ruled it out.
+  claim every position, step in @steps { is_earned(@evidence, @steps[..position], step.before) }
+  // A player can mark each answer that a step deals with.
+  claim every step in @steps { step.can_be_marked(@evidence) }
 
 // Whether the answers that it rules out are wrong in every story that fits.
 pub spec fn Step.is_safe(self, evidence: Evidence) -> Bool {
   every story: Story {
     if story.fits(evidence) { @left.has(story.answer(@reason.question())) }
   }
+}
+
+pub spec fn Step.rules_out(self, question: Question, answer: Int) -> Bool {
+  @reason.question() == question
+    and @before.left.get(question) is some(answers)
+    and answers.has(answer)
+    and not @left.has(answer)
+}
+
+pub spec fn Step.can_be_marked(self, evidence: Evidence) -> Bool {
+  question = @reason.question()
+  @before.left.get(question) is some(answers)
+    and every answer in answers { evidence.offers(question, answer) }
 }
 
 // Whether each step applies its reason to just what the steps before it have established.
@@ -56,6 +73,15 @@ pub spec fn is_known_after(evidence: Evidence, steps: [Step], known: Options) ->
   }
 }
 
+// Whether each answer that's no longer open was ruled out by one of these steps.
+pub spec fn is_earned(evidence: Evidence, steps: [Step], known: Options) -> Bool {
+  every question, answers in known.left {
+    every answer in 0..evidence.answer_count(question) {
+      answers.has(answer) or any step in steps { step.rules_out(question, answer) }
+    }
+  }
+}
+
 // Returns none unless the story fits, and these reasons lead to it.
 pub fn certify(take evidence: Evidence, take truth: Story, reasons: [Reason]) -> Mystery? {
   if not truth.fits(evidence) { return none }
@@ -69,6 +95,8 @@ pub fn certify(take evidence: Evidence, take truth: Story, reasons: [Reason]) ->
 fn follow(evidence: Evidence, reasons: [Reason]) -> List<Step> {
   claim is_chain(evidence, result)
   claim every step in result { step.is_safe(evidence) }
+  claim every position, step in result { is_earned(evidence, result[..position], step.before) }
+  claim every step in result { step.can_be_marked(evidence) }
 
   var known = Options.at_first(evidence), steps = List<Step>()
   for reason in reasons {
@@ -78,6 +106,12 @@ fn follow(evidence: Evidence, reasons: [Reason]) -> List<Step> {
 
     invariant is_chain(evidence, steps) and is_known_after(evidence, steps, known)
     invariant every step in steps { step.is_safe(evidence) }
+    invariant every position, step in steps { is_earned(evidence, steps[..position], step.before) }
+    invariant is_earned(evidence, steps, known)
+    invariant every step in steps { step.can_be_marked(evidence) }
+    invariant every asked, answers in known.left {
+      every answer in answers { 0 <= answer < evidence.answer_count(asked) }
+    }
 
     question = reason.question()
     if not evidence.asks(question) or not known.left.has(question) { continue }

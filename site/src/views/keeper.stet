@@ -24,10 +24,8 @@ pub view Keeper() {
   }
 
   fn advance(position: Int) {
-    step = copy office.game.mystery.steps[position]
-    if step.reason.question() is :owner(piece) | :bridge(piece) | :evening(piece) {
-      office.select(piece)
-    }
+    question = office.game.mystery.steps[position].reason.question()
+    if question is :owner(piece) | :bridge(piece) | :evening(piece) { office.select(piece) }
 
     match @stage {
       :unasked => {
@@ -35,7 +33,7 @@ pub view Keeper() {
         office.play(game => game.note_hint(position))
       }
       :nudged => @latest = Hint { position, stage: :explained }
-      :explained => office.play(game => pencil_in(edit game, step))
+      :explained => office.play(game => pencil_in(edit game, position))
     }
   }
 
