@@ -1,6 +1,6 @@
 // A second opinion on every mystery. It shares none of the rules' code: it goes by the words of the
-// letters and the field guide, and counts the solutions by trying them all.
-import ../rules/evidence { Evidence }
+// letters and the field guide, and finds the solutions by trying every answer.
+import ../rules/evidence { Evidence, Question }
 import ../rules/memories { Band }
 import ../rules/pieces { Piece }
 import ../words/names { bridge_details, date_name }
@@ -8,38 +8,50 @@ import ../words/phrases { day_phrase, look_phrase, place_phrase }
 import ./generator { mystery_at }
 import ./waters { Site, Water, last_number }
 
-test "someone who tries everything finds exactly one solution at every site" {
+test "someone who tries everything finds just the solution that each site accepts" {
   set_time_limit(10m)
   water = each(Water.all)
   for number in 1..=last_number {
-    expect count_solutions(mystery_at(Site { water, number }).evidence, []) == 1
+    mystery = mystery_at(Site { water, number })
+    expect solutions(mystery.evidence, []) == [mystery.truth.answers]
   }
 }
 
 test "and finds more than one when a clue is taken away" {
   var evidence = copy mystery_at(Site {}).evidence
   evidence.letters[0].day = :by_calendar(:either(:monday))
-  expect count_solutions(evidence, []) > 1
+  expect solutions(evidence, []).size > 1
 }
 
+type Answers = Map<Question, Size>
+
 // `starts` has the first nights of the cases that have been laid down so far.
-fn count_solutions(evidence: Evidence, starts: List<Int>) -> Int {
-  nights = band_nights(evidence, starts) else return 0
-  var total = 0
+fn solutions(evidence: Evidence, starts: List<Int>) -> List<Answers> {
+  nights = band_nights(evidence, starts) else return []
+  var found = List<Answers>()
   if evidence.cases.get(starts.size) is some(case) {
     for start in 0..=evidence.evenings - case.rings {
-      total += count_solutions(evidence, starts + [start])
+      found.append(solutions(evidence, starts + [start]))
     }
   } else {
     for liar in 0..evidence.letters.size {
-      total += count_owners(evidence, Guess { starts, nights, liar }, [])
+      found.append(hand_out(evidence, Guess { starts, nights, liar }, []))
     }
   }
 
-  total
+  found
 }
 
 data Guess { starts: List<Int>, nights: Map<Band, Int>, liar: Int }
+
+fn Guess.answers(self) -> Answers {
+  var answers = Map<Question, Size>()
+  for case, start in @starts { answers[:start(case)] = start }
+  for band, night in @nights { answers[:night(band)] = night }
+
+  answers[:liar] = @liar
+  answers
+}
 
 fn band_nights(evidence: Evidence, starts: [Int]) -> Map<Band, Int>? {
   var nights = Map<Band, Int>()
@@ -54,52 +66,60 @@ fn band_nights(evidence: Evidence, starts: [Int]) -> Map<Band, Int>? {
 }
 
 // `owners` has the owners of the finds that have been handed out so far.
-fn count_owners(evidence: Evidence, guess: Guess, owners: List<Int>) -> Int {
-  piece = evidence.finds.get(owners.size) else return 1
-  var total = 0
+fn hand_out(evidence: Evidence, guess: Guess, owners: List<Int>) -> List<Answers> {
+  piece = evidence.finds.get(owners.size) else return [guess.answers()]
+  var found = List<Answers>()
   for owner, letter in evidence.letters {
-    look = look_phrase(letter.look)
-    if owners.has(owner)
-        or not (look.ends_with(piece.color.name) or look.ends_with(piece.form.name)) {
-      continue
-    }
+    if owners.has(owner) or not is_look(look_phrase(letter.look), piece) { continue }
+    for (bridge, evening) in falls(evidence, guess, piece, owner) {
+      var rest = hand_out(evidence, guess, owners + [owner])
+      for edit answers in rest {
+        answers[:owner(piece)] = owner
+        answers[:bridge(piece)] = bridge
+        answers[:evening(piece)] = evening
+      }
 
-    falls = count_falls(evidence, guess, piece, owner)
-    if falls > 0 {
-      total += falls * count_owners(evidence, guess, owners + [owner])
+      found.append(rest)
     }
   }
 
-  total
+  found
 }
 
-fn count_falls(evidence: Evidence, guess: Guess, piece: Piece, owner: Int) -> Int {
+// Each bridge and evening from which this owner could have dropped this piece.
+fn falls(evidence: Evidence, guess: Guess, piece: Piece, owner: Int) -> List<(Int, Int)> {
   letter = evidence.letters[owner]
   marks = evidence.marks.filter(mark => mark.content == :fragment(piece))
   reaches = marks.map(mark => evidence.cases[mark.case].reach)
   nights = marks.map(mark => guess.starts[mark.case] + mark.ring)
-  var bridges = 0, evenings = 0
+  var bridges = List<Int>(), evenings = List<Int>()
   for bridge in 0..evidence.river.bridges.size {
     if reaches.any(reach => reach < bridge or bridge < evidence.river.mill <= reach) { continue }
-    if is_place(evidence, place_phrase(letter.place), bridge) { bridges += 1 }
+    if is_place(evidence, place_phrase(letter.place), bridge) { bridges.push(bridge) }
   }
 
   for evening in 0..evidence.evenings {
     if not nights.all(night => night - evening is 0 | 1 | 2) { continue }
-    if is_day(guess, day_phrase(letter.day), evening) != (owner == guess.liar) { evenings += 1 }
+    if is_day(guess.nights, day_phrase(letter.day), evening) != (owner == guess.liar) {
+      evenings.push(evening)
+    }
   }
 
-  bridges * evenings
+  bridges.flat_map(bridge => evenings.map(evening => (bridge, evening)))
 }
 
-fn is_place(evidence: Evidence, words: Str, bridge: Int) -> Bool {
+pub fn is_look(words: Str, piece: Piece) -> Bool {
+  words.ends_with(piece.color.name) or words.ends_with(piece.form.name)
+}
+
+pub fn is_place(evidence: Evidence, words: Str, bridge: Int) -> Bool {
   side = if bridge < evidence.river.mill { "above" } else { "below" }
   details = bridge_details(evidence.river.bridges[bridge])
   words.contains(side) or details.split_text(", ").list().any(detail => words.contains(detail))
 }
 
-fn is_day(guess: Guess, words: Str, evening: Int) -> Bool {
-  for band, night in guess.nights {
+pub fn is_day(nights: Map<Band, Int>, words: Str, evening: Int) -> Bool {
+  for band, night in nights {
     if not words.ends_with(band.event) { continue }
     if words.starts_with("on the day of") { return evening == night }
     days = if words.contains("before") { night - evening } else { evening - night }
