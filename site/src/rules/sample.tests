@@ -20,9 +20,9 @@ pub fn sample_evidence() -> Evidence {
     evenings: 10,
     river: River {
       bridges: [
-        Bridge { name: "High Bridge", build: :stone, has_lamp: true },
-        Bridge { name: "Mill Bridge", build: :timber, has_lamp: true },
-        Bridge { name: "Low Bridge", build: :iron, has_lamp: false },
+        Bridge { name: "High", build: :stone, has_lamp: true },
+        Bridge { name: "Mill", build: :timber, has_lamp: true },
+        Bridge { name: "Low", build: :iron, has_lamp: false },
       ],
       mill: 1,
     },

@@ -1,5 +1,7 @@
 import ../making/generator { mystery_at }
 import ../making/waters { Site, Water, last_number }
+import ../rules/options { Options }
+import ../rules/sample { sample_evidence }
 
 fn explained(reason: Reason) -> Text {
   mystery = mystery_at(Site {})
@@ -39,4 +41,97 @@ test "every step at every site rules something out, and is explained in a short 
       expect explanation(mystery.evidence, step).size < 700
     }
   }
+}
+
+// The nudge and the explanation for a step in the sample, when only these things are known.
+fn hint(reason: Reason, facts: List<(Question, List<Int>)> = []) -> Text {
+  evidence = sample_evidence()
+  var before = Options.at_first(evidence)
+  for (question, answers) in facts { before.left[question] = answers }
+
+  left = reason.leaves(evidence, before)
+  "{nudge(reason)} | {explanation(evidence, Step { reason, before, left })}"
+}
+
+test "the hints that date a band or a case" {
+  expect hint(:almanac)
+    == "Read the nights of the bands off the calendar. | "
+      + "The storm is marked on the calendar. So the storm was on Friday 5 July."
+  expect hint(:dated_case(1, :weed), facts: [(:start(1), [1])])
+    == "Read the nights of the bands off the calendar. | "
+      + "Case B is dated, and has a band of cut weed. So the weed-cutting was on Sunday 7 July."
+  expect hint(:shared_band(2, :weed), facts: [(:night(:weed), [6])])
+    == "Case C has a band whose night you already know. | "
+      + "Cut weed came down only on Sunday 7 July, and it's in ring 2 of case C. "
+      + "So that case begins on Saturday 6 July."
+  expect hint(:wash_day(2, :coral), facts: [(:evening(:coral), [6, 7])])
+    == "Case C can be dated by its lint and its fragments. | "
+      + "The coral beads fell on Sunday 7 July or Monday 8 July. Case C has some, and also lint, "
+      + "which comes on Mondays. Only one Monday lets the larva use them while they lay loose. "
+      + "So that case begins on Saturday 6 July."
+}
+
+test "the hints that find an evening" {
+  expect hint(:fragment_nights(:coral), facts: [(:start(2), [5])])
+    == "On which nights were the coral beads first and last used? | "
+      + "The dated cases use the coral beads only on Tuesday 9 July. "
+      + "A fragment is used on the night that it falls, or one of the next two. "
+      + "So they fell on Sunday 7 July, Monday 8 July or Tuesday 9 July."
+  expect hint(:letter_day(:coral), facts: [
+    (:liar, [1]),
+    (:owner(:coral), [0]),
+    (:evening(:coral), [6, 7]),
+    (:night(:weed), [6]),
+  ])
+    == "What does the owner of the coral beads say about the day? | "
+      + "Only Rev. Pym has the day wrong. The coral beads fell on Sunday 7 July or Monday 8 July. "
+      + "Their owner, Widow Ashby, says it was on the day of the weed-cutting "
+      + "(which was on Sunday 7 July). So they fell on Sunday 7 July."
+}
+
+test "the hints that find a bridge" {
+  expect hint(:fragment_reaches(:garnets))
+    == "How far upstream do the garnets turn up? | "
+      + "Case A has the garnets, and is from just below High Bridge. "
+      + "Fragments only travel downstream. So they fell from High Bridge."
+  expect hint(:letter_place(:coral), facts: [(:owner(:coral), [0]), (:bridge(:coral), [1, 2])])
+    == "What does the owner of the coral beads say about the bridge? | "
+      + "The coral beads fell from Mill Bridge or Low Bridge. "
+      + "Their owner, Widow Ashby, was on a lamplit bridge. So they fell from Mill Bridge."
+}
+
+test "the hints that find an owner" {
+  expect hint(:looks(:garnets))
+    == "Whose letters could be describing the garnets? | "
+      + "The garnets are red stones. But Widow Ashby lost something with beads and "
+      + "Nan Tuckett lost something with beads. So the garnets belong to Rev. Pym."
+  expect hint(:places(:coral), facts: [(:bridge(:coral), [1, 2])])
+    == "Compare where the coral beads fell with the bridges in the letters. | "
+      + "The coral beads fell from Mill Bridge or Low Bridge. But Rev. Pym was on a stone bridge. "
+      + "So the coral beads belong to Widow Ashby or Nan Tuckett."
+  expect hint(:days(:coral), facts: [(:liar, [1]), (:evening(:coral), [6]), (:night(:grit), [4])])
+    == "Compare when the coral beads fell with the days in the honest letters. | "
+      + "Only Rev. Pym has the day wrong. The coral beads fell on Sunday 7 July. "
+      + "But Nan Tuckett says it was on some day before the storm (which was on Friday 5 July). "
+      + "So the coral beads belong to Widow Ashby or Rev. Pym."
+  expect hint(:others_claimed(:coral), facts: [(:owner(:pearls), [2]), (:owner(:garnets), [1])])
+    == "Someone who might own the coral beads is accounted for. | "
+      + "Nobody lost two things. Rev. Pym owns the garnets and Nan Tuckett owns the seed pearls. "
+      + "So the coral beads belong to Widow Ashby."
+  expect hint(:only_find(:pearls, 2), facts: [(:owner(:coral), [0, 1]), (:owner(:garnets), [0, 1])])
+    == "One of the writers has only one find left that could be theirs. | "
+      + "Everybody lost one thing, and no other find can belong to Nan Tuckett. "
+      + "So the seed pearls belong to Nan Tuckett."
+}
+
+test "the hint that finds the liar" {
+  expect hint(:caught_out(1), facts: [
+    (:evening(:garnets), [3]),
+    (:owner(:pearls), [0, 2]),
+    (:owner(:coral), [0, 2]),
+  ])
+    == "You know enough to tell which letter has the day wrong. | "
+      + "Rev. Pym says it was on a Sunday, and can only own the garnets. "
+      + "The garnets fell on Thursday 4 July. "
+      + "So Rev. Pym has the day wrong, and every other letter can be trusted."
 }
