@@ -141,3 +141,33 @@ pub proof fn obeys_the_river(mystery: Mystery) {
     }
   }
 }
+
+// The two laws that close the other ends, stated in the same way.
+pub proof fn obeys_the_silt_and_the_mill(mystery: Mystery) {
+  spec evidence = mystery.evidence
+  spec truth = mystery.truth
+  claim every mark in evidence.marks {
+    if mark.content is :fragment(piece) and evidence.cases.get(mark.case) is some(case) {
+      truth.answer(:start(mark.case)) + mark.ring - truth.answer(:evening(piece)) < 3
+        and not (truth.answer(:bridge(piece)) < evidence.river.mill <= case.reach)
+    }
+  }
+}
+
+// One find was thrown, and its owner's letter is the only one that gets the day wrong.
+pub proof fn has_one_thrower(mystery: Mystery) {
+  spec evidence = mystery.evidence
+  spec truth = mystery.truth
+  spec liar = truth.answer(:liar)
+  claim any thrown in evidence.finds {
+    every piece in evidence.finds { (truth.answer(:owner(piece)) == liar) == (piece == thrown) }
+  }
+
+  claim every piece in evidence.finds {
+    evidence.letters.get(truth.answer(:owner(piece))) is some(letter)
+      and truth.bears_out(letter.day, truth.answer(:evening(piece)))
+        != (truth.answer(:owner(piece)) == liar)
+  }
+
+  prove evidence.answers(:liar).has(liar)
+}
