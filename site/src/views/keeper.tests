@@ -1,4 +1,6 @@
 import test_tabs { css, open_tab }
+import ../making/generator { mystery_at }
+import ../making/waters { Site }
 import ./playing { take_hint }
 
 with test_tabs
@@ -36,4 +38,20 @@ test "a hint opens the tag that it's about, and corrects a wrong pin" {
   expect tab.texts(css("[role=tab][aria-selected=true]")) == ["Seed pearls"]
   expect tab.attribute("Tuesday 2 July", "aria-pressed") == "true"
   expect tab.attribute("Friday 12 July", "aria-pressed") == "false"
+}
+
+test "the keeper gives every step but the bands' nights, in order, and then has no more" {
+  mystery = mystery_at(Site {})
+  tab = open_tab("/")
+  for step in mystery.steps {
+    if step.reason.question() is :night(_) { continue }
+    tab.click("Give me a hint")
+    expect tab.texts(hint) == [nudge(step.reason)]
+    tab.click("Spell it out")
+    expect tab.texts(hint) == [explanation(mystery.evidence, step)]
+    tab.click("Mark it for me")
+  }
+
+  expect tab.is_visible("Everything has a pin. Check each tag.")
+  expect not tab.is_visible("Give me a hint")
 }

@@ -1,6 +1,7 @@
 // In the first brook the storm was on Sunday 7 July. Case B has 7 rings, with brick in the third
 // and flood grit in the fifth.
 import test_tabs { css, open_blank_tab, open_tab }
+import ./playing { go_to }
 
 with test_tabs
 
@@ -21,6 +22,22 @@ test "a case is dated when its grit is under the storm's, and that dates its bri
   expect tab.texts(dated_cases) == ["B"]
   tab.press_in("Case B", "right")
   expect tab.texts(css(".key b")) == ["Sunday 7 July", "every Monday"]
+}
+
+test "the key puts each date beside its own band" {
+  tab = open_tab("/")
+  go_to(tab, "River", 1)
+  tab.click("Unroll case A")
+  for _ in 0..8 { tab.press("right") }
+  expect tab.texts(css(".key li")) == [
+    "flood grit, from the storm Saturday 13 July",
+    "charcoal, from the rick fire not dated yet",
+    "cut weed, from the weed-cutting Tuesday 9 July",
+    "snail shell, from the dredging Tuesday 16 July",
+    "brick, from the barge wreck not dated yet",
+    "barley, from the cart spill not dated yet",
+    "lint, from the wash every Monday",
+  ]
 }
 
 test "a case can't be pushed off either end of the calendar" {
