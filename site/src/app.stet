@@ -9,6 +9,9 @@ import ./views/keeper { Keeper }
 import ./views/letters { Letters }
 import ./views/tags { Tags }
 
+// No handler starts a mystery over without asking.
+claim before office.start_over(_) { dialog.confirm returned true }
+
 view Page() {
   <div class="page light">
     <Masthead/>

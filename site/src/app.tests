@@ -48,6 +48,17 @@ test "starting over asks first" {
   expect tab.count(css(".rolled")) == 4 and tab.count(css(".hint")) == 0
 }
 
+test "starting over leaves the work at other sites alone" {
+  tab = open_tab("/")
+  tab.click("Unroll case B")
+  (water, number) = each(("Brook", 2), ("Stream", 1))
+  go_to(tab, water, number)
+  for button in ["Unroll case A", "Start over", "Wipe them"] { tab.click(button) }
+  expect tab.count(css(".slider")) == 0
+  go_to(tab, "Brook", 1)
+  expect tab.count(css("[data-case=B] .slider")) == 1
+}
+
 test "a closed brook is counted, and leads on to a stream" {
   tab = open_tab("/")
   trace_everything(tab)
