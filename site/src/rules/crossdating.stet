@@ -26,14 +26,13 @@ pub fn crossdate(evidence: Evidence, desk: Desk) -> Dating {
 
   // Each pass either dates another case, or changes nothing.
   for pass in 0..evidence.cases.size {
-    invariant dating.dates_just_lit_bands(evidence.marks)
-    invariant every case in dating.cases { desk.pins.has(:start(case)) }
     invariant dating.cases.size >= pass or dating.lights_every_match(desk, evidence.marks)
 
     spec before = dating
     for at, mark in evidence.marks {
-      invariant dating.dates_just_lit_bands(evidence.marks)
       invariant every case in dating.cases { desk.pins.has(:start(case)) }
+
+      // Nothing changes until the pass comes to a match that isn't lit yet.
       invariant if before.lights_every_match(desk, evidence.marks[..at]) {
         identical(dating, before)
       } else {
@@ -104,7 +103,6 @@ proof fn none_is_left(evidence: Evidence, desk: Desk, dating: Dating) {
 
   pigeonhole_in_range(dating.cases.keys(), case => case, 0, evidence.cases.size)
   if dating.cases.size >= evidence.cases.size {
-    prove every case in 0..evidence.cases.size { dating.cases.keys().has(case) }
     prove every case in 0..evidence.cases.size { dating.cases.has(case) }
   }
 }
