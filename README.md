@@ -25,7 +25,8 @@ From the brief:
 
 - Fragments only travel downstream, and no larva uses one before it fell.
 - One piece was thrown on purpose, and its owner's letter gets the day wrong.
-- Each mystery has exactly one solution, which needs no guessing, and there's always a hint.
+- Each mystery has exactly one solution, which needs no guessing, and a hint can always point to
+  the next sound inference.
 
 The brief's rules say only that a piece fell no later and no lower than its fragments, so these were
 added to close the other ends. The page lists them under "How to read a case".
@@ -37,34 +38,75 @@ added to close the other ends. The page lists them under "How to read a case".
   the bridge and the day.
 - The summer is the first two, three or four weeks of July, and nothing happened outside it.
 
+A player also relies on these:
+
+- A lit case lies where it truly belongs, and a date in the key is the true one.
+- A move changes only the marks that it's about, and what's confirmed stays so until they start over.
+- A published mystery never changes, since a save holds only its number and the player's marks.
+
 ## What's proved
 
-A generator proposes summers at random, and `certify` checks each one as it's made. The page can
-only show one that passed. These are proved of every mystery that passes, for calls that return:
+The proofs are about calls that return, so they don't rule out a panic or an endless search. None
+says what's drawn, or that a button makes the move that it names.
+
+**Every mystery.** A generator proposes summers at random, and `certify` checks each one at run
+time, as it's made. The page can only show one that passed. Of any that passes:
 
 - Its solution fits the evidence, and any story that fits gives the same answers. "Fits" is the
-  rules above, as `Story.fits` states them.
-- In that solution, no fragment is upstream of its bridge or earlier than its evening.
+  rules of the river and the letters above, as `Story.fits` states them.
+- In that solution, no fragment is upstream of its bridge, past the mill pond, earlier than its
+  evening or more than two nights later. Just one find's owner gets the day wrong.
 - A chain of steps answers every question. Each applies one of 14 kinds of inference to what the
   steps before it established, and none rules out the answer of a story that fits.
 
-And these of every game:
+**Hints.** These are about which step is given and what it marks, and not about its words.
 
-- There's a hint for as long as any case or pin is missing or wrong. It's one of those steps, and
-  is about something that the player hasn't got right yet.
-- A check succeeds exactly when all its pins are right, and nothing wrong is ever confirmed, even
-  from a damaged save.
-- The last decision can't be made until everything is confirmed, and deciding again doesn't
-  change it.
+- There's a hint for as long as any case or pin is missing or wrong. (The page stops offering them
+  once the thrower has been named.)
+- It's the first step of that chain that the player hasn't taken. A step is taken when the right
+  answer is pinned or, if it leaves a choice, when all that it rules out is crossed out. Steps that
+  date a band are passed over, since the key does that.
+- So, bands' dates apart, it relies on nothing that the player hasn't marked.
+- "Mark it for me" takes that step and undoes no other, so the next hint is a later one, and
+  following them gets every pin right. It never pins a wrong answer, never unpins or crosses out a
+  right one, and leaves the marks on other questions alone.
+
+**Lit cases and the key.** A case counts as lying where it was last put down, even during a drag.
+
+- A lit case lies where the solution has it, and each date in the key is the solution's.
+- The key dates the storm and the bands of the lit cases, and no others.
+- A case is lit whenever one of its bands lies on that band's date in the key.
+
+**Moves.**
+
+- Pinning or crossing out an answer does just that, and lifts that answer's other mark. Doing it
+  again takes it back. The right answer can always be pinned, and a confirmed one can't be touched.
+- None of the moves (pinning, crossing out, checking, accusing, asking for a hint and deciding)
+  changes a pin or a crossing-out on another question.
+- A check succeeds exactly when all its pins are right, and confirms only those. An accusation
+  succeeds exactly when it names the thrower. Nothing wrong is ever confirmed, even from a damaged
+  save.
+- The last decision can be made when every tag and the thrower are confirmed, and not before.
+- No move takes back a confirmation or that decision. That covers any method that `Game` is given
+  later.
+- A game that's rebuilt from its desk, as it is after each move and reload, is the same game.
+- No handler calls `start_over` until the player has said yes. This one rests on Stet's experimental
+  model of a page.
 
 ## What's only tested
 
 - That the generator finds a mystery at all. All 600 are made in the tests.
+- That none of the 600 has changed. Fingerprints cover every bridge, ring and letter, the answers,
+  and what each step concludes. They leave out the page's wording, which is free to change.
 - That the letters' words mean what the rules do. A separate plain reader goes by those words, tries
-  every answer, and finds exactly one solution to each of the 600.
-- That hints come in order, and that following them finishes the mystery. Every hint is put into
-  words in the tests, but only a few are compared with wording that was worked out by hand.
-- Which cases light up as matched, all that's drawn, dragging, the keys and saving.
+  every answer, and finds just the solution that each of the 600 accepts.
+- That a hint's words are right. A separate skeptic reads every explanation in the 600, checks each
+  statement against the evidence and the earlier hints, and works out the conclusion again. Each of
+  the 14 kinds, with its nudge, is also compared with wording that was worked out by hand.
+- That the key has a band's date before a hint relies on it, when hints alone solve each of the 600.
+- That a desk comes back the same from its saved text, and that each site keeps its own.
+- All that's drawn, dragging and the keys. The order of the bridges, the cases and the mill is
+  checked for all 600, and the rest for a few.
 
 ## The code
 
