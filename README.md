@@ -80,7 +80,7 @@ time, as it's made. The page can only show one that passed. Of any that passes:
 **Moves.**
 
 - Pinning or crossing out an answer does just that, and lifts that answer's other mark. Doing it
-  again takes it back. The right answer can always be pinned, and a confirmed one can't be touched.
+  again takes it back. Any answer can be marked until its question is confirmed, and none after.
 - None of the moves (pinning, crossing out, checking, accusing, asking for a hint and deciding)
   changes a pin or a crossing-out on another question.
 - A check succeeds exactly when all its pins are right, and confirms only those. An accusation

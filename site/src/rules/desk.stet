@@ -29,6 +29,8 @@ pub fn Desk.is_struck(self, question: Question, answer: Int) -> Bool {
 }
 
 pub fn Desk.has_confirmed(self, questions: [Question]) -> Bool {
+  claim result == every question in questions { @confirmed.has(question) }
+
   questions.all(question => @confirmed.has(question))
 }
 

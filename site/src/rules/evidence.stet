@@ -88,6 +88,12 @@ pub fn Evidence.offers(self, question: Question, answer: Int) -> Bool {
 
 // The questions that a player has to answer. The others are only a means to these.
 pub fn Evidence.verdicts(self) -> List<Question> {
+  claim result.has(:liar) and every piece in @finds {
+    result.has(:owner(piece)) and result.has(:bridge(piece)) and result.has(:evening(piece))
+  }
+
+  claim every question in result { @asks(question) and question is not :start(_) | :night(_) }
+
   @finds.flat_map(tag_questions) + [Question.liar]
 }
 

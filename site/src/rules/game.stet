@@ -50,6 +50,10 @@ fn Game.can_mark(self, question: Question, answer: Int) -> Bool {
     result
   }
 
+  // They can give a wrong answer too, or being refused would give the right one away.
+  spec is_open = @mystery.evidence.asks(question) and not @desk.confirmed.has(question)
+  claim if is_open and 0 <= answer < @mystery.evidence.answer_count(question) { result }
+
   @mystery.evidence.offers(question, answer) and not @desk.confirmed.has(question)
 }
 

@@ -27,6 +27,8 @@ pub fn next_hint(game: Game) -> Int? {
   claim if result is some(position) {
     not is_taken(steps[position], game)
       and every earlier in 0..position { is_taken(steps[earlier], game) }
+  } else {
+    every step in steps { is_taken(step, game) }
   }
 
   // So it never leaps ahead, to reason from something that the player hasn't marked.
