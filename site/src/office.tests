@@ -17,3 +17,60 @@ test "a move in a tab that has slept keeps a find that another tab has traced" {
   expect sleeper.texts(css(".traced h3")) == ["The seed-pearl necklace"]
   expect sleeper.count(css(".slider")) == 1
 }
+
+type Move = unroll | slide | pin | cross_out | doubt
+
+// Makes the move, if the tab offers it.
+fn attempt(tab: BrowserTab, move: Move) -> Bool {
+  target = match move {
+    :unroll => "Unroll case B"
+    :slide => "Case B"
+    :pin => "Col. Brack"
+    :cross_out => "Market Bridge"
+    :doubt => "Doubt the day that Widow Ashby gives"
+  }
+
+  if tab.count(target) == 0 { return false }
+  match move {
+    :slide => tab.press_in(target, "end")
+    :cross_out => tab.right_click(target)
+    :unroll | :pin | :doubt => tab.click(target)
+  }
+
+  true
+}
+
+// Each move, and whether it's made in the first of two tabs.
+type Turns = List<(Move, Bool)> where it.size <= 12
+
+fn compare_with_one_tab(turns: Turns) {
+  (first, second) = (open_tab("/", browser: "first"), open_tab("/", browser: "second"))
+  alone = open_tab("/")
+  for (move, is_first) in turns {
+    (worker, sleeper) = if is_first { (first, second) } else { (second, first) }
+    if attempt(worker, move) { _ = attempt(alone, move) }
+    expect worker.stored(:local, "desks") == alone.stored(:local, "desks")
+    sleep_through(sleeper, worker)
+  }
+}
+
+test "two tabs that never hear of each other save just what one tab would" (turns: Turns) {
+  set_time_limit(5m)
+  compare_with_one_tab(turns)
+}
+
+test "unrolling a case leaves it where another tab has put it" {
+  compare_with_one_tab([(:unroll, true), (:slide, true), (:unroll, false)])
+}
+
+test "moves that are made while the storage is full are saved once there's room" {
+  tab = open_tab("/")
+  tab.click("Unroll case A")
+  tab.set_storage_full(true)
+  for case in ["B", "C"] { tab.click("Unroll case {case}") }
+  expect tab.has_text(css("[role=alert]"), "couldn't be saved")
+  tab.set_storage_full(false)
+  tab.click("Unroll case D")
+  tab.reload()
+  expect tab.count(css(".slider")) == 4
+}
