@@ -33,12 +33,14 @@ pub fn is_traced(piece: Piece) -> Bool { @desk.has_confirmed(tag_questions(piece
 pub live is_all_traced = @evidence.finds.all(piece => is_traced(piece))
 pub live is_liar_caught = @desk.has_confirmed([:liar])
 
-// Makes a move, and saves it.
-pub fn play(move: fn(edit Game)) {
-  var changed = copy @game
-  move(edit changed)
-  place = @site
-  @saved_desks.change(desks => desks[place] = changed.desk)
+// Makes a move on the newest saved desk, which a tab that has slept may not be showing yet.
+pub fn play(move: pure fn(edit Game)) {
+  (place, played) = (@site, @mystery)
+  @saved_desks.change(desks => {
+    var newest = Game(played, desks.swap_remove(place) else Desk {})
+    move(edit newest)
+    desks[place] = newest.desk
+  })
 }
 
 pub fn visit(place: Site) {

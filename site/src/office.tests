@@ -1,3 +1,4 @@
+import random
 import test_tabs { BrowserTab, css, open_tab }
 import ./views/playing { trace_pearls }
 
@@ -40,10 +41,8 @@ fn attempt(tab: BrowserTab, move: Move) -> Bool {
   true
 }
 
-// Each move, and whether it's made in the first of two tabs.
-type Turns = List<(Move, Bool)> where it.size <= 12
-
-fn compare_with_one_tab(turns: Turns) {
+// A turn is a move, and whether it's made in the first of two tabs.
+fn compare_with_one_tab(turns: [(Move, Bool)]) {
   (first, second) = (open_tab("/", browser: "first"), open_tab("/", browser: "second"))
   alone = open_tab("/")
   for (move, is_first) in turns {
@@ -54,9 +53,12 @@ fn compare_with_one_tab(turns: Turns) {
   }
 }
 
-test "two tabs that never hear of each other save just what one tab would" (turns: Turns) {
-  set_time_limit(5m)
-  compare_with_one_tab(turns)
+test "two tabs that never hear of each other save just what one tab would" {
+  set_time_limit(2m)
+  var rng = random.new(each(0..8))
+  compare_with_one_tab(
+    List.filled_by(20, _ => (Move.all[rng.below(Move.all.size)], rng.chance(0.5)))
+  )
 }
 
 test "unrolling a case leaves it where another tab has put it" {

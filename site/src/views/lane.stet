@@ -1,6 +1,7 @@
 // One case's row of the blueprint, where it's unrolled and slid along.
 import ../drawing/sheet { calendar_left, midstream }
 import ../office
+import ../rules/evidence { Question }
 import ../words/names { case_name, date_name, rings_described }
 import ./case_drawing { Rolled, Unrolled }
 
@@ -11,7 +12,10 @@ pub view Lane(case: Int) {
 
   fn unroll() {
     @was_unrolled_here = true
-    office.play(game => game.pin(:start(case), 0))
+    question = Question.start(case)
+
+    // Another tab may have placed it already.
+    office.play(game => if game.desk.pin_on(question) is none { game.pin(question, 0) })
   }
 
   <g class="lane" class.dated={office.dating.cases.has(case)} data-case={case_name(case)}>
@@ -54,7 +58,8 @@ view Slider(case: Int, start: Int, takes_focus: Bool) {
 
   fn slide_to(night: Int) {
     @drag = none
-    office.play(game => game.pin(:start(case), night))
+    question = Question.start(case)
+    office.play(game => game.pin(question, night))
   }
 
   fn grab(event: PointerEvent) {

@@ -51,7 +51,8 @@ view Form(piece: Piece) {
   live is_refused = @refused.has(@pins)
 
   fn check() {
-    office.play(game => _ = game.check(tag_questions(piece)))
+    questions = tag_questions(piece)
+    office.play(game => _ = game.check(questions))
     if office.is_traced(piece) { @on_show = piece } else { @refused.push(@pins) }
   }
 
@@ -96,9 +97,10 @@ view Choice(question: Question, answer: Int) {
   live is_struck = office.desk.is_struck(question, answer)
 
   fn mark(using: Tool) {
+    (asked, chosen) = (question, answer)
     office.play(game => match using {
-      :pin => game.toggle_pin(question, answer)
-      :pencil => game.toggle_strike(question, answer)
+      :pin => game.toggle_pin(asked, chosen)
+      :pencil => game.toggle_strike(asked, chosen)
     })
   }
 
