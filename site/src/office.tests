@@ -1,6 +1,6 @@
 import random
 import test_tabs { BrowserTab, css, open_tab }
-import ./views/playing { trace_pearls }
+import ./views/playing { go_to, trace_pearls }
 
 with test_tabs
 
@@ -75,4 +75,18 @@ test "moves that are made while the storage is full are saved once there's room"
   tab.click("Unroll case D")
   tab.reload()
   expect tab.count(css(".slider")) == 4
+}
+
+test "a desk that can't be read doesn't cost the work at another site" {
+  tab = open_tab("/")
+  tab.click("Col. Brack")
+  go_to(tab, "Brook", 2)
+  tab.click("Unroll case B")
+  go_to(tab, "Brook", 1)
+  saved = tab.stored(:local, "desks") else panic("the moves were saved")
+  tab.store(:local, "desks", saved.replace(`"number":2`, `"number":9999`))
+  tab.reload()
+  tab.click("Market Bridge")
+  tab.reload()
+  expect tab.texts(css(".choice[aria-pressed=true]")) == ["Col. Brack", "Market Bridge"]
 }
