@@ -1,6 +1,6 @@
 import random
 import test_tabs { BrowserTab, css, open_tab }
-import ./views/playing { go_to, trace_pearls }
+import ./views/playing { go_to, take_hint, trace_pearls }
 
 with test_tabs
 
@@ -89,4 +89,27 @@ test "a desk that can't be read doesn't cost the work at another site" {
   tab.click("Market Bridge")
   tab.reload()
   expect tab.texts(css(".choice[aria-pressed=true]")) == ["Col. Brack", "Market Bridge"]
+}
+
+// One site and its desk, as they're saved.
+fn only_entry(tab: BrowserTab) -> Text {
+  saved = tab.stored(:local, "desks") else panic("the moves were saved")
+  saved[1..saved.size - 1]
+}
+
+test "whichever name or number is damaged in one site's save, another site keeps its work" {
+  set_time_limit(2m)
+  (tab, other) = (open_tab("/"), open_tab("/", browser: "other"))
+  tab.click("Col. Brack")
+  go_to(other, "Stream", 2)
+  take_hint(other)
+  other.right_click("Friday 5 July")
+  (sound, victim) = (only_entry(tab), only_entry(other))
+  for at, byte in victim.bytes {
+    if byte is not 'a'..='z' | '0'..='9' or victim[at - 1] is 'a'..='z' { continue }
+    damaged = "{victim[..at]}{if byte.is_digit() { "-1" } else { "?" }}{victim[at + 1..]}"
+    tab.store(:local, "desks", "[{damaged},{sound}]")
+    tab.reload()
+    expect tab.texts(css(".choice[aria-pressed=true]")) == ["Col. Brack"]
+  }
 }
