@@ -1,4 +1,5 @@
 // The mystery that's being played, and what's saved of it.
+import json
 import storage
 import ./drawing/sheet { Sheet }
 import ./making/generator { mystery_at }
@@ -10,7 +11,16 @@ import ./rules/game { Game }
 import ./rules/pieces { Piece }
 
 live saved_site = storage.slot("site", Site {})
-live saved_desks = storage.slot("desks", Map<Site, Desk>())
+live saved_desks = storage.slot("desks", Map<Site, Desk>(), from_text: read_desks)
+
+// A desk that can't be read is left out, so that it doesn't take the other sites' with it.
+fn read_desks(text: Str) -> Map<Site, Desk>? {
+  // `decode_saved` is what has Stet check changes to these types against saved/.
+  json.decode_saved<Map<Site, Desk>>(text) catch _ {
+    entries = try json.try_decode<List<json.RawJson>>(text)
+    Map.of(entries.filter_map(entry => json.try_decode<(Site, Desk)>(entry.text())), pair => pair)
+  }
+}
 
 pub live site = @saved_site.value
 live mystery = Frozen.of(mystery_at(@site))

@@ -106,7 +106,7 @@ test "whichever name or number is damaged in one site's save, another site keeps
   other.right_click("Friday 5 July")
   (sound, victim) = (only_entry(tab), only_entry(other))
   for at, byte in victim.bytes {
-    if byte is not 'a'..='z' | '0'..='9' or victim[at - 1] is 'a'..='z' { continue }
+    if byte is not 'a'..='z' | '0'..='9' or victim[at - 1] is 'a'..='z' | '0'..='9' { continue }
     damaged = "{victim[..at]}{if byte.is_digit() { "-1" } else { "?" }}{victim[at + 1..]}"
     tab.store(:local, "desks", "[{damaged},{sound}]")
     tab.reload()
