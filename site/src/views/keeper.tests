@@ -1,7 +1,7 @@
 import test_tabs { css, open_tab }
 import ../making/generator { mystery_at }
 import ../making/waters { Site }
-import ./playing { take_hint }
+import ./playing { take_hint, trace_everything }
 
 with test_tabs
 
@@ -54,4 +54,11 @@ test "the keeper gives every step but the bands' nights, in order, and then has 
 
   expect tab.is_visible("Everything has a pin. Check each tag.")
   expect not tab.is_visible("Give me a hint")
+}
+
+test "there's still a hint for a misplaced case once the thrower has been named" {
+  tab = open_tab("/")
+  trace_everything(tab)
+  for button in ["Accuse Col. Brack", "Let me think", "Give me a hint"] { tab.click(button) }
+  expect tab.texts(hint) == ["Case A has a band whose night you already know."]
 }
