@@ -1,4 +1,4 @@
-import test_tabs { css, open_tab }
+import test_tabs { BrowserTab, css, open_tab }
 import ../making/generator { mystery_at }
 import ../making/waters { Site }
 import ./playing { take_hint, trace_everything }
@@ -61,4 +61,27 @@ test "there's still a hint for a misplaced case once the thrower has been named"
   trace_everything(tab)
   for button in ["Accuse Col. Brack", "Let me think", "Give me a hint"] { tab.click(button) }
   expect tab.texts(hint) == ["Case A has a band whose night you already know."]
+}
+
+test "at every stage of a mystery, a hint puts back whichever case has been moved" {
+  set_time_limit(2m)
+  tab = open_tab("/")
+  for _ in 0..4 { take_hint(tab) }
+  expect_each_case_put_back(tab)
+  trace_everything(tab)
+  expect_each_case_put_back(tab)
+  for button in ["Accuse Col. Brack", "Let me think"] { tab.click(button) }
+  expect_each_case_put_back(tab)
+  for button in ["Read the last letter", "Post it back", "Back to the river"] { tab.click(button) }
+  expect_each_case_put_back(tab)
+}
+
+fn expect_each_case_put_back(tab: BrowserTab) {
+  for case in ["Case A", "Case B", "Case C", "Case D"] {
+    place = tab.attribute(case, "aria-valuenow")
+    tab.press_in(case, if place == "0" { "end" } else { "home" })
+    expect tab.attribute(case, "aria-valuenow") != place
+    take_hint(tab)
+    expect tab.attribute(case, "aria-valuenow") == place
+  }
 }
