@@ -61,8 +61,7 @@ time, as it's made. The page can only show one that passed. Of any that passes:
 
 **Hints.** These are about which step is given and what it marks, and not about its words.
 
-- There's a hint for as long as any case or pin is missing or wrong. (The page stops offering them
-  once the thrower has been named.)
+- There's a hint for as long as any case or pin is missing or wrong.
 - It's the first step of that chain that the player hasn't taken. A step is taken when the right
   answer is pinned or, if it leaves a choice, when all that it rules out is crossed out. Steps that
   date a band are passed over, since the key does that.

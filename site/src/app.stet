@@ -56,7 +56,7 @@ view Workroom() {
   <main>
     <div class="column advice">
       if office.is_all_traced { <Finale/> }
-      if not office.is_liar_caught { <Keeper/> }
+      <Keeper/>
     </div>
     <div class="column bench">
       <Blueprint/>

@@ -57,7 +57,9 @@ pub view Keeper() {
 
 fn guidance(is_all_pinned: Bool) -> Text {
   dated = office.dating.cases
-  if office.is_all_traced {
+  if office.is_liar_caught {
+    "Every find has an owner, and you know which one was thrown."
+  } else if office.is_all_traced {
     "Every find has an owner. Compare the evening on each tag with the day in that owner's letter."
   } else if is_all_pinned {
     "Everything has a pin. Check each tag."
