@@ -85,3 +85,14 @@ fn expect_each_case_put_back(tab: BrowserTab) {
     expect tab.attribute(case, "aria-valuenow") == place
   }
 }
+
+test "the keeper doesn't let on that a doubt has fallen on the thrower" {
+  tab = open_tab("/")
+  for _ in 0..4 { take_hint(tab) }
+  trace_everything(tab)
+  tab.click("Doubt the day that Widow Ashby gives")
+  when_wrong = tab.texts(css(".keeper"))
+  tab.click(css("summary", showing: "Col. Brack"))
+  tab.click("Doubt the day that Col. Brack gives")
+  expect tab.texts(css(".keeper")) == when_wrong
+}
