@@ -96,3 +96,28 @@ test "the keeper doesn't let on that a doubt has fallen on the thrower" {
   tab.click("Doubt the day that Col. Brack gives")
   expect tab.texts(css(".keeper")) == when_wrong
 }
+
+test "until it's asked, the page says the same of a right pin as of any wrong one" {
+  set_time_limit(2m)
+  mystery = mystery_at(Site {})
+  tab = open_tab("/")
+  for step in mystery.steps {
+    if step.reason.question() is not :night(_) { take_hint(tab) }
+  }
+
+  remarks = css(".advice, .blueprint, [role=tablist], .tag footer")
+  for find in 1..=mystery.evidence.finds.size {
+    tab.click(css("[role=tab]:nth-of-type({find})"))
+    when_right = tab.texts(remarks)
+    for row in ["Owner", "Bridge", "Evening"] {
+      choices = "[aria-label={row}] .choice"
+      right = tab.name_of(css("{choices}[aria-pressed=true]"))
+      for wrong in tab.texts(css("{choices}[aria-pressed=false]")) {
+        tab.click(css(choices, text: wrong))
+        expect tab.texts(remarks) == when_right
+      }
+
+      tab.click(right)
+    }
+  }
+}
