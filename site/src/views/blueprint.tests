@@ -70,7 +70,7 @@ test "hints alone get every tag of a large river right" {
   set_time_limit(5m)
   tab = open_tab("/")
   go_to(tab, "River", 3)
-  while tab.is_visible("Give me a hint") { take_hint(tab) }
+  while not tab.is_visible("Everything has a pin. Check each tag.") { take_hint(tab) }
   for find in 1..=6 {
     tab.click(css("[role=tab]:nth-of-type({find})"))
     tab.click("Check this tag")

@@ -3,14 +3,17 @@ import icons { Icon }
 import ../office
 import ../rules/hints { next_hint, pencil_in }
 import ../words/advice { explanation, nudge }
+import ../words/guidance { guidance }
 
 table Stage | button: Str {
   unasked   | "Give me a hint"
   nudged    | "Spell it out"
   explained | "Mark it for me"
+  needless  | "Give me a hint"
 }
 
-data Hint { position: Int, stage: Stage }
+// `position` is none if the player asked when no step was left.
+data Hint { position: Int?, stage: Stage }
 
 pub view Keeper() {
   var latest: Hint? = none
@@ -23,12 +26,17 @@ pub view Keeper() {
     Stage.unasked
   }
 
-  fn advance(position: Int) {
+  fn advance() {
+    position = @next else {
+      @latest = Hint { position: none, stage: :needless }
+      return
+    }
+
     question = office.game.mystery.steps[position].reason.question()
     if question is :owner(piece) | :bridge(piece) | :evening(piece) { office.select(piece) }
 
     match @stage {
-      :unasked => {
+      :unasked | :needless => {
         @latest = Hint { position, stage: :nudged }
         office.play(game => game.note_hint(position))
       }
@@ -43,39 +51,14 @@ pub view Keeper() {
       match (@stage, @next) {
         (:nudged, some(position)) => "{nudge(steps[position].reason)}"
         (:explained, some(position)) => "{explanation(office.evidence, steps[position])}"
-        else => "{guidance(@next is none)}"
+        (:needless, _) => "You need no hint. Every case and pin is where it belongs."
+        else => "{guidance(office.evidence, office.desk)}"
       }
     </p>
-    // One button goes through the stages, so that it keeps the focus.
-    if @next is some(position) {
-      <button class="small" on.click={advance(position)}>
-        <Icon name={icons.lightbulb}/>{@stage.button}
-      </button>
-    }
+    // One button goes through the stages, so that it keeps the focus. It stays when no step is
+    // left, since its going would tell the player that their last pin is right.
+    <button class="small" on.click={advance()}>
+      <Icon name={icons.lightbulb}/>{@stage.button}
+    </button>
   </section>
-}
-
-fn guidance(is_all_pinned: Bool) -> Text {
-  dated = office.dating.cases
-  if office.is_liar_caught {
-    "Every find has an owner, and you know which one was thrown."
-  } else if office.is_all_traced {
-    "Every find has an owner. Compare the evening on each tag with the day in that owner's letter."
-  } else if is_all_pinned {
-    "Everything has a pin. Check each tag."
-  } else if dated.size == 0 {
-    "Caddis larvae have built this summer's lost jewelry into their cases, one ring a night. "
-      + "To learn who lost what, unroll them. Then slide each band of white flood grit "
-      + "under the storm's."
-  } else if office.evidence.marks.any(
-    mark => mark.content is :band(_) and not dated.has(mark.case)
-  ) {
-    "A matched case lights up. The same band in two cases is the same night, so line up the rest."
-  } else if dated.size < office.evidence.cases.size {
-    "One case has no band, and won't light up. Place it by its Monday lint and its fragments, "
-      + "which are used on the night that they fall or the next two. Then trace each find."
-  } else {
-    "Now trace each find. It fell upstream of all its fragments, and they were used that night "
-      + "or in the next two. The letters have the rest."
-  }
 }

@@ -53,7 +53,9 @@ test "the keeper gives every step but the bands' nights, in order, and then has 
   }
 
   expect tab.is_visible("Everything has a pin. Check each tag.")
-  expect not tab.is_visible("Give me a hint")
+  tab.click("Give me a hint")
+  expect tab.texts(hint) == ["You need no hint. Every case and pin is where it belongs."]
+  expect not tab.is_visible("Spell it out")
 }
 
 test "there's still a hint for a misplaced case once the thrower has been named" {
