@@ -79,3 +79,17 @@ test "a finger slides a case, unless it's interrupted" {
   expect tab.attribute("Case B", "aria-valuenow") == if is_interrupted { "0" } else { "3" }
   expect tab.count(css(".held")) == 0
 }
+
+test "a lit case goes out as it's dragged away, and lights again if the drag is called off" {
+  tab = open_tab("/")
+  tab.click("Unroll case B")
+  for _ in 0..2 { tab.press("right") }
+  tab.reload()
+  night = tab.bounding_box("Case B").width / 7.0
+  tab.point_at("Case B", 10.0, 10.0)
+  tab.pointer_down()
+  tab.point_at("Case B", 10.0 + night * 4.0, 10.0)
+  expect tab.count(dated_cases) == 0
+  tab.press("escape")
+  expect tab.texts(dated_cases) == ["B"]
+}
