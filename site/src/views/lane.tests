@@ -1,7 +1,7 @@
 // In the first brook the storm was on Sunday 7 July. Case B has 7 rings, with brick in the third
 // and flood grit in the fifth.
 import test_tabs { css, open_blank_tab, open_tab }
-import ./playing { go_to }
+import ./playing { go_to, take_hint }
 
 with test_tabs
 
@@ -92,4 +92,24 @@ test "a lit case goes out as it's dragged away, and lights again if the drag is 
   expect tab.count(dated_cases) == 0
   tab.press("escape")
   expect tab.texts(dated_cases) == ["B"]
+}
+
+test "wherever a matched case is held, it's lit just if its grit is drawn in the storm's column" {
+  tab = open_tab("/")
+  for _ in 0..3 { take_hint(tab) }
+  tab.reload()
+  case = each("A", "B", "C")
+  storm = tab.bounding_box(css(".dated-night.grit"))
+  tab.point_at("Case {case}", 150.0, 10.0)
+  tab.pointer_down()
+  var lit_stops = 0
+  for across in 300..1000 by 35 {
+    tab.point_at(css(".sheet"), F64(across), 200.0)
+    grit = tab.bounding_box(css("[data-case={case}] .ring:has(.grit) .wall"))
+    is_lit = tab.texts(dated_cases).has(case)
+    expect is_lit == (storm.x < grit.x + grit.width / 2.0 < storm.x + storm.width)
+    if is_lit { lit_stops += 1 }
+  }
+
+  expect lit_stops > 0
 }
