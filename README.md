@@ -70,7 +70,8 @@ time, as it's made. The page can only show one that passed. Of any that passes:
   following them gets every pin right. It never pins a wrong answer, never unpins or crosses out a
   right one, and leaves the marks on other questions alone.
 
-**Lit cases and the key.** A case counts as lying where it was last put down, even during a drag.
+**Lit cases and the key.** These go by where each case was last put down. That a case goes out
+as it's dragged away is only tested.
 
 - A lit case lies where the solution has it, and each date in the key is the solution's.
 - The key dates the storm and the bands of the lit cases, and no others.

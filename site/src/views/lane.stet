@@ -7,8 +7,11 @@ import ./case_drawing { Rolled, Unrolled }
 
 pub view Lane(case: Int) {
   var was_unrolled_here = false
+  var drag: Drag? = none
   live middle = office.sheet.cases[case]
   live height = office.sheet.case_height
+  live is_dragged_away = @drag is some(drag) and office.desk.pin_on(:start(case)) != drag.night()
+  live is_lit = office.dating.cases.has(case) and not @is_dragged_away
 
   fn unroll() {
     @was_unrolled_here = true
@@ -18,14 +21,14 @@ pub view Lane(case: Int) {
     office.play(game => if game.desk.pin_on(question) is none { game.pin(question, 0) })
   }
 
-  <g class="lane" class.dated={office.dating.cases.has(case)} data-case={case_name(case)}>
+  <g class="lane" class.dated={@is_lit} data-case={case_name(case)}>
     <g class="label" transform="translate({midstream(@middle - 4.0).text()})" aria-hidden="true">
       <circle r="11"/>
       <text y="5">{case_name(case)}</text>
     </g>
     <g transform="translate({calendar_left} {@middle})">
       if office.desk.pin_on(:start(case)) is some(start) {
-        <Slider case={case} start={start} takes_focus={@was_unrolled_here}/>
+        <Slider case={case} start={start} drag={edit @drag} takes_focus={@was_unrolled_here}/>
       } else {
         <Rolled case={case}/>
         <rect
@@ -46,15 +49,18 @@ pub view Lane(case: Int) {
   </g>
 }
 
-// `nights` is how far the case has been dragged, which only counts once it's let go.
-data Drag { pointer: Int, from: F64, nights: F64 = 0.0 }
+// `position` is where the case's tail is being held, in nights. It's only saved once it's let go.
+data Drag { pointer: Int, from: F64, position: F64 }
 
-view Slider(case: Int, start: Int, takes_focus: Bool) {
-  var drag: Drag? = none
+fn Drag.night(self) -> Int {
+  @position.round().to_int() else panic("a case stays on the sheet")
+}
+
+view Slider(case: Int, start: Int, edit drag: Drag?, takes_focus: Bool) {
   live latest = office.evidence.answer_count(:start(case)) - 1
   live rings = office.evidence.cases[case].rings
   live match_note = if office.dating.cases.has(case) { ", matched" } else { "" }
-  live position = (F64(start) + (@drag?.nights else 0.0)).clamp(0.0, F64(@latest))
+  live position = @drag?.position else F64(start)
 
   fn slide_to(night: Int) {
     @drag = none
@@ -63,18 +69,21 @@ view Slider(case: Int, start: Int, takes_focus: Bool) {
   }
 
   fn grab(event: PointerEvent) {
-    if event.button == 0 { @drag = Drag { pointer: event.id, from: event.client_x } }
+    if event.button == 0 {
+      @drag = Drag { pointer: event.id, from: event.client_x, position: F64(start) }
+    }
   }
 
   fn follow(event: PointerEvent) {
     night_width = event.width / F64(@rings)
-    if edit @drag is some(drag) and drag.pointer == event.id {
-      drag.nights = (event.client_x - drag.from) / night_width
+    if @drag is some(drag) and drag.pointer == event.id {
+      nights = (event.client_x - drag.from) / night_width
+      @drag = Drag { ..drag, position: (F64(start) + nights).clamp(0.0, F64(@latest)) }
     }
   }
 
   fn let_go(event: PointerEvent) {
-    if @drag?.pointer == event.id { slide_to(@position.round().to_int_clamped(0, @latest)) }
+    if @drag is some(drag) and drag.pointer == event.id { slide_to(drag.night()) }
   }
 
   fn nudge(event: KeyEvent) {
