@@ -113,3 +113,10 @@ test "wherever a matched case is held, it's lit just if its grit is drawn in the
 
   expect lit_stops > 0
 }
+
+test "the browser's key for going back doesn't slide a case" {
+  tab = open_tab("/")
+  take_hint(tab)
+  tab.press_in("Case A", "alt+left")
+  expect tab.texts(dated_cases) == ["A"]
+}
