@@ -120,3 +120,16 @@ test "the browser's key for going back doesn't slide a case" {
   tab.press_in("Case A", "alt+left")
   expect tab.texts(dated_cases) == ["A"]
 }
+
+test "each key slides a case when it's pressed alone, and never as part of a shortcut" {
+  (key, night) = each(("left", "1"), ("right", "3"), ("home", "0"), ("end", "7"))
+  tab = open_tab("/")
+  for _ in 0..2 { take_hint(tab) }
+  for modifier in ["alt", "ctrl", "meta"] {
+    tab.press_in("Case B", "{modifier}+{key}")
+    expect tab.attribute("Case B", "aria-valuenow") == "2"
+  }
+
+  tab.press(key)
+  expect tab.attribute("Case B", "aria-valuenow") == night
+}
