@@ -87,6 +87,7 @@ view Slider(case: Int, start: Int, edit drag: Drag?, takes_focus: Bool) {
   }
 
   fn nudge(event: KeyEvent) {
+    if event.alt or event.ctrl or event.meta { return }
     match event.key {
       "ArrowLeft" => slide_to(start - 1)
       "ArrowRight" => slide_to(start + 1)
