@@ -1,4 +1,4 @@
-import test_tabs { BrowserTab, css, open_tab }
+import test_tabs { BrowserTab, becomes_true, css, open_tab }
 import ../making/generator { mystery_at }
 import ../making/waters { Site }
 import ../rules/evidence { Content }
@@ -78,4 +78,13 @@ test "hints alone get every tag of a large river right" {
   }
 
   expect tab.is_visible("Whose letter gets the day wrong?")
+}
+
+test "in a narrow window, the arrow keys scroll the blueprint to its last day" {
+  tab = open_tab("/")
+  tab.resize(640, 700)
+  for case in 0..4 { tab.press_in("Unroll case {case_name(case)}", "enter") }
+  tab.press_in("Case A", "shift+tab")
+  for _ in 0..10 { tab.press("right") }
+  expect becomes_true(5s, () => middle_across(tab, css(".sheet .day", text: "14")) < 640.0)
 }
