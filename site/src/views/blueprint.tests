@@ -88,3 +88,19 @@ test "in a narrow window, the arrow keys scroll the blueprint to its last day" {
   for _ in 0..10 { tab.press("right") }
   expect becomes_true(5s, () => middle_across(tab, css(".sheet .day", text: "14")) < 640.0)
 }
+
+test "at any width, the keyboard can bring each end of the blueprint into the window" {
+  set_time_limit(2m)
+  width = each(320, 500, 790, 1280)
+  tab = open_tab("/")
+  tab.resize(width, 700)
+  go_to(tab, "River", 1)
+  tab.press_in("Unroll case A", "shift+tab")
+  for (key, end) in [("right", 1.0), ("left", 0.0)] {
+    for _ in 0..15 { tab.press(key) }
+    expect becomes_true(5s, () => {
+      sheet = tab.bounding_box(css(".sheet"))
+      0.0 <= sheet.x + end * sheet.width <= F64(width)
+    })
+  }
+}
