@@ -7,6 +7,7 @@
 }
 
 .scroller { overflow-x: auto }
+.scroller:focus-visible { outline: 2px solid var(--brass) }
 .sheet { display: block; width: 100%; min-width: 760px; max-width: none; user-select: none }
 .scroll-note { margin: 4px 10px; color: var(--pale); font-size: 14px; font-style: italic }
 

@@ -9,7 +9,8 @@ import ./river_plan { RiverPlan }
 
 pub view Blueprint() {
   <section class="blueprint" aria-label="Blueprint of the cases">
-    <div class="scroller">
+    // The cases take the arrow keys, so scrolling by them needs a Tab stop of its own.
+    <div class="scroller" role="group" aria-label="The sheet" tabindex="0">
       <svg class="sheet" viewBox="0 0 {sheet_width} {office.sheet.height}">
         <Calendar/>
         <RiverPlan/>
