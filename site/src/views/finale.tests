@@ -35,3 +35,13 @@ test "each decision has its own outcome, which is final, and the tally counts no
   expect tab.texts(css(".thanks b")) == ["Widow Ashby", "Dr. Quill"]
   expect tab.texts(css(".tally")) == ["Closed with 1 hint and 2 wrong answers."]
 }
+
+test "a wrong accusation leaves a doubt on someone else alone" {
+  tab = open_tab("/")
+  tab.click("Doubt the day that Widow Ashby gives")
+  trace_everything(tab)
+  tab.click("Accuse Dr. Quill")
+  expect tab.texts(css(".doubted b")) == ["Widow Ashby"]
+  tab.click("Accuse Widow Ashby")
+  expect tab.count(css(".doubted")) == 0
+}
