@@ -128,13 +128,18 @@ pub fn Game.check(edit self, questions: [Question]) -> Bool {
 // Checks who the liar is, and leaves no doubt on someone who's been cleared.
 pub fn Game.accuse(edit self, owner: Int) {
   claim @desk.keeps_other_marks(old @desk, :liar)
-  claim if old @can_mark(:liar, owner) {
-    if owner == @mystery.truth.answer(:liar) {
-      @desk.confirmed.has(:liar)
-    } else {
-      not @desk.confirmed.has(:liar) and @desk.pin_on(:liar) is none
-    }
+
+  // It confirms the thrower just when it names them, and confirms nothing else.
+  spec is_thrower = owner == old @mystery.truth.answer(:liar)
+  claim every question: Question {
+    @desk.confirmed.has(question)
+      == ((old @desk).confirmed.has(question) or (question == :liar and is_thrower))
   }
+
+  // A doubt is lifted only from the one who's been cleared.
+  spec doubted = (old @desk).pin_on(:liar)
+  claim is_thrower or @desk.pin_on(:liar) == if doubted == owner { none } else { doubted }
+  claim @desk.hinted == old @desk.hinted and @desk.fate == old @desk.fate
 
   @pin(:liar, owner)
   if not @check([:liar]) { @toggle_pin(:liar, owner) }

@@ -15,9 +15,7 @@ pub fn guidance(evidence: Evidence, desk: Desk) -> Text {
     "Caddis larvae have built this summer's lost jewelry into their cases, one ring a night. "
       + "To learn who lost what, unroll them. Then slide each band of white flood grit "
       + "under the storm's."
-  } else if evidence.marks.any(
-    mark => mark.content is :band(_) and not dated.has(mark.case)
-  ) {
+  } else if evidence.marks.any(mark => mark.content is :band(_) and not dated.has(mark.case)) {
     "A matched case lights up. The same band in two cases is the same night, so line up the rest."
   } else if dated.size < evidence.cases.size {
     "One case has no band, and won't light up. Place it by its Monday lint and its fragments, "
