@@ -141,8 +141,14 @@ pub fn Game.accuse(edit self, owner: Int) {
   claim is_thrower or @desk.pin_on(:liar) == if doubted == owner { none } else { doubted }
   claim @desk.hinted == old @desk.hinted and @desk.fate == old @desk.fate
 
-  @pin(:liar, owner)
-  if not @check([:liar]) { @toggle_pin(:liar, owner) }
+  if not @can_mark(:liar, owner) { return }
+  if owner == @mystery.truth.answer(:liar) {
+    @pin(:liar, owner)
+    @desk.confirmed.push(:liar)
+  } else {
+    @desk.misses += 1
+    if @desk.pin_on(:liar) == owner { @toggle_pin(:liar, owner) }
+  }
 }
 
 pub fn Game.note_hint(edit self, position: Int) {
