@@ -1,5 +1,5 @@
 import test_tabs { css, open_tab }
-import ./playing { trace_everything }
+import ./playing { pin_tag, trace_everything }
 
 with test_tabs
 
@@ -44,4 +44,15 @@ test "a wrong accusation leaves a doubt on someone else alone" {
   expect tab.texts(css(".doubted b")) == ["Widow Ashby"]
   tab.click("Accuse Widow Ashby")
   expect tab.count(css(".doubted")) == 0
+}
+
+test "a wrong answer that's given again, after looking elsewhere, is counted once" {
+  tab = open_tab("/")
+  pin_tag(tab, "Seed pearls", ["Widow Ashby", "Market Bridge", "Friday 5 July", "Check this tag"])
+  for find in ["Crystals", "Seed pearls"] { pin_tag(tab, find, []) }
+  if tab.is_enabled("Check this tag") { tab.click("Check this tag") }
+  trace_everything(tab)
+  for name in ["Dr. Quill", "Widow Ashby", "Dr. Quill", "Col. Brack"] { tab.click("Accuse {name}") }
+  tab.click("Post it back")
+  expect tab.texts(css(".tally")) == ["Closed with 0 hints and 3 wrong answers."]
 }

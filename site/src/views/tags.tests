@@ -69,3 +69,14 @@ test "a pin's wake covers three nights, from its bridge down to the mill" {
   pin = tab.bounding_box(css(".pin.gold"))
   expect storm.x < pin.x < storm.x + storm.width and pin.y < wake.y < pin.y + pin.height
 }
+
+test "a refusal stays beside its tag, after a look at another and after a reload" {
+  tab = open_tab("/")
+  pin_tag(tab, "Seed pearls", ["Widow Ashby", "Market Bridge", "Friday 5 July", "Check this tag"])
+  pin_tag(tab, "Crystals", ["Widow Ashby", "Market Bridge", "Friday 5 July"])
+  expect not tab.is_visible(refusal)
+  pin_tag(tab, "Seed pearls", [])
+  expect tab.is_visible(refusal)
+  tab.reload()
+  expect tab.is_visible(refusal) and tab.is_disabled("Check this tag")
+}
