@@ -86,3 +86,28 @@ fn confirm(edit game: Game, questions: [Question]) {
   pin_rightly(edit game, questions)
   expect game.check(questions)
 }
+
+// With so few of them, a try is often repeated.
+type Few = Int where 0 <= it < 3
+type Try = tag(find: Few, owner: Few) | accusation(Few)
+
+test "the tally is the number of different wrong answers, across reloads" (tries: List<Try>) {
+  var game = sample_game(), wrong = Set<Try>()
+  for attempt in tries {
+    match attempt {
+      :tag(find, owner) => {
+        piece = game.mystery.evidence.finds[find]
+        pin_rightly(edit game, tag_questions(piece))
+        game.pin(:owner(piece), owner)
+        if not game.check(tag_questions(piece)) { wrong.add(attempt) }
+      }
+      :accusation(owner) => {
+        game.accuse(owner)
+        if not game.desk.has_confirmed([:liar]) { wrong.add(attempt) }
+      }
+    }
+
+    game = sample_game(desk: json.decode<Desk>(json.encode(game.desk)))
+    expect game.desk.misses == wrong.size
+  }
+}
