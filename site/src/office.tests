@@ -113,3 +113,11 @@ test "whichever name or number is damaged in one site's save, another site keeps
     expect tab.texts(css(".choice[aria-pressed=true]")) == ["Col. Brack"]
   }
 }
+
+test "a save from the first release still opens" {
+  tab = open_tab("/")
+  saved = `{"pins":[[{"owner":"pearls"},1]],"struck":[],"confirmed":[],"misses":2,"hinted":[1]}`
+  tab.store(:local, "desks", `[[{"water":"brook","number":1},` + "{saved}]]")
+  tab.reload()
+  expect tab.texts(css(".choice[aria-pressed=true]")) == ["Col. Brack"]
+}

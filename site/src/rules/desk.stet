@@ -7,11 +7,16 @@ pub type Fate = posted | sunk
 
 pub data Choice { question: Question, answer: Int }
 
+// What a check found on one question. A check's replies are refused all together.
+pub data Reply { question: Question, answer: Int? }
+
 pub data Desk {
   // A case is unrolled once its start has a pin, which says where it lies.
   pins: Map<Question, Int> = Map(),
   struck: List<Choice> = [],
   confirmed: List<Question> = [],
+  refused: List<List<Reply>> = [],
+  // An older save may have misses that aren't in `refused`.
   misses: Size = 0,
   // The steps that have been shown as hints, by their positions.
   hinted: List<Int> = [],
@@ -20,6 +25,7 @@ pub data Desk {
 
 pub Fate is Json
 pub Choice is Json
+pub Reply is Json
 pub Desk is Json
 
 pub fn Desk.pin_on(self, question: Question) -> Int? { @pins.get(question) }
@@ -32,6 +38,15 @@ pub fn Desk.has_confirmed(self, questions: [Question]) -> Bool {
   claim result == every question in questions { @confirmed.has(question) }
 
   questions.all(question => @confirmed.has(question))
+}
+
+pub fn Desk.replies_to(self, questions: [Question]) -> List<Reply> {
+  questions.map(question => Reply { question, answer: @pin_on(question) })
+}
+
+// Whether the pins that are now on these questions have already been checked, and refused.
+pub fn Desk.has_refused(self, questions: [Question]) -> Bool {
+  @refused.has(@replies_to(questions))
 }
 
 // Whether every other question has just the pin and the crossings-out that it had before.

@@ -1,5 +1,5 @@
 // The moves that a player can make.
-import ./desk { Choice, Desk, Fate }
+import ./desk { Choice, Desk, Fate, Reply }
 import ./evidence { Question }
 import ./mystery { Mystery }
 
@@ -7,6 +7,10 @@ pub type Game { pub readonly mystery: Frozen<Mystery>, pub readonly desk: Desk }
   // Nothing wrong is ever confirmed.
   claim every question in @desk.confirmed {
     @desk.pin_on(question) == @mystery.truth.answer(question)
+  }
+  // Nothing right is ever refused.
+  claim every replies in @desk.refused {
+    any reply in replies { reply.answer != @mystery.truth.answer(reply.question) }
   }
   // No case lies off the sheet, and no pin names a bridge or a letter that isn't there.
   claim every question, answer in @desk.pins { @mystery.evidence.offers(question, answer) }
@@ -30,6 +34,9 @@ pub fn Game.new(take mystery: Frozen<Mystery>, take desk: Desk) -> Game {
   is_genuine = desk.confirmed.all(
     question => desk.pin_on(question) == mystery.truth.answer(question)
   )
+    and desk.refused.all(
+      replies => replies.any(reply => reply.answer != mystery.truth.answer(reply.question))
+    )
     and desk.pins.all((question, answer) => mystery.evidence.offers(question, answer))
     and (desk.fate is none or desk.has_confirmed(mystery.evidence.verdicts()))
   Game { mystery, desk: if is_genuine { desk } else { Desk {} } }
@@ -113,16 +120,32 @@ pub fn Game.check(edit self, questions: [Question]) -> Bool {
     questions.has(question) or (old @desk).confirmed.has(question)
   }
 
-  claim @desk.misses == old @desk.misses + if result { 0 } else { 1 }
-  claim identical(@desk, Desk { ..old @desk, confirmed: @desk.confirmed, misses: @desk.misses })
+  // A miss is remembered, and only counts the first time.
+  spec is_new_miss = not result and not (old @desk).has_refused(questions)
+  claim result or @desk.has_refused(questions)
+  claim @desk.misses == old @desk.misses + if is_new_miss { 1 } else { 0 }
+  claim identical(@desk, Desk {
+    ..old @desk,
+    confirmed: @desk.confirmed,
+    refused: @desk.refused,
+    misses: @desk.misses,
+  })
 
   if not questions.all(question => @is_right(question)) {
-    @desk.misses += 1
+    @refuse(@desk.replies_to(questions))
     return false
   }
 
   if not @desk.has_confirmed(questions) { @desk.confirmed.extend(questions) }
   true
+}
+
+fn Game.refuse(edit self, take replies: List<Reply>) {
+  proved require any reply in replies { reply.answer != @mystery.truth.answer(reply.question) }
+
+  if @desk.refused.has(replies) { return }
+  @desk.refused.push(replies)
+  @desk.misses += 1
 }
 
 // Checks who the liar is, and leaves no doubt on someone who's been cleared.
@@ -146,7 +169,7 @@ pub fn Game.accuse(edit self, owner: Int) {
     @pin(:liar, owner)
     @desk.confirmed.push(:liar)
   } else {
-    @desk.misses += 1
+    @refuse([Reply { question: :liar, answer: owner }])
     if @desk.pin_on(:liar) == owner { @toggle_pin(:liar, owner) }
   }
 }

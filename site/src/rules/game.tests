@@ -46,7 +46,13 @@ test "the last decision comes last, and is made once" {
 test "a desk that has been tampered with is cleared" {
   var off_the_sheet = Desk {}
   off_the_sheet.pins[:start(0)] = 6
-  for desk in [off_the_sheet, Desk { confirmed: [:liar] }, Desk { fate: :sunk }] {
+  refuses_the_truth = Desk { refused: [[Reply { question: :liar, answer: 1 }]] }
+  for desk in [
+    off_the_sheet,
+    refuses_the_truth,
+    Desk { confirmed: [:liar] },
+    Desk { fate: :sunk },
+  ] {
     expect sample_game(desk: desk).desk == Desk {}
   }
 }

@@ -45,15 +45,13 @@ pub view Tags() {
 }
 
 view Form(piece: Piece) {
-  var refused = List<List<Int?>>()
-  live pins = tag_questions(piece).map(question => office.desk.pin_on(question))
-  live is_complete = @pins.all(pin => pin is not none)
-  live is_refused = @refused.has(@pins)
+  live is_complete = tag_questions(piece).all(question => office.desk.pins.has(question))
+  live is_refused = office.desk.has_refused(tag_questions(piece))
 
   fn check() {
     questions = tag_questions(piece)
     office.play(game => _ = game.check(questions))
-    if office.is_traced(piece) { @on_show = piece } else { @refused.push(@pins) }
+    if office.is_traced(piece) { @on_show = piece }
   }
 
   <Choices label="Owner" question={:owner(piece)}/>
