@@ -12,6 +12,9 @@ import ./views/tags { Tags }
 // No handler starts a mystery over without asking.
 claim before office.start_over(_) { dialog.confirm returned true }
 
+// Nothing else writes to the save, so nothing can wipe it by going around `start_over`.
+claim never uses Storage.set except [office.play, office.visit, office.start_over]
+
 view Page() {
   <div class="page light">
     <Masthead/>

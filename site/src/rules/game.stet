@@ -19,10 +19,11 @@ pub type Game { pub readonly mystery: Frozen<Mystery>, pub readonly desk: Desk }
   // This covers moves that are added later, too.
   claim every method { keeps_progress(old self, self) }
 
-// Whether it's the same mystery, what was confirmed still is, and the last decision stands.
+// Whether it's the same mystery, and each confirmation, refusal and decision still stands.
 spec fn keeps_progress(before: Game, after: Game) -> Bool {
   identical(after.mystery, before.mystery)
     and (every question in before.desk.confirmed { after.desk.confirmed.has(question) })
+    and (every replies in before.desk.refused { after.desk.refused.has(replies) })
     and (before.desk.fate is none or after.desk.fate == before.desk.fate)
 }
 
@@ -162,6 +163,13 @@ pub fn Game.accuse(edit self, owner: Int) {
   // A doubt is lifted only from the one who's been cleared.
   spec doubted = (old @desk).pin_on(:liar)
   claim is_thrower or @desk.pin_on(:liar) == if doubted == owner { none } else { doubted }
+
+  // The tally gains a miss just for a wrong name that hasn't been tried.
+  spec replies = [Reply { question: :liar, answer: owner }]
+  spec is_miss = old @can_mark(:liar, owner) and not is_thrower
+  spec is_new_miss = is_miss and not (old @desk).refused.has(replies)
+  claim if is_miss { @desk.refused.has(replies) }
+  claim @desk.misses == old @desk.misses + if is_new_miss { 1 } else { 0 }
   claim @desk.hinted == old @desk.hinted and @desk.fate == old @desk.fate
 
   if not @can_mark(:liar, owner) { return }
@@ -176,6 +184,9 @@ pub fn Game.accuse(edit self, owner: Int) {
 
 pub fn Game.note_hint(edit self, position: Int) {
   claim identical(@desk, Desk { ..old @desk, hinted: @desk.hinted })
+  claim @desk.hinted.has(position)
+  claim @desk.hinted.size
+    == old @desk.hinted.size + if (old @desk).hinted.has(position) { 0 } else { 1 }
 
   if not @desk.hinted.has(position) { @desk.hinted.push(position) }
 }
