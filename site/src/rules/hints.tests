@@ -1,3 +1,4 @@
+import random
 import ../making/generator { mystery_at }
 import ../making/waters { Site, Water, last_number }
 import ./crossdating { crossdate }
@@ -37,17 +38,36 @@ test "at every site, the key has each band's date before a hint relies on it" {
   water = each(Water.all)
   for number in 1..=last_number {
     var game = Game(Frozen.of(mystery_at(Site { water, number })), Desk {})
-    evidence = copy game.mystery.evidence
-    while next_hint(game) is some(position) {
-      key = crossdate(evidence, game.desk).nights
-      for band in evidence.bands {
-        nights = game.mystery.steps[position].before.answers(:night(band))
-        expect nights.size == evidence.evenings or (nights is [night] and key.get(band) == night)
-      }
+    follow_hints(edit game)
+    expect crossdate(game.mystery.evidence, game.desk).cases.size == water.cases
+  }
+}
 
-      pencil_in(edit game, position)
+test "and so it has from any muddle of the cases and tags" (site: Site, seed: Int) {
+  var game = Game(Frozen.of(mystery_at(site)), Desk {}), rng = random.new(seed)
+  evidence = copy game.mystery.evidence
+  for question in evidence.questions() {
+    if question is :night(_) { continue }
+    right = game.mystery.truth.answer(question)
+    game.pin(
+      question,
+      if rng.chance(0.5) { right } else { rng.below(evidence.answer_count(question)) },
+    )
+  }
+
+  follow_hints(edit game)
+  expect game.check(evidence.verdicts())
+}
+
+fn follow_hints(edit game: Game) {
+  evidence = copy game.mystery.evidence
+  while next_hint(game) is some(position) {
+    key = crossdate(evidence, game.desk).nights
+    for band in evidence.bands {
+      nights = game.mystery.steps[position].before.answers(:night(band))
+      expect nights.size == evidence.evenings or (nights is [night] and key.get(band) == night)
     }
 
-    expect crossdate(evidence, game.desk).cases.size == water.cases
+    pencil_in(edit game, position)
   }
 }
