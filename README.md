@@ -19,6 +19,15 @@ numbered mysteries in each of three sizes, and your work on each is kept in the 
 
 It's written in Stet, whose pages are experimental. It has only been tried in Chromium.
 
+## Questions for the owner
+
+- Should a hint say when the player has crossed out the right answer? Today that crossing stays until
+  a hint pins the answer, so "Mark it for me" can leave only a wrong one uncrossed. Lifting it sooner
+  would give the answer away ahead of the reasoning.
+- Should each tab have its own mystery? Today, going to another site takes every open tab there.
+- Is it acceptable that a browser which is killed can lose its last minute of moves? Stet's `:unsent`
+  storage would keep them, but the existing saves would have to be moved there.
+
 ## The rules
 
 From the brief:
@@ -42,6 +51,11 @@ A player also relies on these:
 
 - A lit case lies where it truly belongs, and a date in the key is the true one.
 - A move changes only the marks that it's about, and what's confirmed stays so until they start over.
+- The page doesn't say whether a tag's pin or a doubt is right, until they check it, accuse someone
+  or ask for a hint.
+- The tally counts each hint and each wrong answer once.
+- A move in one tab keeps what another has saved, and a damaged desk costs no other site its work.
+  A save that isn't JSON at all starts every site afresh.
 - A published mystery never changes, since a save holds only its number and the player's marks.
 
 ## What's proved
@@ -84,27 +98,34 @@ as it's dragged away is only tested.
 - None of the moves (pinning, crossing out, checking, accusing, asking for a hint and deciding)
   changes a pin or a crossing-out on another question.
 - A check succeeds exactly when all its pins are right, and confirms only those. An accusation
-  succeeds exactly when it names the thrower. Nothing wrong is ever confirmed, even from a damaged
-  save.
+  confirms the thrower exactly when it names them, and a wrong one lifts a doubt only from whoever
+  it names. Nothing wrong is ever confirmed, and nothing right is refused, even from a damaged save.
+- A wrong check or accusation is remembered, and adds to the tally only the first time. Noting a hint
+  adds to it only if that hint hasn't been noted.
 - The last decision can be made when every tag and the thrower are confirmed, and not before.
-- No move takes back a confirmation or that decision. That covers any method that `Game` is given
-  later.
+- No move takes back a confirmation, a refusal or that decision. That covers any method that `Game`
+  is given later, but not a handler that replaces the whole game.
 - A game that's rebuilt from its desk, as it is after each move and reload, is the same game.
-- No handler calls `start_over` until the player has said yes. This one rests on Stet's experimental
-  model of a page.
+- No handler calls `start_over` until the player has said yes, and only it, `play` and `visit`
+  write to the save. These rest on Stet's experimental model of a page.
 
 ## What's only tested
 
 - That the generator finds a mystery at all. All 600 are made in the tests.
 - That none of the 600 has changed. Fingerprints cover every bridge, ring and letter, the answers,
-  and what each step concludes. They leave out the page's wording, which is free to change.
+  and what each step concludes. They leave out the page's wording, which is free to change. They're
+  also taken in JavaScript, which is what a player runs.
 - That the letters' words mean what the rules do. A separate plain reader goes by those words, tries
   every answer, and finds just the solution that each of the 600 accepts.
 - That a hint's words are right. A separate skeptic reads every explanation in the 600, checks each
-  statement against the evidence and the earlier hints, and works out the conclusion again. Each of
-  the 14 kinds, with its nudge, is also compared with wording that was worked out by hand.
-- That the key has a band's date before a hint relies on it, when hints alone solve each of the 600.
-- That a desk comes back the same from its saved text, and that each site keeps its own.
+  statement against the evidence and the earlier hints, and works out the conclusion again, with no
+  trial and error. Each of the 14 kinds, with its nudge, is also compared with wording that was
+  worked out by hand.
+- That the key has a band's date before a hint relies on it, when hints alone solve each of the 600,
+  and from randomly muddled desks.
+- That the page offers a hint at every stage, and gives nothing away unasked.
+- That a desk comes back the same from its saved text, that each site keeps its own, and that a move
+  starts from the newest save. Two tabs that save within milliseconds can still lose one move.
 - All that's drawn, dragging and the keys. The order of the bridges, the cases and the mill is
   checked for all 600, and the rest for a few.
 
@@ -114,7 +135,7 @@ as it's dragged away is only tested.
 |-|-|
 | rules/ | The evidence, the inferences, the player's moves and all the claims. Start at story.stet. |
 | making/ | The generator. A save doesn't hold its mystery, so a change here can spoil saved work. |
-| words/ | The letters, the hints and the endings |
+| words/ | The letters, the keeper's guidance and hints, and the endings |
 | drawing/ | The geometry of the blueprint and the jewelry |
 | office.stet, views/ | The page's state, and what it shows |
 
