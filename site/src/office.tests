@@ -101,14 +101,17 @@ test "whichever name or number is damaged in one site's save, another site keeps
   set_time_limit(2m)
   (tab, other) = (open_tab("/"), open_tab("/", browser: "other"))
   tab.click("Col. Brack")
-  go_to(other, "Stream", 2)
+
+  // If its water or its number were read as the default, either would become the first brook.
+  (water, number) = each(("Stream", 1), ("Brook", 2))
+  go_to(other, water, number)
   take_hint(other)
   other.right_click("Friday 5 July")
   (sound, victim) = (only_entry(tab), only_entry(other))
   for at, byte in victim.bytes {
     if byte is not 'a'..='z' | '0'..='9' or victim[at - 1] is 'a'..='z' | '0'..='9' { continue }
     damaged = "{victim[..at]}{if byte.is_digit() { "-1" } else { "?" }}{victim[at + 1..]}"
-    tab.store(:local, "desks", "[{damaged},{sound}]")
+    tab.store(:local, "desks", "[{damaged},{sound},{damaged}]")
     tab.reload()
     expect tab.texts(css(".choice[aria-pressed=true]")) == ["Col. Brack"]
   }
