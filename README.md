@@ -54,8 +54,8 @@ A player also relies on these:
 - The page doesn't say whether a tag's pin or a doubt is right, until they check it, accuse someone
   or ask for a hint.
 - The tally counts each hint and each wrong answer once.
-- A move in one tab keeps what another has saved, and a damaged desk costs no other site its work.
-  A save that isn't JSON at all starts every site afresh.
+- A move in one tab keeps what another has saved, and a desk that can't be read costs no other site
+  its work. A save that isn't JSON at all starts every site afresh.
 - A published mystery never changes, since a save holds only its number and the player's marks.
 
 ## What's proved
