@@ -133,3 +133,15 @@ test "each key slides a case when it's pressed alone, and never as part of a sho
   tab.press(key)
   expect tab.attribute("Case B", "aria-valuenow") == night
 }
+
+test "a drag ends if another tab rolls the case up" {
+  tab = open_tab("/")
+  tab.click("Unroll case B")
+  tab.point_at("Case B", 10.0, 10.0)
+  tab.pointer_down()
+  expect tab.count(css(".held")) == 1
+  tab.store(:local, "desks", "[]")
+  tab.pointer_up()
+  tab.press_in("Unroll case B", "enter")
+  expect tab.count(css(".held")) == 0
+}
