@@ -15,6 +15,7 @@ pub view Lane(case: Int) {
 
   fn unroll() {
     @was_unrolled_here = true
+    @drag = none
     question = Question.start(case)
 
     // Another tab may have placed it already.
