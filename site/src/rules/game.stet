@@ -141,6 +141,15 @@ pub fn Game.check(edit self, questions: [Question]) -> Bool {
   true
 }
 
+// The page won't check pins that have been refused, so that must never be said of the right ones.
+pub proof fn never_bars_right_pins(game: Game, questions: [Question]) {
+  claim if game.desk.has_refused(questions) {
+    any question in questions {
+      game.desk.pin_on(question) != game.mystery.truth.answer(question)
+    }
+  }
+}
+
 fn Game.refuse(edit self, take replies: List<Reply>) {
   proved require any reply in replies { reply.answer != @mystery.truth.answer(reply.question) }
 
