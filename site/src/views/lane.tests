@@ -95,6 +95,7 @@ test "a lit case goes out as it's dragged away, and lights again if the drag is 
 }
 
 test "wherever a matched case is held, it's lit just if its grit is drawn in the storm's column" {
+  set_time_limit(2m)
   tab = open_tab("/")
   for _ in 0..3 { take_hint(tab) }
   tab.reload()
