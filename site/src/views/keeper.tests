@@ -1,7 +1,7 @@
 import test_tabs { BrowserTab, css, open_tab }
 import ../making/generator { mystery_at }
 import ../making/waters { Site }
-import ./playing { take_hint, trace_everything }
+import ./playing { cross_out, take_hint, trace_everything }
 
 with test_tabs
 
@@ -122,4 +122,30 @@ test "until it's asked, the page says the same of a right pin as of any wrong on
       tab.click(right)
     }
   }
+}
+
+test "a hint stays when an answer in another row is crossed out, be it right or wrong" {
+  tab = open_tab("/")
+  for _ in 0..4 { take_hint(tab) }
+  for button in ["Tuesday 2 July", "Give me a hint"] { tab.click(button) }
+  tab.right_click(each("Friday 5 July", "Tuesday 2 July"))
+  expect tab.texts(hint) == ["How far upstream do the seed pearls turn up?"]
+}
+
+test "a hint that's been carried out doesn't come back when its answer is crossed out" {
+  tab = open_tab("/")
+  for _ in 0..4 { take_hint(tab) }
+  for button in ["Give me a hint", "Spell it out"] { tab.click(button) }
+  tab.click(each("Mark it for me", "Tuesday 2 July"))
+  tab.right_click("Tuesday 2 July")
+  expect tab.count(hint) == 0 and tab.is_visible("Give me a hint")
+}
+
+test "the keeper stops saying that no hint is needed once anything is crossed out" {
+  tab = open_tab("/")
+  for _ in 0..18 { take_hint(tab) }
+  tab.click("Give me a hint")
+  expect tab.has_text(hint, "You need no hint.")
+  cross_out(tab, "Seed pearls", [each("Col. Brack", "Kissing Bridge")])
+  expect tab.count(hint) == 0
 }

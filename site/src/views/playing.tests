@@ -6,6 +6,11 @@ pub fn pin_tag(tab: BrowserTab, find: Str, answers: [Str]) {
   for answer in answers { tab.click(answer) }
 }
 
+pub fn cross_out(tab: BrowserTab, find: Str, answers: [Str]) {
+  tab.click(css("[role=tab]", text: find))
+  for answer in answers { tab.right_click(answer) }
+}
+
 pub fn trace_pearls(tab: BrowserTab) {
   pin_tag(tab, "Seed pearls", ["Col. Brack", "Tanners' Bridge", "Tuesday 2 July"])
   tab.click("Check this tag")
