@@ -1,11 +1,14 @@
 import test_tabs { BrowserTab, css, open_tab }
 import ../making/generator { mystery_at }
 import ../making/waters { Site }
+import ../rules/evidence { tag_questions }
+import ../words/names { answer_name, capitalized }
 import ./playing { cross_out, take_hint, trace_everything }
 
 with test_tabs
 
 const hint = css(".keeper .hint")
+const keepers_button = css(".keeper button")
 
 test "a hint points, then explains, then slides the case" {
   tab = open_tab("/")
@@ -148,4 +151,59 @@ test "the keeper stops saying that no hint is needed once anything is crossed ou
   expect tab.has_text(hint, "You need no hint.")
   cross_out(tab, "Seed pearls", [each("Col. Brack", "Kissing Bridge")])
   expect tab.count(hint) == 0
+}
+
+test "whichever hint is showing, crossing out a right answer looks like crossing out a wrong one" {
+  set_time_limit(5m)
+  mystery = mystery_at(Site {})
+  evidence = mystery.evidence
+  steps = mystery.steps.filter(step => step.reason.question() is not :night(_))
+  piece = each(evidence.finds)
+  tab = open_tab("/")
+  for taken in 1..=steps.size {
+    saved = tab.stored(:local, "desks")
+    for row, question in tag_questions(piece) {
+      // To cross out what the hint rules out would be to carry it out.
+      right = mystery.truth.answer(question)
+      called_for = if steps.get(taken) is some(step) and step.reason.question() == question {
+        if step.left.size > 1 { step.ruled_out() } else { [] }
+      } else {
+        []
+      }
+
+      wrong = evidence.answers(question).first_where(it => it != right and not called_for.has(it))
+        else panic("a hint that crosses answers out leaves a wrong one")
+
+      // Each row meets a hint that's just been taken, one that's begun and one that's spelled out.
+      var seen = List<List<Text>>()
+      for answer in [right, wrong] {
+        resume(tab, saved)
+        take_hint(tab)
+        for _ in 0..(taken + row) % 3 { tab.click(keepers_button) }
+        cross_out(tab, capitalized(piece.fragments), [answer_name(evidence, question, answer)])
+        seen.push(remarks_until_asked(tab))
+      }
+
+      expect seen[0] == seen[1]
+    }
+
+    resume(tab, saved)
+    take_hint(tab)
+  }
+}
+
+fn resume(tab: BrowserTab, saved: Str?) {
+  tab.store(:local, "desks", saved)
+  tab.reload()
+}
+
+// What the keeper says now, and at each stage that's left of the hint that's showing. The guidance
+// is left out: it isn't given the solution, and rightly notices when a crossing lifts a pin.
+fn remarks_until_asked(tab: BrowserTab) -> List<Text> {
+  var said = List<Text>()
+  loop {
+    said.extend(tab.texts(css(".hint, .keeper button, [role=tab][aria-selected=true]")))
+    if tab.is_visible("Give me a hint") { return said }
+    tab.click(keepers_button)
+  }
 }
