@@ -42,6 +42,13 @@ pub fn tag_questions(piece: Piece) -> List<Question> {
   [:owner(piece), :bridge(piece), :evening(piece)]
 }
 
+// The find whose tag has this question.
+pub fn Question.find(self) -> Piece? {
+  claim every piece: Piece { (result == piece) == tag_questions(piece).has(self) }
+
+  if self is :owner(piece) | :bridge(piece) | :evening(piece) { piece } else { none }
+}
+
 pub fn Evidence.asks(self, question: Question) -> Bool {
   match question {
     :start(case) => 0 <= case < @cases.size

@@ -103,11 +103,26 @@ pub fn Game.toggle_strike(edit self, question: Question, answer: Int) {
     identical(self, old self)
   }
 
+  claim if @desk.is_struck(question, answer) and not was_struck {
+    is_crossing(old self, self, Choice { question, answer })
+  }
+
   if not @can_mark(question, answer) { return }
   choice = Choice { question, answer }
   if @desk.struck.has(choice) { return @desk.struck.retain(other => other != choice) }
   @desk.struck.push(choice)
   if @desk.pin_on(question) == answer { _ = @desk.pins.swap_remove(question) }
+}
+
+// Whether all that's happened is that this answer has been crossed out, and has lost any pin.
+pub spec fn is_crossing(before: Game, after: Game, crossed: Choice) -> Bool {
+  (was, now) = (before.desk, after.desk)
+  pinned = was.pin_on(crossed.question)
+  identical(after.mystery, before.mystery)
+    and now.differs_only_at(was, crossed.question, crossed.answer)
+    and now.struck.has(crossed)
+    and not was.struck.has(crossed)
+    and now.pin_on(crossed.question) == if pinned == crossed.answer { none } else { pinned }
 }
 
 // Confirms all of these answers or none of them, so a miss doesn't say which was wrong.

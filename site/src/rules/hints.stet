@@ -37,7 +37,9 @@ pub fn next_hint(game: Game) -> Int? {
   game.mystery.steps.find_where(step => not is_on_desk(step, game))
 }
 
-fn is_on_desk(step: Step, game: Game) -> Bool {
+pub fn is_on_desk(step: Step, game: Game) -> Bool {
+  claim result == is_taken(step, game)
+
   question = step.reason.question()
 
   // A band's night can be read off the case that it came from, which an earlier step dated.

@@ -1,7 +1,8 @@
 // The keeper says what to do next, and gives a hint in two stages when asked.
 import icons { Icon }
 import ../office
-import ../rules/hints { next_hint, pencil_in }
+import ../rules/asking { Hint, hint_for }
+import ../rules/hints { pencil_in }
 import ../words/advice { explanation, nudge }
 import ../words/guidance { guidance }
 
@@ -9,50 +10,58 @@ table Stage | button: Str {
   unasked   | "Give me a hint"
   nudged    | "Spell it out"
   explained | "Mark it for me"
-  needless  | "Give me a hint"
 }
 
-// `position` is none if the player asked when no step was left.
-data Hint { position: Int?, stage: Stage }
-
 pub view Keeper() {
-  var latest: Hint? = none
-  live next = next_hint(office.game)
+  var given: Hint? = none
+  var is_explained = false
+  live showing = if @given is some(hint) and hint.stands(office.game) { @given } else { none }
+  live stage = match @showing {
+    none | some(:needless(_)) => Stage.unasked
+    else => if @is_explained { Stage.explained } else { Stage.nudged }
+  }
 
-  // A hint goes away by itself once the player has acted on it, since another step is then next.
-  live stage = if @latest is some(hint) and hint.position == @next {
-    hint.stage
-  } else {
-    Stage.unasked
+  // A hint that came back would tell the player that they had just undone a right answer.
+  task forget {
+    run while @given is not none and @showing is none
+
+    @given = none
   }
 
   fn advance() {
-    position = @next else {
-      @latest = Hint { position: none, stage: :needless }
+    hint = if @stage != :unasked and @showing is some(shown) {
+      shown
+    } else {
+      hint_for(office.game)
+    }
+
+    :step(position) = hint else {
+      @given = hint
       return
     }
 
     question = office.game.mystery.steps[position].reason.question()
-    if question is :owner(piece) | :bridge(piece) | :evening(piece) { office.select(piece) }
+    if question.find() is some(piece) { office.select(piece) }
 
     match @stage {
-      :unasked | :needless => {
-        @latest = Hint { position, stage: :nudged }
+      :unasked => {
+        @given = hint
+        @is_explained = false
         office.play(game => game.note_hint(position))
       }
-      :nudged => @latest = Hint { position, stage: :explained }
+      :nudged => @is_explained = true
       :explained => office.play(game => pencil_in(edit game, position))
     }
   }
 
   <section class="keeper" aria-label="The keeper's advice">
-    <p aria-live="polite" class.hint={@stage != :unasked}>
+    <p aria-live="polite" class.hint={@showing is not none}>
       steps = office.game.mystery.steps
-      match (@stage, @next) {
-        (:nudged, some(position)) => "{nudge(steps[position].reason)}"
-        (:explained, some(position)) => "{explanation(office.evidence, steps[position])}"
-        (:needless, _) => "You need no hint. Every case and pin is where it belongs."
-        else => "{guidance(office.evidence, office.desk)}"
+      match @showing {
+        some(:step(position)) if @is_explained => "{explanation(office.evidence, steps[position])}"
+        some(:step(position)) => "{nudge(steps[position].reason)}"
+        some(:needless(_)) => "You need no hint. Every case and pin is where it belongs."
+        none => "{guidance(office.evidence, office.desk)}"
       }
     </p>
     // One button goes through the stages, so that it keeps the focus. It stays when no step is

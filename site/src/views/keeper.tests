@@ -33,6 +33,15 @@ test "a hint goes away when the player acts on it" {
   expect tab.count(hint) == 0
 }
 
+test "a hint goes away when a case that it rests on is moved" {
+  tab = open_tab("/")
+  take_hint(tab)
+  tab.click("Give me a hint")
+  expect tab.count(hint) == 1
+  tab.press_in("Case A", "home")
+  expect tab.count(hint) == 0
+}
+
 test "a hint opens the tag that it's about, and corrects a wrong pin" {
   tab = open_tab("/")
   tab.click("Friday 12 July")
@@ -177,7 +186,7 @@ test "whichever hint is showing, crossing out a right answer looks like crossing
       // Each row meets a hint that's just been taken, one that's begun and one that's spelled out.
       var seen = List<List<Text>>()
       for answer in [right, wrong] {
-        resume(tab, saved)
+        tab.store(:local, "desks", saved)
         take_hint(tab)
         for _ in 0..(taken + row) % 3 { tab.click(keepers_button) }
         cross_out(tab, capitalized(piece.fragments), [answer_name(evidence, question, answer)])
@@ -187,14 +196,9 @@ test "whichever hint is showing, crossing out a right answer looks like crossing
       expect seen[0] == seen[1]
     }
 
-    resume(tab, saved)
+    tab.store(:local, "desks", saved)
     take_hint(tab)
   }
-}
-
-fn resume(tab: BrowserTab, saved: Str?) {
-  tab.store(:local, "desks", saved)
-  tab.reload()
 }
 
 // What the keeper says now, and at each stage that's left of the hint that's showing. The guidance
