@@ -1,0 +1,94 @@
+// What the keeper does about a right answer that's been crossed out.
+import test_tabs { css, open_tab }
+import ./playing { cross_out, pin_tag, take_hint, trace_everything }
+
+with test_tabs
+
+const hint = css(".keeper .hint")
+const open_tag = css("[role=tab][aria-selected=true]")
+const crossed = css(".struck")
+const about_case_a = "Case A has a band whose night you already know."
+
+test "a hint opens the tag with the slip, then names its row, then rubs it out" {
+  tab = open_tab("/")
+  cross_out(tab, "Seed pearls", ["Col. Brack"])
+  pin_tag(tab, "Gold curls", [])
+  tab.click("Give me a hint")
+  expect tab.texts(open_tag) == ["Seed pearls"]
+  expect tab.texts(hint) == ["Something on the seed pearls' tag was crossed out too soon."]
+  tab.click("Spell it out")
+  expect tab.texts(hint)
+    == ["Something in the Owner row of the seed pearls' tag was crossed out too soon."]
+  expect tab.texts(crossed) == ["Col. Brack"]
+  tab.click("Mark it for me")
+  expect tab.count(crossed) == 0 and tab.count(hint) == 0
+  tab.click("Give me a hint")
+  expect tab.texts(hint) == [about_case_a]
+}
+
+test "rubbing out a slip spares the crossings that are justified, and every pin" {
+  tab = open_tab("/")
+  for _ in 0..7 { take_hint(tab) }
+  cross_out(tab, "Seed pearls", ["Widow Ashby", "Col. Brack"])
+  take_hint(tab)
+  expect tab.texts(open_tag) == ["Seed pearls"] and tab.texts(crossed) == ["Dr. Quill"]
+  expect tab.count(css(".choice[aria-pressed=true]")) == 2
+  for pinned in ["Tanners' Bridge", "Tuesday 2 July"] {
+    expect tab.attribute(pinned, "aria-pressed") == "true"
+  }
+
+  tab.click("Give me a hint")
+  expect tab.texts(hint) == ["On which nights were the crystals first and last used?"]
+}
+
+test "slips are taken in the order of the tags, and then of the rows" {
+  tab = open_tab("/")
+  cross_out(tab, "Gold curls", ["Market Bridge"])
+  cross_out(tab, "Crystals", ["Monday 8 July", "Friday 12 July", "Tanners' Bridge"])
+  for (find, row, still_crossed) in [
+    ("Crystals", "Bridge", 2),
+    ("Crystals", "Evening", 0),
+    ("Gold curls", "Bridge", 0),
+  ] {
+    for button in ["Give me a hint", "Spell it out"] { tab.click(button) }
+    expect tab.texts(open_tag) == [find] and tab.has_text(hint, "the {row} row")
+    tab.click("Mark it for me")
+    expect tab.count(crossed) == still_crossed
+  }
+
+  tab.click("Give me a hint")
+  expect tab.texts(hint) == [about_case_a]
+}
+
+test "crossing out a wrong answer is no slip, however early" {
+  tab = open_tab("/")
+  cross_out(tab, "Seed pearls", ["Widow Ashby"])
+  tab.click("Give me a hint")
+  expect tab.texts(hint) == [about_case_a]
+  for button in ["Spell it out", "Mark it for me"] { tab.click(button) }
+  expect tab.texts(crossed) == ["Widow Ashby"]
+}
+
+test "a hint that's showing goes on as it would have, slip or no slip" {
+  tab = open_tab("/")
+  tab.click("Give me a hint")
+  cross_out(tab, "Seed pearls", [each("Col. Brack", "Widow Ashby")])
+  expect tab.texts(css(".keeper")) == ["{about_case_a} Spell it out"]
+  tab.click("Spell it out")
+  expect tab.texts(css(".keeper")) == [
+    "Flood grit came down only on Sunday 7 July, and it's in ring 1 of case A. "
+      + "So that case begins on Sunday 7 July. Mark it for me",
+  ]
+}
+
+test "a slip that's made twice in one row counts as one hint" {
+  tab = open_tab("/")
+  for _ in 0..2 {
+    cross_out(tab, "Seed pearls", ["Col. Brack"])
+    take_hint(tab)
+  }
+
+  trace_everything(tab)
+  for button in ["Accuse Col. Brack", "Post it back"] { tab.click(button) }
+  expect tab.texts(css(".tally")) == ["Closed with 1 hint and 0 wrong answers."]
+}
