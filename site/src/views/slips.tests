@@ -1,6 +1,16 @@
 // What the keeper does about a right answer that's been crossed out.
-import test_tabs { css, open_tab }
-import ./playing { cross_out, pin_tag, take_hint, trace_everything }
+import json
+import random { Rng }
+import test_tabs { BrowserTab, css, open_tab }
+import ../making/generator { mystery_at }
+import ../making/waters { Site, Water, last_number }
+import ../rules/desk { Desk }
+import ../rules/evidence { Question }
+import ../rules/game { Game }
+import ../rules/hints { next_hint, pencil_in }
+import ../words/advice { nudge }
+import ../words/names { capitalized }
+import ./playing { cross_out, go_to, pin_tag, take_hint, trace_everything }
 
 with test_tabs
 
@@ -91,4 +101,66 @@ test "a slip that's made twice in one row counts as one hint" {
   trace_everything(tab)
   for button in ["Accuse Col. Brack", "Post it back"] { tab.click(button) }
   expect tab.texts(css(".tally")) == ["Closed with 1 hint and 0 wrong answers."]
+}
+
+test "from any muddle, hints deal with each slip in turn, and then go on as they would have" {
+  set_time_limit(2m)
+  var rng = random.new(each(0..30))
+  site = Site { water: Water.all[rng.below(Water.all.size)], number: 1 + rng.below(last_number) }
+  game = muddled(site, edit rng)
+  steps = game.mystery.steps
+  next = next_hint(game) else panic("a muddle isn't solved")
+  tab = open_tab("/")
+  go_to(tab, site.water.title, site.number)
+  tab.store(:local, "desks", json.encode([(site, game.desk)]))
+
+  var expected = game.desk
+  for piece in game.mystery.evidence.finds {
+    rows: List<(Text, Question)> = [
+      ("Owner", :owner(piece)),
+      ("Bridge", :bridge(piece)),
+      ("Evening", :evening(piece)),
+    ]
+    for (name, row) in rows {
+      if not expected.is_struck(row, game.mystery.truth.answer(row)) { continue }
+      expect tab.count(hint) == 0
+      for button in ["Give me a hint", "Spell it out"] { tab.click(button) }
+      expect tab.texts(open_tag) == [capitalized(piece.fragments)]
+      expect tab.has_text(hint, "the {name} row")
+      tab.click("Mark it for me")
+
+      // What the earlier steps rule out is what the next one no longer has open.
+      still_open = steps[next].before.answers(row)
+      expected.struck.retain(it => it.question != row or not still_open.has(it.answer))
+      saved = saved_desk(tab, site)
+      expect saved.struck == expected.struck and saved.pins == expected.pins
+    }
+  }
+
+  tab.click("Give me a hint")
+  expect tab.texts(hint) == [nudge(steps[next].reason)]
+}
+
+// Follows some of the hints, and then marks at random. That includes the cases and the doubt,
+// which aren't on a tag.
+fn muddled(site: Site, edit rng: Rng) -> Game {
+  var game = Game(Frozen.of(mystery_at(site)), Desk {})
+  for position in 0..rng.below(game.mystery.steps.size) { pencil_in(edit game, position) }
+  evidence = copy game.mystery.evidence
+  for question in evidence.questions() {
+    if not rng.chance(if question is :start(_) { 0.05 } else { 0.3 }) { continue }
+    for answer in evidence.answers(question) {
+      if rng.chance(0.1) { game.pin(question, answer) }
+      if rng.chance(0.6) and not game.desk.is_struck(question, answer) {
+        game.toggle_strike(question, answer)
+      }
+    }
+  }
+
+  game
+}
+
+fn saved_desk(tab: BrowserTab, site: Site) -> Desk {
+  saved = tab.stored(:local, "desks") else panic("the moves were saved")
+  json.decode<Map<Site, Desk>>(saved).get(site) else panic("this site was played")
 }
