@@ -21,9 +21,6 @@ It's written in Stet, whose pages are experimental. It has only been tried in Ch
 
 ## Questions for the owner
 
-- Should a hint say when the player has crossed out the right answer? Today that crossing stays until
-  a hint pins the answer, so "Mark it for me" can leave only a wrong one uncrossed. Lifting it sooner
-  would give the answer away ahead of the reasoning.
 - Should each tab have its own mystery? Today, going to another site takes every open tab there.
 - Is it acceptable that a browser which is killed can lose its last minute of moves? Stet's `:unsent`
   storage would keep them, but the existing saves would have to be moved there.
@@ -53,7 +50,15 @@ A player also relies on these:
 - A move changes only the marks that it's about, and what's confirmed stays so until they start over.
 - The page doesn't say whether a tag's pin or a doubt is right, until they check it, accuse someone
   or ask for a hint.
-- The tally counts each hint and each wrong answer once.
+- A *slip* is a right answer that's crossed out on a tag. A hint that's asked for is about a slip
+  just when there is one: the first by the order of the tags, and then of their rows. It opens the
+  tag, then names the row, and then rubs out each crossing in that row that no step before the next
+  one has justified. It never names the answer.
+- Until they ask, crossing out a right answer looks just like crossing out a wrong one. So a hint
+  stays, whatever is marked on the tags, until it's carried out or a case or doubt that it rests on
+  is moved, and it doesn't come back. Rubbing out a slip by hand carries out its hint. "You need no
+  hint" goes as soon as any mark changes.
+- The tally counts each hint and each wrong answer once, and hints about slips once for each row.
 - A move in one tab keeps what another has saved, and a desk that can't be read costs no other site
   its work. A save that isn't JSON at all starts every site afresh.
 - A published mystery never changes, since a save holds only its number and the player's marks.
@@ -76,13 +81,18 @@ time, as it's made. The page can only show one that passed. Of any that passes:
 **Hints.** These are about which step is given and what it marks, and not about its words.
 
 - There's a hint for as long as any case or pin is missing or wrong.
-- It's the first step of that chain that the player hasn't taken. A step is taken when the right
-  answer is pinned or, if it leaves a choice, when all that it rules out is crossed out. Steps that
-  date a band are passed over, since the key does that.
-- So, bands' dates apart, it relies on nothing that the player hasn't marked.
+- It's about a slip exactly when there is one. "Mark it for me" then rubs out just the unjustified
+  crossings in that row, the slip among them, and doesn't change which step is next. No hint makes
+  a slip.
+- Otherwise it's the first step of that chain that the player hasn't taken. A step is taken when the
+  right answer is pinned or, if it leaves a choice, when all that it rules out is crossed out. Steps
+  that date a band are passed over, since the key does that.
+- So, bands' dates apart, it relies on nothing that the player hadn't marked when they asked.
 - "Mark it for me" takes that step and undoes no other, so the next hint is a later one, and
   following them gets every pin right. It never pins a wrong answer, never unpins or crosses out a
   right one, and leaves the marks on other questions alone.
+- Crossing out an answer on a tag doesn't put a hint away, unless that hint rules the answer out. It
+  always puts away "You need no hint".
 
 **Lit cases and the key.** These go by where each case was last put down. That a case goes out
 as it's dragged away is only tested.
@@ -95,13 +105,13 @@ as it's dragged away is only tested.
 
 - Pinning or crossing out an answer does just that, and lifts that answer's other mark. Doing it
   again takes it back. Any answer can be marked until its question is confirmed, and none after.
-- None of the moves (pinning, crossing out, checking, accusing, asking for a hint and deciding)
-  changes a pin or a crossing-out on another question.
+- None of the moves (pinning, crossing out, rubbing out, checking, accusing, asking for a hint and
+  deciding) changes a pin or a crossing-out on another question.
 - A check succeeds exactly when all its pins are right, and confirms only those. An accusation
   confirms the thrower exactly when it names them, and a wrong one lifts a doubt only from whoever
   it names. Nothing wrong is ever confirmed, and nothing right is refused, even from a damaged save.
 - A wrong check or accusation is remembered, and adds to the tally only the first time. Noting a hint
-  adds to it only if that hint hasn't been noted.
+  adds to it only if that step, or a slip in that row, hasn't been noted.
 - The last decision can be made when every tag and the thrower are confirmed, and not before.
 - No move takes back a confirmation, a refusal or that decision. That covers any method that `Game`
   is given later, but not a handler that replaces the whole game.
@@ -124,6 +134,7 @@ as it's dragged away is only tested.
 - That the key has a band's date before a hint relies on it, when hints alone solve each of the 600,
   and from randomly muddled desks.
 - That the page offers a hint at every stage, and gives nothing away unasked.
+- Which of several slips comes first, and that a hint which has gone doesn't come back.
 - That a desk comes back the same from its saved text, that each site keeps its own, and that a move
   starts from the newest save. Two tabs that save within milliseconds can still lose one move.
 - All that's drawn, dragging and the keys. The order of the bridges, the cases and the mill is

@@ -19,6 +19,14 @@ test "a move in a tab that has slept keeps a find that another tab has traced" {
   expect sleeper.count(css(".slider")) == 1
 }
 
+test "a tab that has slept gives a hint about a slip that was made in another" {
+  (sleeper, worker) = (open_tab("/"), open_tab("/", browser: "awake"))
+  worker.right_click("Col. Brack")
+  sleep_through(sleeper, worker)
+  sleeper.click("Give me a hint")
+  expect sleeper.has_text(css(".hint"), "crossed out too soon")
+}
+
 type Move = unroll | slide | pin | cross_out | doubt
 
 // Makes the move, if the tab offers it.

@@ -20,6 +20,8 @@ pub data Desk {
   misses: Size = 0,
   // The steps that have been shown as hints, by their positions.
   hinted: List<Int> = [],
+  // The rows that have had a hint about a slip.
+  hinted_rows: List<Question> = [],
   fate: Fate? = none,
 }
 
@@ -39,6 +41,8 @@ pub fn Desk.has_confirmed(self, questions: [Question]) -> Bool {
 
   questions.all(question => @confirmed.has(question))
 }
+
+pub fn Desk.hint_count(self) -> Int { @hinted.size + @hinted_rows.size }
 
 pub fn Desk.replies_to(self, questions: [Question]) -> List<Reply> {
   questions.map(question => Reply { question, answer: @pin_on(question) })

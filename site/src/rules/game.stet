@@ -125,6 +125,17 @@ pub spec fn is_crossing(before: Game, after: Game, crossed: Choice) -> Bool {
     and now.pin_on(crossed.question) == if pinned == crossed.answer { none } else { pinned }
 }
 
+// Takes back each crossing-out on this question, apart from those of the `spared` answers.
+pub fn Game.rub_out(edit self, question: Question, spared: [Int]) {
+  claim identical(@desk, Desk { ..old @desk, struck: @desk.struck })
+  claim every choice: Choice {
+    is_spared = choice.question != question or spared.has(choice.answer)
+    @desk.struck.has(choice) == ((old @desk).struck.has(choice) and is_spared)
+  }
+
+  @desk.struck.retain(choice => choice.question != question or spared.has(choice.answer))
+}
+
 // Confirms all of these answers or none of them, so a miss doesn't say which was wrong.
 pub fn Game.check(edit self, questions: [Question]) -> Bool {
   claim result == every question in questions {
@@ -194,7 +205,8 @@ pub fn Game.accuse(edit self, owner: Int) {
   spec is_new_miss = is_miss and not (old @desk).refused.has(replies)
   claim if is_miss { @desk.refused.has(replies) }
   claim @desk.misses == old @desk.misses + if is_new_miss { 1 } else { 0 }
-  claim @desk.hinted == old @desk.hinted and @desk.fate == old @desk.fate
+  claim @desk.hinted == old @desk.hinted and @desk.hinted_rows == old @desk.hinted_rows
+  claim @desk.fate == old @desk.fate
 
   if not @can_mark(:liar, owner) { return }
   if owner == @mystery.truth.answer(:liar) {
@@ -209,10 +221,22 @@ pub fn Game.accuse(edit self, owner: Int) {
 pub fn Game.note_hint(edit self, position: Int) {
   claim identical(@desk, Desk { ..old @desk, hinted: @desk.hinted })
   claim @desk.hinted.has(position)
-  claim @desk.hinted.size
-    == old @desk.hinted.size + if (old @desk).hinted.has(position) { 0 } else { 1 }
+  claim @desk.hint_count()
+    == (old @desk).hint_count() + if (old @desk).hinted.has(position) { 0 } else { 1 }
 
   if not @desk.hinted.has(position) { @desk.hinted.push(position) }
+}
+
+pub fn Game.note_slip(edit self, row: Question) {
+  claim identical(@desk, Desk { ..old @desk, hinted_rows: @desk.hinted_rows })
+  claim every other: Question {
+    @desk.hinted_rows.has(other) == (other == row or (old @desk).hinted_rows.has(other))
+  }
+
+  claim @desk.hint_count()
+    == (old @desk).hint_count() + if (old @desk).hinted_rows.has(row) { 0 } else { 1 }
+
+  if not @desk.hinted_rows.has(row) { @desk.hinted_rows.push(row) }
 }
 
 pub fn Game.decide(edit self, fate: Fate) {

@@ -65,6 +65,7 @@ type Move =
   | solve(u8)
   | accuse(u8)
   | hint(u8)
+  | slip(u8)
   | finish(Fate)
 
 test "any game comes back the same from its save" (moves: List<Move>) {
@@ -78,6 +79,7 @@ test "any game comes back the same from its save" (moves: List<Move>) {
       :solve(which) => confirm(edit game, [questions[which % questions.size]])
       :accuse(owner) => game.accuse(owner % 3)
       :hint(position) => game.note_hint(position)
+      :slip(which) => game.note_slip(questions[which % questions.size])
       :finish(fate) => {
         confirm(edit game, questions)
         game.decide(fate)

@@ -1,6 +1,7 @@
 import random
 import ../making/generator { mystery_at }
 import ../making/waters { Site, Water, last_number }
+import ./asking { carry_out, hint_for }
 import ./crossdating { crossdate }
 import ./sample { sample_game }
 
@@ -22,6 +23,16 @@ test "hints lead to the solution from any muddle" (marks: List<(u8, u8, Bool)>) 
     if is_pin { game.pin(question, answer % 10) } else { game.toggle_strike(question, answer % 10) }
   }
 
+  // Each row of each tag can have a slip.
+  var asker = copy game
+  for _ in 0..3 * game.mystery.evidence.finds.size + game.mystery.steps.size {
+    carry_out(edit asker, hint_for(asker))
+  }
+
+  expect hint_for(asker) is :needless(_)
+  expect questions.all(question => question is :night(_) or asker.is_right(question))
+
+  // The steps alone get there too, each later than the last.
   var last = -1
   while next_hint(game) is some(position) {
     expect position > last

@@ -102,7 +102,7 @@ view Afterward(fate: Fate, on.close) {
   </ul>
   <footer>
     <p class="tally">
-      "Closed with {office.desk.hinted.size.with_noun("hint", "hints")} and "
+      "Closed with {office.desk.hint_count().with_noun("hint", "hints")} and "
       "{office.desk.misses.with_noun("wrong answer", "wrong answers")}."
     </p>
     <button on.click={on.close()}>"Back to the river"</button>

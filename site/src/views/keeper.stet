@@ -1,9 +1,8 @@
 // The keeper says what to do next, and gives a hint in two stages when asked.
 import icons { Icon }
 import ../office
-import ../rules/asking { Hint, hint_for }
-import ../rules/hints { pencil_in }
-import ../words/advice { explanation, nudge }
+import ../rules/asking { Hint, carry_out, count_hint, hint_for }
+import ../words/advice { explanation, nudge, slip_explanation, slip_nudge }
 import ../words/guidance { guidance }
 
 table Stage | button: Str {
@@ -29,35 +28,35 @@ pub view Keeper() {
   }
 
   fn advance() {
-    hint = if @stage != :unasked and @showing is some(shown) {
-      shown
+    if @stage == :unasked { return ask() }
+    hint = @showing else return
+    open_tag(hint)
+    if @is_explained {
+      office.play(game => carry_out(edit game, hint))
     } else {
-      hint_for(office.game)
+      @is_explained = true
     }
+  }
 
-    :step(position) = hint else {
-      @given = hint
-      return
-    }
+  fn ask() {
+    // This comes first, since it brings a tab that has slept up to date.
+    office.play(game => count_hint(edit game))
+    hint = hint_for(office.game)
+    open_tag(hint)
+    @given = hint
+    @is_explained = false
+  }
 
-    question = office.game.mystery.steps[position].reason.question()
-    if question.find() is some(piece) { office.select(piece) }
-
-    match @stage {
-      :unasked => {
-        @given = hint
-        @is_explained = false
-        office.play(game => game.note_hint(position))
-      }
-      :nudged => @is_explained = true
-      :explained => office.play(game => pencil_in(edit game, position))
-    }
+  fn open_tag(hint: Hint) {
+    if hint.find(office.game.mystery) is some(piece) { office.select(piece) }
   }
 
   <section class="keeper" aria-label="The keeper's advice">
     <p aria-live="polite" class.hint={@showing is not none}>
       steps = office.game.mystery.steps
       match @showing {
+        some(:slip(row)) if @is_explained => "{slip_explanation(row)}"
+        some(:slip(row)) => "{slip_nudge(row)}"
         some(:step(position)) if @is_explained => "{explanation(office.evidence, steps[position])}"
         some(:step(position)) => "{nudge(steps[position].reason)}"
         some(:needless(_)) => "You need no hint. Every case and pin is where it belongs."

@@ -103,6 +103,36 @@ test "a slip that's made twice in one row counts as one hint" {
   expect tab.texts(css(".tally")) == ["Closed with 1 hint and 0 wrong answers."]
 }
 
+test "each row with a slip counts as a hint, beside the steps and across a reload" {
+  tab = open_tab("/")
+  take_hint(tab)
+  cross_out(tab, "Seed pearls", ["Col. Brack", "Tanners' Bridge"])
+  cross_out(tab, "Crystals", ["Widow Ashby"])
+  for _ in 0..3 {
+    tab.click("Give me a hint")
+    tab.reload()
+    take_hint(tab)
+  }
+
+  trace_everything(tab)
+  for button in ["Accuse Col. Brack", "Post it back"] { tab.click(button) }
+  expect tab.texts(css(".tally")) == ["Closed with 4 hints and 0 wrong answers."]
+}
+
+test "a hint keeps to its own slip, goes once that's mended, and doesn't come back unasked" {
+  tab = open_tab("/")
+  cross_out(tab, "Gold curls", ["Market Bridge"])
+  tab.click("Give me a hint")
+  cross_out(tab, "Seed pearls", [each("Col. Brack", "Widow Ashby")])
+  expect tab.texts(hint) == ["Something on the gold curls' tag was crossed out too soon."]
+  tab.click("Spell it out")
+  expect tab.texts(open_tag) == ["Gold curls"] and tab.has_text(hint, "the Bridge row")
+  if each(true, false) { tab.click("Mark it for me") } else { tab.right_click("Market Bridge") }
+  expect tab.count(hint) == 0
+  tab.right_click("Market Bridge")
+  expect tab.texts(crossed) == ["Market Bridge"] and tab.count(hint) == 0
+}
+
 test "from any muddle, hints deal with each slip in turn, and then go on as they would have" {
   set_time_limit(2m)
   var rng = random.new(each(0..30))

@@ -5,7 +5,7 @@ import ../office
 import ../rules/calendar { weekday_of }
 import ../rules/evidence { Question, tag_questions }
 import ../rules/pieces { Piece }
-import ../words/names { answer_name, capitalized, loss_described }
+import ../words/names { answer_name, capitalized, loss_described, row_name }
 import ./jewel { Miniature, Plate }
 import ./materials { Swatch }
 
@@ -54,9 +54,7 @@ view Form(piece: Piece) {
     if office.is_traced(piece) { @on_show = piece }
   }
 
-  <Choices label="Owner" question={:owner(piece)}/>
-  <Choices label="Bridge" question={:bridge(piece)}/>
-  <Choices label="Evening" question={:evening(piece)}/>
+  for question in tag_questions(piece) key question { <Choices question={question}/> }
   <footer>
     <div class="segmented" role="group" aria-label="What a click does">
       <button aria-pressed={@tool == :pin} on.click={@tool = :pin}>
@@ -79,7 +77,9 @@ view Form(piece: Piece) {
   </footer>
 }
 
-view Choices(label: Str, question: Question) {
+view Choices(question: Question) {
+  label = row_name(question)
+
   <div class="choices" role="group" aria-label={label}>
     <span class="label">{label}</span>
     <div class="answers" class.calendar={question is :evening(_)}>

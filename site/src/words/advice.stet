@@ -1,11 +1,27 @@
-// Puts a step of the reasoning into words.
+// Puts a hint into words.
 import ../rules/evidence { Evidence, Question }
 import ../rules/inference { Reason, could_own }
 import ../rules/memories { Band }
 import ../rules/mystery { Step }
 import ../rules/pieces { Piece }
-import ./names { answer_name, bridge_name, capitalized, case_name, date_name, listed, owner_name }
+import ./names {
+  answer_name, bridge_name, capitalized, case_name, date_name, listed, owner_name, row_name,
+}
 import ./phrases { day_phrase, look_phrase, place_phrase }
+
+// These two aren't given the mystery, so they can't name the answer.
+pub fn slip_nudge(row: Question) -> Text {
+  "Something on {tag_name(row)} was crossed out too soon."
+}
+
+pub fn slip_explanation(row: Question) -> Text {
+  "Something in the {row_name(row)} row of {tag_name(row)} was crossed out too soon."
+}
+
+fn tag_name(row: Question) -> Text {
+  piece = row.find() else panic("a slip is on a tag")
+  "the {piece.fragments}' tag"
+}
 
 // Says where to look, without saying what's there.
 pub fn nudge(reason: Reason) -> Text {

@@ -37,6 +37,15 @@ pub fn owner_name(evidence: Evidence, owner: Int) -> Text {
   voice_of(evidence.letters[owner].writer).name
 }
 
+pub fn row_name(row: Question) -> Str {
+  match row {
+    :owner(_) => "Owner"
+    :bridge(_) => "Bridge"
+    :evening(_) => "Evening"
+    :start(_) | :night(_) | :liar => panic("this question isn't on a tag")
+  }
+}
+
 pub fn answer_name(evidence: Evidence, question: Question, answer: Int) -> Text {
   match question {
     :start(_) | :night(_) | :evening(_) => date_name(answer)
