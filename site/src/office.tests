@@ -1,5 +1,5 @@
 import random
-import test_tabs { BrowserTab, css, open_tab }
+import test_tabs { BrowserTab, css, open_blank_tab, open_tab }
 import ./views/playing { go_to, take_hint, trace_pearls }
 
 with test_tabs
@@ -131,4 +131,29 @@ test "a save from the first release still opens" {
   tab.store(:local, "desks", `[[{"water":"brook","number":1},` + "{saved}]]")
   tab.reload()
   expect tab.texts(css(".choice[aria-pressed=true]")) == ["Col. Brack"]
+}
+
+fn site_shown(tab: BrowserTab) -> Text { tab.texts(css(".site")).join("") }
+
+test "each tab keeps its own mystery, and a new one starts at the last that was gone to" {
+  (first, second) = (open_tab("/"), open_tab("/"))
+  go_to(second, "Stream", 5)
+  expect site_shown(first) == "Brook no. 1"
+  for tab in [second, first] { tab.reload() }
+  expect site_shown(first) == "Brook no. 1" and site_shown(second) == "Stream no. 5"
+  expect site_shown(open_tab("/")) == "Stream no. 5"
+}
+
+test "a save from before tabs had their own mysteries opens at its site, with its marks and tally" {
+  tab = open_blank_tab()
+  place = `{"water":"stream","number":5}`
+  saved =
+    `{"pins":[[{"start":1},0]],"struck":[],"confirmed":[],"refused":[],"misses":2,"hinted":[1]}`
+  tab.store(:local, "site", place)
+  tab.store(:local, "desks", "[[{place},{saved}]]")
+  tab.visit("/")
+  expect site_shown(tab) == "Stream no. 5" and tab.count(css("[data-case=B] .slider")) == 1
+  tab.click("Unroll case A")
+  [(_, kept)] = json.decode<List<(Site, Desk)>>("[{only_entry(tab)}]") else panic("one was played")
+  expect kept.pins.size == 2 and kept.hint_count() == 1 and kept.misses == 2
 }
