@@ -157,3 +157,39 @@ test "a save from before tabs had their own mysteries opens at its site, with it
   [(_, kept)] = json.decode<List<(Site, Desk)>>("[{only_entry(tab)}]") else panic("one was played")
   expect kept.pins.size == 2 and kept.hint_count() == 1 and kept.misses == 2
 }
+
+type Errand = open | go | reload | unroll | start_over
+
+test "whatever is done in one tab, the others keep their mysteries and share that one's work" {
+  set_time_limit(2m)
+  var rng = random.new(each(0..6))
+  places = [Site {}, Site { number: 2 }, Site { water: :stream }]
+  var tabs: List<(BrowserTab, Site)> = [(open_tab("/"), Site {}), (open_tab("/"), Site {})]
+  var last_gone_to = Site {}, unrolled = Map.of(places, place => (place, 0))
+  for _ in 0..25 {
+    which = rng.below(tabs.size)
+    (tab, place) = copy tabs[which]
+    match Errand.all[rng.below(Errand.all.size)] {
+      :open => {
+        if tabs.size == 3 { tabs.remove(which).0.close() }
+        tabs.push((open_tab("/"), last_gone_to))
+      }
+      :go => {
+        last_gone_to = places[rng.below(places.size)]
+        go_to(tab, last_gone_to.water.title, last_gone_to.number)
+        tabs[which].1 = last_gone_to
+      }
+      :reload => tab.reload()
+      :unroll => if attempt(tab, :unroll) { unrolled[place] = 1 }
+      :start_over => {
+        for button in ["Start over", "Wipe them"] { tab.click(button) }
+        unrolled[place] = 0
+      }
+    }
+
+    for (other, its_place) in tabs {
+      expect site_shown(other) == its_place.title()
+      expect other.count(css(".slider")) == unrolled.get(its_place)
+    }
+  }
+}
