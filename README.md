@@ -19,11 +19,10 @@ numbered mysteries in each of three sizes, and your work on each is kept in the 
 
 It's written in Stet, whose pages are experimental. It has only been tried in Chromium.
 
-## Questions for the owner
+## Limits
 
-- Should each tab have its own mystery? Today, going to another site takes every open tab there.
-- Is it acceptable that a browser which is killed can lose its last minute of moves? Stet's `:unsent`
-  storage would keep them, but the existing saves would have to be moved there.
+- A browser that's killed may lose its last minute of moves.
+- Two tabs that save within milliseconds of each other may lose one move.
 
 ## The rules
 
@@ -59,6 +58,9 @@ A player also relies on these:
   is moved, and it doesn't come back. Rubbing out a slip by hand carries out its hint. "You need no
   hint" goes as soon as any mark changes.
 - The tally counts each hint and each wrong answer once, and hints about slips once for each row.
+- Each tab keeps its own mystery, also when it's reloaded, and "Start over" wipes only that one. A
+  new tab starts at the one that the player last went to in any tab, though a tab that the browser
+  duplicates or restores keeps its original's. Tabs on the same mystery share their work.
 - A move in one tab keeps what another has saved, and a desk that can't be read costs no other site
   its work. A save that isn't JSON at all starts every site afresh.
 - A published mystery never changes, since a save holds only its number and the player's marks.
@@ -117,7 +119,7 @@ as it's dragged away is only tested.
   is given later, but not a handler that replaces the whole game.
 - A game that's rebuilt from its desk, as it is after each move and reload, is the same game.
 - No handler calls `start_over` until the player has said yes, and only it, `play` and `visit`
-  write to the save. These rest on Stet's experimental model of a page.
+  write to the save that tabs share. These rest on Stet's experimental model of a page.
 
 ## What's only tested
 
@@ -136,7 +138,8 @@ as it's dragged away is only tested.
 - That the page offers a hint at every stage, and gives nothing away unasked.
 - Which of several slips comes first, and that a hint which has gone doesn't come back.
 - That a desk comes back the same from its saved text, that each site keeps its own, and that a move
-  starts from the newest save. Two tabs that save within milliseconds can still lose one move.
+  starts from the newest save.
+- That each tab keeps its own mystery.
 - All that's drawn, dragging and the keys. The order of the bridges, the cases and the mill is
   checked for all 600, and the rest for a few.
 

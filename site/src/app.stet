@@ -13,7 +13,7 @@ import ./views/tags { Tags }
 claim before office.start_over(_) { dialog.confirm returned true }
 
 // Nothing else writes to the save, so nothing can wipe it by going around `start_over`.
-claim never uses Storage.set except [office.play, office.visit, office.start_over]
+claim never uses Storage.set except [office.play, office.visit, office.keep_site, office.start_over]
 
 view Page() {
   <div class="page light">

@@ -10,7 +10,8 @@ import ./rules/evidence { tag_questions }
 import ./rules/game { Game }
 import ./rules/pieces { Piece }
 
-live saved_site = storage.slot("site", Site {})
+// The site that the player last went to, in any tab.
+live last_site = storage.slot("site", Site {})
 live saved_desks = storage.slot("desks", Map<Site, Desk>(), from_text: read_desks)
 
 // A desk that can't be read is left out, so that it doesn't take the other sites' with it.
@@ -29,7 +30,22 @@ fn read_entry(entry: json.RawJson) -> (Site, Desk)? {
   (place, saved)
 }
 
-pub live site = @saved_site.value
+// This tab's site is a var, so that nothing that another tab saves can change it.
+pub var site = kept_site() else @last_site.value
+
+// A tab that never goes anywhere has to come back to its site after a reload, too.
+task settle_in { keep_site() }
+
+pub fn keep_site() {
+  // Only this tab sees that area, and no work is saved there.
+  claim before Storage.set(area, _, _) { area == :session }
+
+  // If the browser refuses, a reload starts where a new tab would.
+  _ = Storage.set(:session, "site", json.encode(@site))
+}
+
+fn kept_site() -> Site? { json.try_decode<Site>(try Storage.get(:session, "site")) }
+
 live mystery = Frozen.of(mystery_at(@site))
 pub live game = Game(@mystery, @saved_desks.value.get(@site) else Desk {})
 
@@ -61,8 +77,10 @@ pub fn play(move: pure fn(edit Game)) {
 }
 
 pub fn visit(place: Site) {
-  @saved_site.set(place)
+  @site = place
   @chosen = none
+  keep_site()
+  @last_site.set(place)
 }
 
 pub var fresh_starts = 0

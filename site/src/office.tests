@@ -144,6 +144,15 @@ test "each tab keeps its own mystery, and a new one starts at the last that was 
   expect site_shown(open_tab("/")) == "Stream no. 5"
 }
 
+test "a tab goes to another mystery, and stays there, even while the storage is full" {
+  (first, second) = (open_tab("/"), open_tab("/"))
+  first.set_storage_full(true)
+  go_to(first, "Brook", 2)
+  first.set_storage_full(false)
+  go_to(second, "Stream", 5)
+  expect site_shown(first) == "Brook no. 2"
+}
+
 test "a save from before tabs had their own mysteries opens at its site, with its marks and tally" {
   tab = open_blank_tab()
   place = `{"water":"stream","number":5}`
