@@ -46,6 +46,8 @@ added to close the other ends. The page lists them under "How to read a case".
 A player also relies on these:
 
 - A lit case lies where it truly belongs, and a date in the key is the true one.
+- Finds that are pinned to one bridge and evening are drawn side by side, smaller if need be, in that
+  evening's column and touching that bridge's line. Five or six overlap, with the open tag's on top.
 - A move changes only the marks that it's about, and what's confirmed stays so until they start over.
 - The page doesn't say whether a tag's pin or a doubt is right, until they check it, accuse someone
   or ask for a hint.

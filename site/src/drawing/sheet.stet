@@ -46,6 +46,36 @@ pub fn Sheet.left_of(self, night: Int) -> F64 { calendar_left + F64(night) * @ni
 
 pub fn Sheet.middle_of(self, night: Int) -> F64 { @left_of(night) + @night_width / 2.0 }
 
+// How much room a pin takes. Two rows have to fit between the cases, and a pin that's any smaller
+// than the least can't be made out.
+const full_pin = 24.0
+const stacked_pin = 18.0
+const least_pin = 15.0
+
+// `scale` is 1 for a lone pin.
+pub data PinPlace { middle: Point, scale: F64 }
+
+// Places one of the `count` pins that share a bridge and an evening. They stay in the evening's
+// column, in a row on the bridge's line or in one on each side of it, and overlap if they must.
+pub fn Sheet.place_pin(self, bridge: Int, evening: Int, rank: Int, count: Int) -> PinPlace {
+  require 0 <= rank < count
+
+  rows = if F64(count) * stacked_pin <= @night_width { 1 } else { 2 }
+  columns = count.ceil_div(rows)
+  largest = if rows == 1 { full_pin } else { stacked_pin }
+  size = (@night_width / F64(columns)).clamp(least_pin, largest)
+  step = if columns == 1 { size } else { min(size, (@night_width - size) / F64(columns - 1)) }
+  row = rank / columns
+  in_row = min(columns, count - row * columns)
+  PinPlace {
+    middle: Point(@middle_of(evening), @bridges[bridge])
+      .moved(step * from_middle(rank % columns, in_row), size * from_middle(row, rows)),
+    scale: size / full_pin,
+  }
+}
+
+fn from_middle(rank: Int, count: Int) -> F64 { F64(rank) - F64(count - 1) / 2.0 }
+
 // The middle of the river, this far down the sheet.
 pub fn midstream(down: F64) -> Point { Point(50.0 + 8.0 * (down / 46.0).sin(), down) }
 

@@ -4,7 +4,7 @@ import ../rules/calendar { weekday_of }
 import ../words/names { date_name }
 import ./lane { Lane }
 import ./materials { Patch, Swatch }
-import ./pins { Pin, Wake }
+import ./pins { Pins, Wake }
 import ./river_plan { RiverPlan }
 
 pub view Blueprint() {
@@ -18,7 +18,7 @@ pub view Blueprint() {
           <Lane case={case}/>
         }
         <Wake/>
-        for piece in office.evidence.finds { <Pin piece={piece}/> }
+        <Pins/>
       </svg>
     </div>
     <p class="scroll-note">"Swipe an empty part of the sheet to see the rest →"</p>

@@ -26,15 +26,28 @@ pub view Wake() {
   />
 }
 
+pub view Pins() {
+  // The open tag's find is drawn last, so that it's on top.
+  for piece in office.evidence.finds.sorted_by(piece => piece == office.selected) {
+    <Pin piece={piece}/>
+  }
+}
+
 // Marks where a bridge's line crosses an evening's column.
-pub view Pin(piece: Piece) {
+view Pin(piece: Piece) {
   bridge = office.desk.pin_on(:bridge(piece)) else return
   evening = office.desk.pin_on(:evening(piece)) else return
+  sharing = office.evidence.finds.filter(
+    other => office.desk.pin_on(:bridge(other)) == bridge
+      and office.desk.pin_on(:evening(other)) == evening
+  )
+  rank = sharing.find(piece) else panic("the piece is one of the finds")
+  place = office.sheet.place_pin(bridge, evening, rank, sharing.size)
 
   <g
     class="pin {piece.name}"
     class.selected={piece == office.selected}
-    transform="translate({office.sheet.middle_of(evening)} {office.sheet.bridges[bridge]}) scale(0.85)"
+    transform="translate({place.middle.x} {place.middle.y}) scale({0.85 * place.scale})"
   >
     <circle r="14"/>
     <Fragment piece={piece}/>
