@@ -5,7 +5,7 @@ import test_tabs { BrowserTab, css, open_tab }
 import ../making/generator { mystery_at }
 import ../making/waters { Site, Water, last_number }
 import ../rules/desk { Desk }
-import ../rules/evidence { Question }
+import ../rules/evidence { Question, tag_questions }
 import ../rules/game { Game }
 import ../rules/hints { next_hint, pencil_in }
 import ../words/advice { nudge }
@@ -131,6 +131,27 @@ test "a hint keeps to its own slip, goes once that's mended, and doesn't come ba
   expect tab.count(hint) == 0
   tab.right_click("Market Bridge")
   expect tab.texts(crossed) == ["Market Bridge"] and tab.count(hint) == 0
+}
+
+test "hints solve a river in which every answer on every tag is crossed out" {
+  set_time_limit(5m)
+  site = Site { water: :river, number: 35 }
+  var game = Game(Frozen.of(mystery_at(site)), Desk {})
+  evidence = copy game.mystery.evidence
+  for row in evidence.finds.flat_map(tag_questions) {
+    for answer in evidence.answers(row) { game.toggle_strike(row, answer) }
+  }
+
+  tab = open_tab("/")
+  go_to(tab, "River", 35)
+  tab.store(:local, "desks", json.encode([(site, game.desk)]))
+  for _ in 0..18 { take_hint(tab) }
+  mended = saved_desk(tab, site)
+  expect mended.struck.is_empty() and mended.pins.is_empty() and mended.hint_count() == 18
+  while not tab.is_visible("Everything has a pin. Check each tag.") { take_hint(tab) }
+  for question, answer in saved_desk(tab, site).pins {
+    expect answer == game.mystery.truth.answer(question)
+  }
 }
 
 test "from any muddle, hints deal with each slip in turn, and then go on as they would have" {
