@@ -46,7 +46,7 @@ added to close the other ends. The page lists them under "How to read a case".
 A player also relies on these:
 
 - A lit case lies where it truly belongs, and a date in the key is the true one.
-- Finds that are pinned to one bridge and evening are drawn side by side, smaller if need be, in that
+- Finds that share a bridge and an evening are drawn side by side, smaller if need be, in that
   evening's column and touching that bridge's line. Five or six overlap, with the open tag's on top.
 - A move changes only the marks that it's about, and what's confirmed stays so until they start over.
 - The page doesn't say whether a tag's pin or a doubt is right, until they check it, accuse someone
@@ -56,9 +56,9 @@ A player also relies on these:
   tag, then names the row, and then rubs out each crossing in that row that no step before the next
   one has justified. It never names the answer.
 - Until they ask, crossing out a right answer looks just like crossing out a wrong one. So a hint
-  stays, whatever is marked on the tags, until it's carried out or a case or doubt that it rests on
-  is moved, and it doesn't come back. Rubbing out a slip by hand carries out its hint. "You need no
-  hint" goes as soon as any mark changes.
+  stays, whatever is marked on the tags, until it's carried out, and it doesn't come back. Rubbing
+  out a slip by hand carries out its hint. A step's hint also goes if a case or doubt from an
+  earlier step is moved, and "You need no hint" goes as soon as any mark changes.
 - The tally counts each hint and each wrong answer once, and hints about slips once for each row.
 - Each tab keeps its own mystery, also when it's reloaded, and "Start over" wipes only that one. A
   new tab starts at the one that the player last went to in any tab, though a tab that the browser
@@ -82,7 +82,7 @@ time, as it's made. The page can only show one that passed. Of any that passes:
 - A chain of steps answers every question. Each applies one of 14 kinds of inference to what the
   steps before it established, and none rules out the answer of a story that fits.
 
-**Hints.** These are about which step is given and what it marks, and not about its words.
+**Hints.** These are about which hint is given and what it marks, and not about its words.
 
 - There's a hint for as long as any case or pin is missing or wrong.
 - It's about a slip exactly when there is one. "Mark it for me" then rubs out just the unjustified
@@ -131,14 +131,15 @@ as it's dragged away is only tested.
   also taken in JavaScript, which is what a player runs.
 - That the letters' words mean what the rules do. A separate plain reader goes by those words, tries
   every answer, and finds just the solution that each of the 600 accepts.
-- That a hint's words are right. A separate skeptic reads every explanation in the 600, checks each
+- That a step's words are right. A separate skeptic reads every explanation in the 600, checks each
   statement against the evidence and the earlier hints, and works out the conclusion again, with no
   trial and error. Each of the 14 kinds, with its nudge, is also compared with wording that was
   worked out by hand.
 - That the key has a band's date before a hint relies on it, when hints alone solve each of the 600,
   and from randomly muddled desks.
 - That the page offers a hint at every stage, and gives nothing away unasked.
-- Which of several slips comes first, and that a hint which has gone doesn't come back.
+- Which of several slips comes first, and what the keeper says of it. That asking notes the hint
+  that's given, and that a hint which has gone doesn't come back.
 - That a desk comes back the same from its saved text, that each site keeps its own, and that a move
   starts from the newest save.
 - That each tab keeps its own mystery.

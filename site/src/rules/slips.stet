@@ -35,7 +35,7 @@ pub fn mend_slip(edit game: Game, row: Question) {
     game.desk.struck.has(choice) == ((old game.desk).struck.has(choice) and not goes)
   }
 
-  // The slip goes, and no step is undone, so following hints still has to finish the mystery.
+  // The slip goes, and the same step is next, so following hints still has to finish the mystery.
   claim not has_slip(game, row)
   claim next_hint(game) == next_hint(old game)
 
