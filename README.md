@@ -5,13 +5,14 @@ larvae have built the bits into their cases, one ring a night. Read the cases li
 learn who lost what, where and when.
 
 1. **Unroll** each case on the blueprint, and slide it (by dragging, or with the arrow keys) until
-   its bands line up with the others'. Only the storm's flood grit is dated for you.
+   its bands line up with the others'. Only the flood grit of a storm is dated for you.
 2. **Pin** each find to an owner, a bridge and an evening, with the help of the letters, and check
    its tag. A right answer redraws the piece in exploded view.
 3. **Name** the writer who got the day wrong, read why, and decide whether their piece goes back.
 
 A hint first says where to look, then gives the reasoning, and then makes the marks. There are 200
-numbered mysteries in each of three sizes, and your work on each is kept in the browser.
+numbered mysteries in each of four waters (Brook, Stream, River and Spate), and your work on each is
+kept in the browser.
 
     stet run --watch                 # serves the page, and needs Node 22.15 or later
     stet prove --thorough            # proves the claims
@@ -43,8 +44,31 @@ added to close the other ends. The page lists them under "How to read a case".
   the bridge and the day.
 - The summer is the first two, three or four weeks of July, and nothing happened outside it.
 
+A Spate has 28 evenings, five bridges, eight cases and five finds, and differs in these ways:
+
+- Flood grit came down twice, exactly a week apart. The sheet and the key date both storms.
+- No case holds both. Some two cases, one with each storm, share another band.
+- Cases are linked when a band other than grit lines up between them. A linked group lights up just
+  when it has grit lying on both storms, and the key then dates its bands.
+- Just one case has grit as its only band. It fits on the sheet at either storm, and never lights up.
+  Its fragments tell which storm it has. The other seven can all be lit.
+- A letter says "one of the storms", and has the day right if that's true of either.
+- On the two nights after each storm, and no others, a larva below the mill can use a fragment that
+  fell above it, that night or on one of the two before. The pond shows those four nights.
+- At least one find fell above the mill and turns up only below it, and at least two didn't fall from
+  the bridge just above their highest fragment. In at least 40 Spates, a find fell below the mill and
+  turns up only on overflow nights.
+- The keeper and "How to read a case" give a Spate's rules there, and nowhere else. Hints say why a
+  case has one storm and not the other, and why a find could or couldn't have passed the pond.
+
 A player also relies on these:
 
+- "On to" leads to the next water's mystery of the same number, and then through the Spates, from
+  200 back to 1.
+- The shaded area below a pin covers just the places and nights that its fragments could reach.
+- No hint takes for granted a band's date that the key doesn't show yet.
+- Where the sheet scrolls, it says which way an unseen storm lies, and each case's letter stays in
+  view. A case that's moved, by hand or by a hint, is kept in sight.
 - A lit case lies where it truly belongs, and a date in the key is the true one.
 - Finds that share a bridge and an evening are drawn side by side, smaller if need be, in that
   evening's column and touching that bridge's line. Five or six overlap, with the open tag's on top.
