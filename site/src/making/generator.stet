@@ -32,7 +32,7 @@ fn propose(edit rng: Rng, water: Water) -> Mystery? {
   if above_mill == 0 or above_mill == losses.size { return none }
 
   truth = story_of(land, losses, liar)
-  var evidence = gather(land, water, marks, losses, truth.answer(:night(:grit)))
+  var evidence = gather(land, water, marks, losses)
   known = solve(evidence).known
   if evidence.questions().any(asked => asked is :start(_) and known.settled(asked) is none) {
     return none
@@ -56,6 +56,8 @@ fn story_of(land: Landscape, losses: [Loss], liar: Int) -> Story {
   var story = Story {}
   for case, larva in land.larvae { story.answers[:start(case)] = larva.start }
   for night, band in land.bands { story.answers[:night(band)] = night }
+
+  story.answers[:night(:grit)] = land.weather.storm
   for owner, loss in losses {
     story.answers[:owner(loss.piece)] = owner
     story.answers[:bridge(loss.piece)] = loss.bridge
@@ -68,11 +70,11 @@ fn story_of(land: Landscape, losses: [Loss], liar: Int) -> Story {
 
 // The evidence before any letter has come. Its lists are in a fixed order, which gives nothing
 // away.
-fn gather(land: Landscape, water: Water, marks: [Mark], losses: [Loss], storm: Int) -> Evidence {
+fn gather(land: Landscape, water: Water, marks: [Mark], losses: [Loss]) -> Evidence {
   Evidence {
     evenings: water.evenings,
     river: land.river,
-    storm,
+    weather: land.weather,
     bands: Band.all.filter(band => land.bands.any((_, other) => other == band)),
     cases: land.larvae.map(larva => Case { reach: larva.reach, rings: larva.nights }),
     marks: marks.sorted_by(mark => (mark.case, mark.ring)),

@@ -4,6 +4,7 @@ import ../rules/calendar { weekday_of }
 import ../rules/evidence { Content, numbers_below }
 import ../rules/memories { Band }
 import ../rules/river { Bridge, Build, River }
+import ../rules/weather { Weather }
 import ./waters { Water }
 
 const bridge_names: List<Text> = [
@@ -15,7 +16,7 @@ pub data Larva { reach: Int, start: Int, nights: Int }
 
 pub fn Larva.builds_on(self, night: Int) -> Bool { @start <= night < @start + @nights }
 
-pub data Landscape { river: River, larvae: List<Larva>, bands: Map<Int, Band> }
+pub data Landscape { river: River, weather: Weather, larvae: List<Larva>, bands: Map<Int, Band> }
 
 // What every larva that's building on this night puts in its ring, if anything.
 pub fn Landscape.drift_on(self, night: Int) -> Content? {
@@ -32,8 +33,12 @@ pub fn lay_out(edit rng: Rng, water: Water) -> Landscape? {
 
   rng.shuffle(edit larvae)
   larvae.sort_by(larva => larva.reach)
-  bands = name_bands(edit rng, nights, larvae)
-  Landscape { river: build_river(edit rng, water), larvae, bands }
+
+  // The storm gets the night that's in the most cases.
+  ranked = nights.sorted_by(night => -larvae.count(larva => larva.builds_on(night)))
+  weather = Weather { storm: ranked[0] }
+  bands = name_bands(edit rng, weather, ranked[1..])
+  Landscape { river: build_river(edit rng, water), weather, larvae, bands }
 }
 
 fn build_river(edit rng: Rng, water: Water) -> River {
@@ -83,13 +88,12 @@ fn stray(edit rng: Rng, water: Water, band_nights: [Int]) -> Larva? {
   rng.choice(choices.filter(larva => not band_nights.any(night => larva.builds_on(night))))
 }
 
-// The storm gets the night that's in the most cases.
-fn name_bands(edit rng: Rng, nights: [Int], larvae: [Larva]) -> Map<Int, Band> {
+// `nights` are for the bands other than grit.
+fn name_bands(edit rng: Rng, weather: Weather, nights: [Int]) -> Map<Int, Band> {
   var others = Band.all.filter(band => band != :grit), bands = Map<Int, Band>()
   rng.shuffle(edit others)
-  for rank, night in nights.sorted_by(night => -larvae.count(larva => larva.builds_on(night))) {
-    bands[night] = if rank == 0 { :grit } else { others[rank - 1] }
-  }
+  for night in weather.storms() { bands[night] = :grit }
+  for index, night in nights { bands[night] = others[index] }
 
   bands
 }

@@ -45,9 +45,11 @@ pub fn drop_piece(
 
 // The rings of that night which the fragments could get to, and which hold nothing yet.
 fn free_rings(land: Landscape, marks: [Mark], loss: Loss, night: Int) -> List<Mark> {
+  is_overflowing = land.weather.overflows_on(night)
   var free = List<Mark>()
   for case, larva in land.larvae {
-    if not larva.builds_on(night) or not land.river.carries(loss.bridge, larva.reach) { continue }
+    if not larva.builds_on(night) { continue }
+    if not land.river.carries(loss.bridge, larva.reach, is_overflowing) { continue }
     ring = night - larva.start
     if marks.any(mark => mark.case == case and mark.ring == ring) { continue }
     free.push(Mark { case, ring, content: :fragment(loss.piece) })

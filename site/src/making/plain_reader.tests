@@ -55,7 +55,7 @@ fn Guess.answers(self) -> Answers {
 
 fn band_nights(evidence: Evidence, starts: [Int]) -> Map<Band, Int>? {
   var nights = Map<Band, Int>()
-  nights[:grit] = evidence.storm
+  nights[:grit] = evidence.weather.storm
   for mark in evidence.marks {
     night = mark.ring + (starts.get(mark.case) else continue)
     if mark.content == :lint and night % 7 != 0 { return none }

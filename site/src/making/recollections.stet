@@ -22,7 +22,7 @@ pub fn write_letter(
   } else {
     all_days(evidence).filter(
       day => known.answers(:evening(piece))
-        .all(other => truth.bears_out(day, other) == (other == evening))
+        .all(other => truth.bears_out(evidence.weather, day, other) == (other == evening))
     )
   }
 
@@ -62,7 +62,8 @@ fn all_days(evidence: Evidence) -> List<Day> {
 fn false_days(evidence: Evidence, truth: Story, evening: Int) -> List<Day> {
   evenings = numbers_below(evidence.evenings)
   all_days(evidence).filter(
-    day => not truth.bears_out(day, evening) and evenings.any(other => truth.bears_out(day, other))
+    day => not truth.bears_out(evidence.weather, day, evening)
+      and evenings.any(other => truth.bears_out(evidence.weather, day, other))
   )
 }
 

@@ -22,7 +22,7 @@ pub fn crossdate(evidence: Evidence, desk: Desk) -> Dating {
   claim if is_playable { result.lights_every_match(desk, evidence.marks) }
 
   var dating = Dating { cases: Set(), nights: Map() }
-  dating.nights[:grit] = evidence.storm
+  dating.nights[:grit] = evidence.weather.storm
 
   // Each pass either dates another case, or changes nothing.
   for pass in 0..evidence.cases.size {

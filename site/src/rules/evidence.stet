@@ -3,6 +3,7 @@ import json { Json }
 import ./memories { Band, Letter }
 import ./pieces { Piece }
 import ./river { River }
+import ./weather { Weather }
 
 // A larva stays in one reach, and adds one ring each night.
 pub data Case { reach: Int, rings: Size }
@@ -16,8 +17,7 @@ pub data Mark { case: Int, ring: Size, content: Content }
 pub data Evidence {
   evenings: Size,
   river: River,
-  // The night of the flood grit, which is the only date that's given.
-  storm: Int,
+  weather: Weather,
   bands: List<Band>,
   cases: List<Case>,
   marks: List<Mark>,
@@ -26,7 +26,8 @@ pub data Evidence {
 }
 
 // Every answer is a number: that of an evening, a bridge or a letter. `start` asks for the night of
-// a case's first ring, and `liar` for the letter of whoever threw their piece in.
+// a case's first ring, `night` for the first on which a band came down, and `liar` for the letter
+// of whoever threw their piece in.
 pub type Question =
   | start(case: Int)
   | night(Band)
@@ -104,9 +105,10 @@ pub fn Evidence.verdicts(self) -> List<Question> {
   @finds.flat_map(tag_questions) + [Question.liar]
 }
 
-// Whether something that fell from this bridge could come to this case.
-pub fn Evidence.can_reach(self, bridge: Int, case: Int) -> Bool {
-  @cases.get(case) is some(found) and @river.carries(bridge, found.reach)
+// Whether something that fell from this bridge could come to this case on this night.
+pub fn Evidence.can_reach(self, bridge: Int, case: Int, night: Int) -> Bool {
+  @cases.get(case) is some(found)
+    and @river.carries(bridge, found.reach, @weather.overflows_on(night))
 }
 
 // This is none for a ring of plain sand.

@@ -6,6 +6,7 @@ import ./memories { Band, Day }
 import ./options { Options }
 import ./pieces { Piece }
 import ./river { lies_loose }
+import ./weather { Weather }
 
 pub type Reason =
   | almanac
@@ -44,12 +45,12 @@ pub fn Reason.leaves(self, evidence: Evidence, known: Options) -> List<Int> {
 // Whether this answer to the reason's question survives it.
 pub fn Reason.allows(self, evidence: Evidence, known: Options, answer: Int) -> Bool {
   match self {
-    :almanac => answer == evidence.storm
+    :almanac => answer == evidence.weather.storm
     :dated_case(case, band) => band_could_come(evidence, known, case, band, answer)
     :shared_band(case, band) => band_lines_up(evidence, known, case, band, answer)
     :wash_day(case, piece) => lint_lines_up(evidence, known, case, piece, answer)
     :fragment_nights(piece) => falls_in_time(evidence, known, piece, answer)
-    :fragment_reaches(piece) => falls_upstream(evidence, piece, answer)
+    :fragment_reaches(piece) => falls_upstream(evidence, known, piece, answer)
     :looks(piece) => evidence.letters.get(answer) is some(letter) and letter.look.describes(piece)
     :places(piece) => place_could_be_right(evidence, known, piece, answer)
     :days(piece) =>
@@ -66,7 +67,7 @@ fn band_could_come(evidence: Evidence, known: Options, case: Int, band: Band, ni
   evidence.marks.all(
     mark => mark.case != case
       or mark.content != :band(band)
-      or known.could(:start(case), start => start + mark.ring == night)
+      or known.could(:start(case), start => evidence.weather.brings(band, night, start + mark.ring))
   )
 }
 
@@ -74,7 +75,7 @@ fn band_lines_up(evidence: Evidence, known: Options, case: Int, band: Band, star
   evidence.marks.all(
     mark => mark.case != case
       or mark.content != :band(band)
-      or known.could(:night(band), night => start + mark.ring == night)
+      or known.could(:night(band), night => evidence.weather.brings(band, night, start + mark.ring))
   )
 }
 
@@ -97,9 +98,13 @@ fn falls_in_time(evidence: Evidence, known: Options, piece: Piece, evening: Int)
   })
 }
 
-fn falls_upstream(evidence: Evidence, piece: Piece, bridge: Int) -> Bool {
+fn falls_upstream(evidence: Evidence, known: Options, piece: Piece, bridge: Int) -> Bool {
   evidence.marks.all(
-    mark => mark.content != :fragment(piece) or evidence.can_reach(bridge, mark.case)
+    mark => mark.content != :fragment(piece)
+      or known.could(
+        :start(mark.case),
+        start => evidence.can_reach(bridge, mark.case, start + mark.ring),
+      )
   )
 }
 
@@ -110,13 +115,17 @@ fn place_could_be_right(evidence: Evidence, known: Options, piece: Piece, owner:
 
 pub fn day_could_be_right(evidence: Evidence, known: Options, piece: Piece, owner: Int) -> Bool {
   letter = evidence.letters.get(owner) else return false
-  known.could(:evening(piece), evening => could_describe(known, letter.day, evening))
+  known.could(
+    :evening(piece),
+    evening => could_describe(evidence.weather, known, letter.day, evening),
+  )
 }
 
-fn could_describe(known: Options, day: Day, evening: Int) -> Bool {
+fn could_describe(weather: Weather, known: Options, day: Day, evening: Int) -> Bool {
   match day {
     :by_calendar(date) => date.describes(evening)
-    :by_event(timing, band) => known.could(:night(band), night => timing.describes(evening, night))
+    :by_event(timing, band) =>
+      known.could(:night(band), night => weather.bears_out(timing, band, night, evening))
   }
 }
 
@@ -147,7 +156,7 @@ fn owner_names_bridge(evidence: Evidence, known: Options, piece: Piece, bridge: 
 fn owner_names_evening(evidence: Evidence, known: Options, piece: Piece, evening: Int) -> Bool {
   owner = known.settled(:owner(piece)) else return true
   letter = evidence.letters.get(owner) else return false
-  not is_honest(known, owner) or could_describe(known, letter.day, evening)
+  not is_honest(known, owner) or could_describe(evidence.weather, known, letter.day, evening)
 }
 
 fn could_be_honest(evidence: Evidence, known: Options, owner: Int) -> Bool {

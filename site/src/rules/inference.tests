@@ -1,8 +1,12 @@
 import ./sample { sample_evidence }
+import ./sample_spate { july, spate_evidence }
 
 // The answers that a reason leaves in the sample, when only these things are known.
-fn left_by(reason: Reason, facts: List<(Question, List<Int>)> = []) -> List<Int> {
-  evidence = sample_evidence()
+fn left_by(
+  reason: Reason,
+  facts: List<(Question, List<Int>)> = [],
+  evidence: Evidence = sample_evidence(),
+) -> List<Int> {
   var known = Options.at_first(evidence)
   for (question, answers) in facts { known.left[question] = answers }
 
@@ -44,4 +48,25 @@ test "a writer is caught out only when no find of theirs could fit their day" {
     (:owner(:pearls), [0, 2]),
     (:owner(:coral), [0, 2]),
   ]) == [1]
+}
+
+// The bridges and dates that are left if cases below Toll and Market Bridges use the garnets then.
+fn garnets_fall(below_toll: Int, below_market: Int) -> (List<Text>, List<Int>) {
+  evidence = spate_evidence()
+  facts: List<(Question, List<Int>)> = [
+    (:start(0), [july(below_toll) - 3]),
+    (:start(2), [july(below_market) - 5]),
+  ]
+  bridges = left_by(:fragment_reaches(:garnets), facts: facts, evidence: evidence)
+  evenings = left_by(:fragment_nights(:garnets), facts: facts, evidence: evidence)
+  (bridges.map(bridge => evidence.river.bridges[bridge].name), evenings.map(evening => evening + 1))
+}
+
+test "a find could have passed the pond only if every use below it was on an overflow night" {
+  expect garnets_fall(11, 12) == (["Abbot's", "Swan", "Toll"], [10, 11])
+  expect garnets_fall(18, 19) == (["Abbot's", "Swan", "Toll"], [17, 18])
+  expect garnets_fall(9, 11) == (["Toll"], [9])
+  expect garnets_fall(11, 9) == (["Toll"], [9])
+  expect garnets_fall(10, 11) == (["Toll"], [9, 10])
+  expect garnets_fall(19, 20) == (["Toll"], [18, 19])
 }

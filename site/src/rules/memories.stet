@@ -4,7 +4,7 @@ import ./calendar { Weekday, week_of, weekday_of }
 import ./pieces { Color, Form, Piece }
 import ./river { Build, River }
 
-// Each of these came down the river on just one night of the summer.
+// Each of these came down the river on just one night of the summer, apart from grit in a spate.
 pub table Band | stuff: Str    | event: Str {
   grit         | "flood grit"  | "the storm"
   charcoal     | "charcoal"    | "the rick fire"

@@ -148,8 +148,11 @@ pub proof fn obeys_the_silt_and_the_mill(mystery: Mystery) {
   spec truth = mystery.truth
   claim every mark in evidence.marks {
     if mark.content is :fragment(piece) and evidence.cases.get(mark.case) is some(case) {
-      truth.answer(:start(mark.case)) + mark.ring - truth.answer(:evening(piece)) < 3
-        and not (truth.answer(:bridge(piece)) < evidence.river.mill <= case.reach)
+      night = truth.answer(:start(mark.case)) + mark.ring
+      night - truth.answer(:evening(piece)) < 3
+        and if truth.answer(:bridge(piece)) < evidence.river.mill <= case.reach {
+          evidence.weather.is_spate and night - evidence.weather.storm is 1 | 2 | 8 | 9
+        }
     }
   }
 }
@@ -165,7 +168,7 @@ pub proof fn has_one_thrower(mystery: Mystery) {
 
   claim every piece in evidence.finds {
     evidence.letters.get(truth.answer(:owner(piece))) is some(letter)
-      and truth.bears_out(letter.day, truth.answer(:evening(piece)))
+      and truth.bears_out(evidence.weather, letter.day, truth.answer(:evening(piece)))
         != (truth.answer(:owner(piece)) == liar)
   }
 

@@ -8,13 +8,13 @@ pub data River { bridges: List<Bridge>, mill: Int }
 
 pub fn River.is_above_mill(self, bridge: Int) -> Bool { bridge < @mill }
 
-// Fragments only travel downstream, and they sink in the mill pond.
-pub fn River.carries(self, bridge: Int, reach: Int) -> Bool {
+// Fragments only travel downstream, and they sink in the mill pond unless it's overflowing.
+pub fn River.carries(self, bridge: Int, reach: Int, is_overflowing: Bool) -> Bool {
   claim if result { bridge <= reach }
-  claim if bridge < @mill <= reach { not result }
+  claim if bridge < @mill <= reach { result == is_overflowing }
   claim if bridge == reach { result }
 
-  bridge <= reach and @is_above_mill(bridge) == @is_above_mill(reach)
+  bridge <= reach and (is_overflowing or @is_above_mill(bridge) == @is_above_mill(reach))
 }
 
 // A fragment lies loose on the night that it falls and the next two. Then the silt has it.

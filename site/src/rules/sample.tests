@@ -14,6 +14,7 @@ import ./mystery { certify }
 import ./river { Bridge, River }
 import ./solver { solve }
 import ./story { Story }
+import ./weather { Weather }
 
 pub fn sample_evidence() -> Evidence {
   Evidence {
@@ -26,7 +27,7 @@ pub fn sample_evidence() -> Evidence {
       ],
       mill: 1,
     },
-    storm: 4,
+    weather: Weather { storm: 4 },
     bands: [:grit, :weed],
     cases: [Case { reach: 0, rings: 5 }, Case { reach: 1, rings: 6 }, Case { reach: 2, rings: 5 }],
     marks: [

@@ -4,6 +4,7 @@ import ./evidence { Evidence, Mark, Question }
 import ./memories { Day }
 import ./pieces { Piece }
 import ./river { lies_loose }
+import ./weather { Weather }
 
 pub data Story { answers: Map<Question, Size> = Map() }
 
@@ -14,7 +15,7 @@ pub fn Story.answer(self, question: Question) -> Int { @answers.get(question) el
 
 pub fn Story.fits(self, evidence: Evidence) -> Bool {
   evidence.questions().all(question => 0 <= @answer(question) < evidence.answer_count(question))
-    and @answer(:night(:grit)) == evidence.storm
+    and @answer(:night(:grit)) == evidence.weather.storm
     and evidence.marks.all(mark => @explains(evidence, mark))
     and evidence.finds.all(piece => @agrees_with_letter(evidence, piece))
     and @gives_one_find_each(evidence)
@@ -23,9 +24,9 @@ pub fn Story.fits(self, evidence: Evidence) -> Bool {
 fn Story.explains(self, evidence: Evidence, mark: Mark) -> Bool {
   night = @answer(:start(mark.case)) + mark.ring
   match mark.content {
-    :band(band) => night == @answer(:night(band))
+    :band(band) => evidence.weather.brings(band, @answer(:night(band)), night)
     :lint => weekday_of(night) == :monday
-    :fragment(piece) => evidence.can_reach(@answer(:bridge(piece)), mark.case)
+    :fragment(piece) => evidence.can_reach(@answer(:bridge(piece)), mark.case, night)
       and lies_loose(@answer(:evening(piece)), night)
   }
 }
@@ -36,13 +37,14 @@ fn Story.agrees_with_letter(self, evidence: Evidence, piece: Piece) -> Bool {
   letter = evidence.letters.get(owner) else return false
   letter.look.describes(piece)
     and letter.place.describes(evidence.river, @answer(:bridge(piece)))
-    and @bears_out(letter.day, @answer(:evening(piece))) == (owner != @answer(:liar))
+    and @bears_out(evidence.weather, letter.day, @answer(:evening(piece)))
+      == (owner != @answer(:liar))
 }
 
-pub fn Story.bears_out(self, day: Day, evening: Int) -> Bool {
+pub fn Story.bears_out(self, weather: Weather, day: Day, evening: Int) -> Bool {
   match day {
     :by_calendar(date) => date.describes(evening)
-    :by_event(timing, band) => timing.describes(evening, @answer(:night(band)))
+    :by_event(timing, band) => weather.bears_out(timing, band, @answer(:night(band)), evening)
   }
 }
 

@@ -55,7 +55,7 @@ view Calendar() {
     }
     // Later there may be no room for this, and the key has every band's name.
     if office.dating.nights.size == 1 {
-      <text class="note" x={@sheet.left_of(office.evidence.storm + 1) + 8.0} y="24">
+      <text class="note" x={@sheet.left_of(office.evidence.weather.storm + 1) + 8.0} y="24">
         "← The storm"
       </text>
     }

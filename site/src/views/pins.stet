@@ -11,7 +11,7 @@ pub view Wake() {
   nights =
     office.evidence.answers(:evening(office.selected)).count(night => lies_loose(evening, night))
   last_case = office.evidence.cases.find_last_where(
-    case => office.evidence.river.carries(bridge, case.reach)
+    case => office.evidence.river.carries(bridge, case.reach, false)
   ) else return
   top = office.sheet.bridges[bridge]
   bottom = office.sheet.cases[last_case] + office.sheet.case_height / 2.0 + 4.0

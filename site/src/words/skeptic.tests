@@ -109,7 +109,7 @@ fn Skeptic.subject(self, grounds: Str, conclusion: Str) -> (Question, Text) {
 
 fn Skeptic.nights_allowed(self, grounds: Str, band: Band) -> List<Int> {
   if band == :grit and grounds == "The storm is marked on the calendar." {
-    return [@evidence.storm]
+    return [@evidence.weather.storm]
   }
 
   [name] = blanks(grounds, "Case _ is dated, and has a band of {band.stuff}.") else unknown()
