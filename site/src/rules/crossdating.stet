@@ -3,50 +3,84 @@ import ./desk { Desk }
 import ./evidence { Evidence, Mark }
 import ./memories { Band }
 import ./story { Story }
+import ./weather { Weather }
 
-// The cases that a chain of matched bands ties to the storm, and the nights of their bands.
-pub data Dating { cases: Set<Int>, nights: Map<Band, Int> }
+// The cases that a chain of matched bands ties to every storm, and the nights on which their bands
+// first came down.
+pub data Dating { cases: Set<Int> = Set(), nights: Map<Band, Int> = Map() }
 
 pub fn crossdate(evidence: Evidence, desk: Desk) -> Dating {
   // A player can take a lit case, and a date in the key, as certain.
   claim every story: Story {
-    if story.fits(evidence) { result.is_true_of(desk, story) }
+    if story.fits(evidence) { result.is_off_by(0, desk, story) }
   }
 
   // The key dates the storm and the bands of the lit cases, and gives nothing else away.
-  claim result.dates_just_lit_bands(evidence.marks)
+  claim result.nights.has(:grit) and result.dates_just_lit_bands(evidence.marks)
 
-  // A case does light up once one of its bands lies on that band's date. Every Game's desk is
-  // playable.
-  spec is_playable = every question, answer in desk.pins { evidence.offers(question, answer) }
-  claim if is_playable { result.lights_every_match(desk, evidence.marks) }
+  // A case does light up once one of its bands lies on that band's only date.
+  claim if is_playable(evidence, desk) {
+    result.lights_every_match(evidence.weather, desk, evidence.marks)
+  }
 
-  var dating = Dating { cases: Set(), nights: Map() }
+  var dating = Dating {}
   dating.nights[:grit] = evidence.weather.storm
+  if evidence.weather.is_spate {
+    for case in 0..evidence.cases.size {
+      start = desk.pin_on(:start(case)) else continue
+      if is_linked_to_both_storms(evidence, desk, case, start) { dating.add(evidence, case, start) }
+    }
+  }
+
+  spread(edit dating, evidence, desk)
+  dating
+}
+
+fn is_linked_to_both_storms(evidence: Evidence, desk: Desk, case: Int, start: Int) -> Bool {
+  var group = Dating {}
+  group.add(evidence, case, start)
+  spread(edit group, evidence, desk)
+  evidence.weather.storms().all(
+    storm => evidence.marks.any(
+      mark => group.cases.has(mark.case) and is_grit_on(desk, mark, storm)
+    )
+  )
+}
+
+fn is_grit_on(desk: Desk, mark: Mark, night: Int) -> Bool {
+  mark.content == :band(:grit) and desk.pin_on(:start(mark.case)) == night - mark.ring
+}
+
+// Adds each case that a chain of matched bands ties to what's dated already.
+fn spread(edit dating: Dating, evidence: Evidence, desk: Desk) {
+  claim if is_playable(evidence, desk) {
+    dating.lights_every_match(evidence.weather, desk, evidence.marks)
+  }
 
   // Each pass either dates another case, or changes nothing.
   for pass in 0..evidence.cases.size {
-    invariant dating.cases.size >= pass or dating.lights_every_match(desk, evidence.marks)
+    invariant dating.cases.size >= pass
+      or dating.lights_every_match(evidence.weather, desk, evidence.marks)
 
     spec before = dating
     for at, mark in evidence.marks {
       invariant every case in dating.cases { desk.pins.has(:start(case)) }
 
       // Nothing changes until the pass comes to a match that isn't lit yet.
-      invariant if before.lights_every_match(desk, evidence.marks[..at]) {
+      invariant if before.lights_every_match(evidence.weather, desk, evidence.marks[..at]) {
         identical(dating, before)
       } else {
         dating.cases.size > before.cases.size
       }
 
       :band(band) = mark.content else continue
+      if evidence.weather.repeats(band) { continue }
       start = desk.pin_on(:start(mark.case)) else continue
       if dating.nights.get(band) == start + mark.ring { dating.add(evidence, mark.case, start) }
     }
   }
 
-  proof if is_playable { none_is_left(evidence, desk, dating) }
-  dating
+  proof if is_playable(evidence, desk) { none_is_left(evidence, desk, dating) }
 }
 
 fn Dating.add(edit self, evidence: Evidence, case: Int, start: Int) {
@@ -56,38 +90,49 @@ fn Dating.add(edit self, evidence: Evidence, case: Int, start: Int) {
   @cases.add(case)
   for at, mark in evidence.marks {
     invariant every band: Band {
-      @nights.has(band)
-        == ((old @nights).has(band)
-          or any done in evidence.marks[..at] { done.case == case and done.content == :band(band) })
+      band == :grit
+        or @nights.has(band)
+          == ((old @nights).has(band) or any done in evidence.marks[..at] {
+            done.case == case and done.content == :band(band)
+          })
     }
 
-    if mark.case == case and mark.content is :band(band) { @nights[band] = start + mark.ring }
+    if mark.case == case and mark.content is :band(band) and not evidence.weather.repeats(band) {
+      @nights[band] = start + mark.ring
+    }
   }
 }
 
-// Whether each lit case lies where this story has it, and each band has this story's night.
-pub spec fn Dating.is_true_of(self, desk: Desk, story: Story) -> Bool {
-  (every case in @cases { desk.pin_on(:start(case)) == story.answer(:start(case)) })
-    and every band, night in @nights { night == story.answer(:night(band)) }
+// Every Game's desk is playable.
+spec fn is_playable(evidence: Evidence, desk: Desk) -> Bool {
+  every question, answer in desk.pins { evidence.offers(question, answer) }
+}
+
+// Whether each case and each band lies this many nights later than the story has it.
+spec fn Dating.is_off_by(self, nights: Int, desk: Desk, story: Story) -> Bool {
+  (every case in @cases {
+    desk.pin_on(:start(case)) == story.answer(:start(case)) + nights
+  }) and every band, night in @nights { night == story.answer(:night(band)) + nights }
 }
 
 spec fn Dating.dates_just_lit_bands(self, marks: [Mark]) -> Bool {
   every band: Band {
-    @nights.has(band)
-      == (band == :grit
-        or any mark in marks { mark.content == :band(band) and @cases.has(mark.case) })
+    band == :grit
+      or @nights.has(band)
+        == any mark in marks { mark.content == :band(band) and @cases.has(mark.case) }
   }
 }
 
-spec fn Dating.lights_every_match(self, desk: Desk, marks: [Mark]) -> Bool {
+spec fn Dating.lights_every_match(self, weather: Weather, desk: Desk, marks: [Mark]) -> Bool {
   every mark in marks {
-    if @matches(desk, mark) { @cases.has(mark.case) }
+    if @matches(weather, desk, mark) { @cases.has(mark.case) }
   }
 }
 
-// Whether this mark is a dated band, and lies on its night.
-spec fn Dating.matches(self, desk: Desk, mark: Mark) -> Bool {
+// Whether this mark is a dated band, and lies on its only night.
+spec fn Dating.matches(self, weather: Weather, desk: Desk, mark: Mark) -> Bool {
   mark.content is :band(band)
+    and not weather.repeats(band)
     and desk.pin_on(:start(mark.case)) is some(start)
     and @nights.get(band) is some(night)
     and night == start + mark.ring
@@ -95,10 +140,10 @@ spec fn Dating.matches(self, desk: Desk, mark: Mark) -> Bool {
 
 // If every pass dated a case, then each case on the desk is lit.
 proof fn none_is_left(evidence: Evidence, desk: Desk, dating: Dating) {
-  require every question, answer in desk.pins { evidence.offers(question, answer) }
+  require is_playable(evidence, desk)
   require every case in dating.cases { desk.pins.has(:start(case)) }
   claim if dating.cases.size >= evidence.cases.size {
-    dating.lights_every_match(desk, evidence.marks)
+    dating.lights_every_match(evidence.weather, desk, evidence.marks)
   }
 
   pigeonhole_in_range(dating.cases.keys(), case => case, 0, evidence.cases.size)

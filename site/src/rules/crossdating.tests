@@ -1,4 +1,5 @@
 import ./sample { sample_evidence }
+import ./sample_spate { july, laid_on, spate_evidence }
 
 test "two cases that match each other are dated only once one of them matches the storm" {
   var desk = Desk {}
@@ -13,4 +14,27 @@ test "two cases that match each other are dated only once one of them matches th
   desk.pins[:start(2)] = 5
   tied = crossdate(sample_evidence(), desk)
   expect tied.cases == Set.of([1, 2]) and tied.nights.get(:weed) == 6
+}
+
+test "in a spate, grit under one storm lights nothing, and nor do two cases that aren't linked" {
+  layouts: List<List<Int>> = [[8], [15], [8, 5], [15, 19], [15, 5], [8, 13]]
+  dating = crossdate(spate_evidence(), laid_on(each(layouts)))
+  expect dating.cases.size == 0 and dating.nights.get(:brick) is none
+}
+
+test "linked cases with grit on both storms light up, and the one with only grit never does" {
+  dating = crossdate(spate_evidence(), laid_on([8, 12, each(7, 14)]))
+  expect dating.cases == Set.of([0, 1])
+  expect dating.nights.get(:brick) == july(13) and dating.nights.get(:grit) == july(10)
+  expect crossdate(spate_evidence(), laid_on([8, 12, 7, 11])).cases == Set.of([0, 1, 3])
+}
+
+test "the link between the storms may go through a case that has no grit" {
+  // Case B has weed on 16 July in place of its brick, and so has case D.
+  var evidence = spate_evidence()
+  evidence.marks.retain(mark => mark.case != 1 or mark.content != :band(:brick))
+  evidence.marks.push(Mark { case: 1, ring: 4, content: :band(:weed) })
+  evidence.marks.push(Mark { case: 3, ring: 5, content: :band(:weed) })
+  expect crossdate(evidence, laid_on([8, 12, 7, 10])).cases.size == 0
+  expect crossdate(evidence, laid_on([8, 12, 7, 11])).cases == Set.of([0, 1, 3])
 }
