@@ -100,7 +100,8 @@ fn falls(evidence: Evidence, guess: Guess, piece: Piece, owner: Int) -> List<(In
 
   for evening in 0..evidence.evenings {
     if not nights.all(night => night - evening is 0 | 1 | 2) { continue }
-    if is_day(guess.nights, day_phrase(letter.day), evening) != (owner == guess.liar) {
+    if is_day(guess.nights, day_phrase(evidence.weather, letter.day), evening)
+        != (owner == guess.liar) {
       evenings.push(evening)
     }
   }

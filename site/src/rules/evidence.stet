@@ -121,6 +121,11 @@ pub fn Evidence.ring_with(self, case: Int, content: Content) -> Int? {
   @marks.first_where(mark => mark.case == case and mark.content == content)?.ring
 }
 
+// The bands in this case, from its tail.
+pub fn Evidence.bands_in(self, case: Int) -> List<Band> {
+  @marks.filter_map(mark => if mark.case == case and mark.content is :band(band) { some(band) } else { none })
+}
+
 pub fn numbers_below(count: Int) -> List<Int> {
   claim every number: Int { result.has(number) == (0 <= number < count) }
 

@@ -13,6 +13,8 @@ pub type Reason =
   | dated_case(case: Int, band: Band)
   | shared_band(case: Int, band: Band)
   | wash_day(case: Int, piece: Piece)
+  | between_storms(case: Int, other: Int, band: Band)
+  | which_storm(case: Int, other: Int, piece: Piece)
   | fragment_nights(Piece)
   | fragment_reaches(Piece)
   | looks(Piece)
@@ -29,6 +31,7 @@ pub fn Reason.question(self) -> Question {
     :almanac => :night(:grit)
     :dated_case(_, band) => :night(band)
     :shared_band(case, _) | :wash_day(case, _) => :start(case)
+    :between_storms(case, _, _) | :which_storm(case, _, _) => :start(case)
     :fragment_nights(piece) | :letter_day(piece) => :evening(piece)
     :fragment_reaches(piece) | :letter_place(piece) => :bridge(piece)
     :looks(piece) | :places(piece) | :days(piece) => :owner(piece)
@@ -49,6 +52,9 @@ pub fn Reason.allows(self, evidence: Evidence, known: Options, answer: Int) -> B
     :dated_case(case, band) => band_could_come(evidence, known, case, band, answer)
     :shared_band(case, band) => band_lines_up(evidence, known, case, band, answer)
     :wash_day(case, piece) => lint_lines_up(evidence, known, case, piece, answer)
+    :between_storms(case, other, band) => both_have_storms(evidence, case, other, band, answer)
+    :which_storm(case, other, piece) =>
+      storm_suits_fragment(evidence, known, case, other, piece, answer)
     :fragment_nights(piece) => falls_in_time(evidence, known, piece, answer)
     :fragment_reaches(piece) => falls_upstream(evidence, known, piece, answer)
     :looks(piece) => evidence.letters.get(answer) is some(letter) and letter.look.describes(piece)
@@ -88,6 +94,35 @@ fn lint_lines_up(evidence: Evidence, known: Options, case: Int, piece: Piece, st
     mark.content != :fragment(piece)
       or known.could(:evening(piece), fell => lies_loose(fell, night))
   })
+}
+
+// With the band that two cases share lined up, the grit in each has to lie on a storm.
+fn both_have_storms(evidence: Evidence, case: Int, other: Int, band: Band, start: Int) -> Bool {
+  if evidence.weather.repeats(band) { return true }
+  ring = evidence.ring_with(case, :band(band)) else return true
+  other_ring = evidence.ring_with(other, :band(band)) else return true
+  grit_lines_up(evidence, case, start) and grit_lines_up(evidence, other, start + ring - other_ring)
+}
+
+// Grit leaves a case two places, a week apart. A fragment that's in a dated case too decides.
+fn storm_suits_fragment(
+  evidence: Evidence,
+  known: Options,
+  case: Int,
+  other: Int,
+  piece: Piece,
+  start: Int,
+) -> Bool {
+  ring = evidence.ring_with(case, :fragment(piece)) else return true
+  other_ring = evidence.ring_with(other, :fragment(piece)) else return true
+  other_start = known.settled(:start(other)) else return true
+  (here, there) = (start + ring, other_start + other_ring)
+  grit_lines_up(evidence, case, start) and lies_loose(min(here, there), max(here, there))
+}
+
+fn grit_lines_up(evidence: Evidence, case: Int, start: Int) -> Bool {
+  ring = evidence.ring_with(case, :band(:grit)) else return true
+  evidence.weather.is_storm(start + ring)
 }
 
 fn falls_in_time(evidence: Evidence, known: Options, piece: Piece, evening: Int) -> Bool {

@@ -10,8 +10,11 @@
 // G is flood grit, B is brick and L is lint. The small letters are garnets and pearls.
 import ./desk { Desk }
 import ./evidence { Case, Evidence, Mark, Question }
+import ./game { Game }
 import ./memories { Letter }
+import ./mystery { certify }
 import ./river { Bridge, River }
+import ./solver { solve }
 import ./story { Story }
 import ./weather { Weather }
 
@@ -91,4 +94,9 @@ pub fn laid_on(dates: [Int]) -> Desk {
   for case, date in dates { desk.pins[:start(case)] = july(date) }
 
   desk
+}
+
+pub fn spate_game(take desk: Desk) -> Game {
+  mystery = certify(spate_evidence(), spate_truth(), solve(spate_evidence()).reasons)
+  Game(Frozen.of(mystery else panic("the sample has one solution")), desk)
 }

@@ -1,6 +1,7 @@
 // Chooses which inference to make next. It needs no proof, since mystery.stet checks its work.
-import ./evidence { Evidence }
+import ./evidence { Evidence, numbers_below }
 import ./inference { Reason, could_own }
+import ./memories { Band }
 import ./options { Options }
 import ./pieces { Piece }
 
@@ -53,21 +54,40 @@ fn reasons_to_try(evidence: Evidence) -> List<Reason> {
 }
 
 fn dating_reasons(evidence: Evidence) -> List<Reason> {
-  var nights: List<Reason> = [:almanac], by_band = List<Reason>(), by_lint = List<Reason>()
+  var nights = List<Reason>(), by_band = List<Reason>(), by_fragment = List<Reason>()
   for mark in evidence.marks {
     match mark.content {
-      :band(band) => {
+      :band(band) => if not evidence.weather.repeats(band) {
         nights.push(:dated_case(mark.case, band))
         by_band.push(:shared_band(mark.case, band))
       }
-      :fragment(piece) => if evidence.ring_with(mark.case, :lint) is not none {
-        by_lint.push(:wash_day(mark.case, piece))
+      :fragment(piece) => if evidence.weather.is_spate and evidence.bands_in(mark.case) == [:grit] {
+        for other in 0..evidence.cases.size { by_fragment.push(:which_storm(mark.case, other, piece)) }
+      } else if evidence.ring_with(mark.case, :lint) is not none {
+        by_fragment.push(:wash_day(mark.case, piece))
       }
       :lint => {}
     }
   }
 
-  nights + by_band + by_lint
+  [Reason.almanac] + opening_pair(evidence) + nights + by_band + by_fragment
+}
+
+// In a spate, the key dates no band until two cases are in place, one with each storm. So they come
+// before anything else. One has its grit before a band that they share, and the other after it.
+fn opening_pair(evidence: Evidence) -> List<Reason> {
+  bands = numbers_below(evidence.cases.size).map(case => evidence.bands_in(case))
+  for band in evidence.bands {
+    early = bands.find_where(held => is_in_order(held, :grit, band)) else continue
+    late = bands.find_where(held => is_in_order(held, band, :grit)) else continue
+    return [:between_storms(early, late, band), :between_storms(late, early, band)]
+  }
+
+  []
+}
+
+fn is_in_order(bands: [Band], first: Band, second: Band) -> Bool {
+  bands.find(first) is some(at) and bands[at + 1..].has(second)
 }
 
 fn find_reasons(piece: Piece, owners: [Int]) -> List<Reason> {

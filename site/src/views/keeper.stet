@@ -58,7 +58,7 @@ pub view Keeper() {
         some(:slip(row)) if @is_explained => "{slip_explanation(row)}"
         some(:slip(row)) => "{slip_nudge(row)}"
         some(:step(position)) if @is_explained => "{explanation(office.evidence, steps[position])}"
-        some(:step(position)) => "{nudge(steps[position].reason)}"
+        some(:step(position)) => "{nudge(office.evidence.weather, steps[position].reason)}"
         some(:needless(_)) => "You need no hint. Every case and pin is where it belongs."
         none => "{guidance(office.evidence, office.desk)}"
       }

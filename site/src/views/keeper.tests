@@ -58,7 +58,7 @@ test "the keeper gives every step but the bands' nights, in order, and then has 
   for step in mystery.steps {
     if step.reason.question() is :night(_) { continue }
     tab.click("Give me a hint")
-    expect tab.texts(hint) == [nudge(step.reason)]
+    expect tab.texts(hint) == [nudge(mystery.evidence.weather, step.reason)]
     tab.click("Spell it out")
     expect tab.texts(hint) == [explanation(mystery.evidence, step)]
     tab.click("Mark it for me")

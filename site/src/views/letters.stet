@@ -19,8 +19,11 @@ view Folded(letter: Letter, owner: Int, is_open: Bool) {
   live is_doubted = office.desk.pin_on(:liar) == owner
 
   voice = voice_of(letter.writer)
-  (look, place, day) =
-    (look_phrase(letter.look), place_phrase(letter.place), day_phrase(letter.day))
+  (look, place, day) = (
+    look_phrase(letter.look),
+    place_phrase(letter.place),
+    day_phrase(office.evidence.weather, letter.day),
+  )
 
   <details class="letter" class.doubted={@is_doubted} open={is_open}>
     <summary>

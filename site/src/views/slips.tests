@@ -189,7 +189,7 @@ test "from any muddle, hints deal with each slip in turn, and then go on as they
   }
 
   tab.click("Give me a hint")
-  expect tab.texts(hint) == [nudge(steps[next].reason)]
+  expect tab.texts(hint) == [nudge(game.mystery.evidence.weather, steps[next].reason)]
 }
 
 // Follows some of the hints, and then marks at random. That includes the cases and the doubt,

@@ -1,7 +1,9 @@
 import ../making/generator { mystery_at }
 import ../making/waters { Site, Water, last_number }
+import ../rules/hints { next_hint }
 import ../rules/options { Options }
 import ../rules/sample { sample_evidence }
+import ../rules/sample_spate { july, laid_on, spate_evidence, spate_game }
 
 fn explained(reason: Reason) -> Text {
   mystery = mystery_at(Site {})
@@ -44,13 +46,16 @@ test "every step at every site rules something out, and is explained in a short 
 }
 
 // The nudge and the explanation for a step in the sample, when only these things are known.
-fn hint(reason: Reason, facts: List<(Question, List<Int>)> = []) -> Text {
-  evidence = sample_evidence()
+fn hint(
+  reason: Reason,
+  facts: List<(Question, List<Int>)> = [],
+  evidence: Evidence = sample_evidence(),
+) -> Text {
   var before = Options.at_first(evidence)
   for (question, answers) in facts { before.left[question] = answers }
 
   left = reason.leaves(evidence, before)
-  "{nudge(reason)} | {explanation(evidence, Step { reason, before, left })}"
+  "{nudge(evidence.weather, reason)} | {explanation(evidence, Step { reason, before, left })}"
 }
 
 test "the hints that date a band or a case" {
@@ -134,4 +139,77 @@ test "the hint that finds the liar" {
       + "Rev. Pym says it was on a Sunday, and can only own the garnets. "
       + "The garnets fell on Thursday 4 July. "
       + "So Rev. Pym has the day wrong, and every other letter can be trusted."
+}
+
+// The hint that's due in the sample spate, when its first few cases begin on these dates.
+fn spate_hint(dates: [Int]) -> Text {
+  game = spate_game(laid_on(dates))
+  step = game.mystery.steps[next_hint(game) else panic("there's always a hint")]
+  "{nudge(spate_evidence().weather, step.reason)} | {explanation(spate_evidence(), step)}"
+}
+
+test "a spate's first two hints place a case on each storm, and don't date the band between" {
+  expect spate_hint([])
+    == "Which storm does case A have? Compare it with case B, which has grit too, and shares "
+      + "another band. | Brick came down only once. It's after the grit in case A, but before the "
+      + "grit in case B, which puts it between the storms. That gives case A the first storm, "
+      + "Wednesday 10 July, in ring 3. So that case begins on Monday 8 July."
+  expect spate_hint([8])
+    == "Which storm does case B have? Compare it with case A, which has grit too, and shares "
+      + "another band. | Brick came down only once. It's before the grit in case B, but after the "
+      + "grit in case A, which puts it between the storms. That gives case B the second storm, "
+      + "Wednesday 17 July, in ring 6. So that case begins on Friday 12 July."
+}
+
+test "the hint for a case with only grit goes by a fragment in a dated case" {
+  expect spate_hint([8, 12, 14, 11])
+    == "Case C has no band but grit. Its fragments tell which storm it has. | "
+      + "Case A uses the garnets on Thursday 11 July. Case C uses them on Friday 12 July if it has "
+      + "the first storm, or on Friday 19 July if it has the second storm. They lay loose for only "
+      + "three nights, which leaves it the first storm. So that case begins on Sunday 7 July."
+}
+
+test "a case that's dated by another band is told which storm it has" {
+  expect hint(
+    :shared_band(1, :brick),
+    facts: [(:night(:brick), [july(13)])],
+    evidence: spate_evidence(),
+  )
+    == "Case B has a band whose night you already know. | "
+      + "Brick came down only on Saturday 13 July, and it's in ring 2 of case B. "
+      + "That puts its grit on the second storm. So that case begins on Friday 12 July."
+}
+
+test "the hints that say why a find could or couldn't have passed the pond" {
+  (start, ending) = each(
+    (
+      7,
+      "these are used only on Thursday 11 July and Friday 12 July, when it overflowed, so they "
+        + "could have passed it. So they fell from Abbot's Bridge, Swan Bridge or Toll Bridge.",
+    ),
+    (
+      4,
+      "case C uses these on Tuesday 9 July, when it didn't overflow, so they can't have passed "
+        + "it. So they fell from Toll Bridge.",
+    ),
+  )
+  facts: List<(Question, List<Int>)> = [(:start(0), [july(8)]), (:start(2), [july(start)])]
+  expect hint(:fragment_reaches(:garnets), facts: facts, evidence: spate_evidence())
+    == "How far upstream do the garnets turn up, and could they have passed the pond? | "
+      + "Case A has the garnets, and is from just below Toll Bridge. Fragments only travel "
+      + "downstream, and pass the mill pond only on the two nights after a storm. "
+      + "Below it, {ending}"
+}
+
+test "a hint gives both dates for one of the storms" {
+  facts: List<(Question, List<Int>)> = [
+    (:night(:grit), [july(10)]),
+    (:evening(:pearls), [july(12)]),
+    (:owner(:garnets), [0]),
+  ]
+  expect hint(:caught_out(1), facts: facts, evidence: spate_evidence())
+    == "You know enough to tell which letter has the day wrong. | "
+      + "Rev. Pym says it was a day or two before one of the storms (which were on Wednesday 10 "
+      + "July and Wednesday 17 July), and can only own the seed pearls. The seed pearls fell on "
+      + "Friday 12 July. So Rev. Pym has the day wrong, and every other letter can be trusted."
 }

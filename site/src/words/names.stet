@@ -4,6 +4,7 @@ import ../rules/evidence { Content, Evidence, Question }
 import ../rules/mystery { Mystery }
 import ../rules/pieces { Piece }
 import ../rules/river { Bridge }
+import ../rules/weather { Weather }
 import ./voices { voice_of }
 
 pub fn capitalized(words: Str) -> Text { words[..1].upper_ascii() + words[1..] }
@@ -14,6 +15,13 @@ pub fn listed(items: [Text], joiner: Str) -> Text {
 }
 
 pub fn date_name(evening: Int) -> Text { "{weekday_of(evening).title} {evening + 1} July" }
+
+pub fn dates_name(evenings: [Int]) -> Text { listed(evenings.map(date_name), "and") }
+
+pub fn storm_name(weather: Weather, night: Int) -> Text {
+  if not weather.is_spate { return "the storm" }
+  if night == weather.storm { "the first storm" } else { "the second storm" }
+}
 
 pub fn case_name(case: Int) -> Text { "{Char(u8('A' + case))}" }
 

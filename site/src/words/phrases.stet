@@ -1,5 +1,6 @@
 // Memories in words. Letters and hints both use these, so they always agree.
 import ../rules/memories { Day, Look, Place, Timing }
+import ../rules/weather { Weather }
 
 pub fn look_phrase(look: Look) -> Text {
   match look {
@@ -20,11 +21,12 @@ pub table place_phrase(place: Place) -> Str {
   :above_mill(false) => "a bridge below the mill"
 }
 
-pub fn day_phrase(day: Day) -> Text {
+pub fn day_phrase(weather: Weather, day: Day) -> Text {
   match day {
     :by_calendar(:weekday(weekday)) => "on a {weekday.title}"
     :by_calendar(:either(weekday)) => "on a {weekday.title} or a {weekday.next().title}"
     :by_calendar(:week(week)) => "in the week of {week * 7 + 1} to {week * 7 + 7} July"
+    :by_event(timing, :grit) if weather.is_spate => "{timing_phrase(timing)} one of the storms"
     :by_event(timing, band) => "{timing_phrase(timing)} {band.event}"
   }
 }
@@ -37,5 +39,5 @@ table timing_phrase(timing: Timing) -> Str {
   :after        => "on some day after"
 }
 
-expect day_phrase(:by_calendar(:week(1))) == "in the week of 8 to 14 July"
-expect day_phrase(:by_calendar(:either(:sunday))) == "on a Sunday or a Monday"
+expect day_phrase(Weather { storm: 4 }, :by_calendar(:week(1))) == "in the week of 8 to 14 July"
+expect day_phrase(Weather { storm: 4 }, :by_calendar(:either(:sunday))) == "on a Sunday or a Monday"

@@ -262,7 +262,7 @@ fn Skeptic.was_on(self, owner: Int, place: Str, bridge: Int) -> Bool {
 
 // Whether a day that's quoted from this owner's letter could be this evening.
 fn Skeptic.says(self, owner: Int, quoted: Str, evening: Int) -> Bool {
-  day = day_phrase(@evidence.letters[owner].day)
+  day = day_phrase(@evidence.weather, @evidence.letters[owner].day)
   var nights = Map<Band, Int>()
   if @evidence.bands.first_where(band => day.ends_with(band.event)) is some(band) {
     [date] = blanks(quoted, "{day} (which was on _)") else fail Doubt { why: "a misquoted day" }
