@@ -3,6 +3,7 @@
 import ../rules/evidence { Evidence, Question }
 import ../rules/memories { Band }
 import ../rules/pieces { Piece }
+import ../rules/sample_spate { spate_evidence, spate_truth }
 import ../words/names { bridge_details, date_name }
 import ../words/phrases { day_phrase, look_phrase, place_phrase }
 import ./generator { mystery_at }
@@ -21,6 +22,22 @@ test "and finds more than one when a clue is taken away" {
   var evidence = copy mystery_at(Site {}).evidence
   evidence.letters[0].day = :by_calendar(:either(:monday))
   expect solutions(evidence, []).size > 1
+}
+
+test "the sample spate has one solution, and more once a case's only fragment is taken away" {
+  var evidence = spate_evidence()
+  expect solutions(evidence, []) == [spate_truth().answers]
+  evidence.marks.retain(mark => mark.case != 2 or mark.content is not :fragment(_))
+  expect solutions(evidence, []).size > 1
+}
+
+pub fn storm_nights(evidence: Evidence) -> List<Int> {
+  first = evidence.weather.storm
+  if evidence.weather.is_spate { [first, first + 7] } else { [first] }
+}
+
+pub fn is_overflow(evidence: Evidence, night: Int) -> Bool {
+  evidence.weather.is_spate and storm_nights(evidence).any(storm => night - storm is 1 | 2)
 }
 
 type Answers = Map<Question, Size>
@@ -59,6 +76,7 @@ fn band_nights(evidence: Evidence, starts: [Int]) -> Map<Band, Int>? {
   for mark in evidence.marks {
     night = mark.ring + (starts.get(mark.case) else continue)
     if mark.content == :lint and night % 7 != 0 { return none }
+    if mark.content == :band(:grit) and storm_nights(evidence).has(night) { continue }
     if mark.content is :band(band) and nights.get_or_insert(band, night) != night { return none }
   }
 
@@ -90,16 +108,19 @@ fn hand_out(evidence: Evidence, guess: Guess, owners: List<Int>) -> List<Answers
 fn falls(evidence: Evidence, guess: Guess, piece: Piece, owner: Int) -> List<(Int, Int)> {
   letter = evidence.letters[owner]
   marks = evidence.marks.filter(mark => mark.content == :fragment(piece))
-  reaches = marks.map(mark => evidence.cases[mark.case].reach)
-  nights = marks.map(mark => guess.starts[mark.case] + mark.ring)
+  used = marks.map(mark => (evidence.cases[mark.case].reach, guess.starts[mark.case] + mark.ring))
   var bridges = List<Int>(), evenings = List<Int>()
   for bridge in 0..evidence.river.bridges.size {
-    if reaches.any(reach => reach < bridge or bridge < evidence.river.mill <= reach) { continue }
+    is_cut_off = used.any(
+      ((reach, night)) => reach < bridge
+        or (bridge < evidence.river.mill <= reach and not is_overflow(evidence, night))
+    )
+    if is_cut_off { continue }
     if is_place(evidence, place_phrase(letter.place), bridge) { bridges.push(bridge) }
   }
 
   for evening in 0..evidence.evenings {
-    if not nights.all(night => night - evening is 0 | 1 | 2) { continue }
+    if not used.all(((_, night)) => night - evening is 0 | 1 | 2) { continue }
     if is_day(guess.nights, day_phrase(evidence.weather, letter.day), evening)
         != (owner == guess.liar) {
       evenings.push(evening)
@@ -121,10 +142,10 @@ pub fn is_place(evidence: Evidence, words: Str, bridge: Int) -> Bool {
 
 pub fn is_day(nights: Map<Band, Int>, words: Str, evening: Int) -> Bool {
   for band, night in nights {
-    if not words.ends_with(band.event) { continue }
-    if words.starts_with("on the day of") { return evening == night }
-    days = if words.contains("before") { night - evening } else { evening - night }
-    return days >= 1 and (days <= 2 or words.contains("some day"))
+    if words.ends_with(band.event) { return is_timed(words, evening, night) }
+    if band == :grit and words.ends_with("one of the storms") {
+      return is_timed(words, evening, night) or is_timed(words, evening, night + 7)
+    }
   }
 
   if words.words().list().filter_map(word => word.to_int()) is [from, to] {
@@ -132,4 +153,10 @@ pub fn is_day(nights: Map<Band, Int>, words: Str, evening: Int) -> Bool {
   }
 
   words.contains(date_name(evening).cut(' ').0)
+}
+
+fn is_timed(words: Str, evening: Int, event: Int) -> Bool {
+  if words.starts_with("on the day of") { return evening == event }
+  days = if words.contains("before") { event - evening } else { evening - event }
+  days >= 1 and (days <= 2 or words.contains("some day"))
 }

@@ -2,28 +2,37 @@
 // Each statement has to be true, and each conclusion has to follow from what was stated and what
 // earlier hints concluded. It shares no code with rules/inference.stet.
 import ../making/generator { mystery_at }
-import ../making/plain_reader { is_day, is_look, is_place }
+import ../making/plain_reader { is_day, is_look, is_overflow, is_place, storm_nights }
 import ../making/waters { Site, Water, last_number }
 import ../rules/evidence { Content, Evidence, Question, numbers_below }
 import ../rules/memories { Band }
+import ../rules/mystery { Mystery }
 import ../rules/pieces { Piece }
+import ../rules/sample_spate { laid_on, spate_game }
 import ./advice { explanation }
-import ./names { answer_name, case_name }
+import ./names { answer_name, case_name, date_name }
 import ./phrases { day_phrase, look_phrase, place_phrase }
 
 test "every hint at every site gives true reasons, which lead to its conclusion" {
   set_time_limit(10m)
   water = each(Water.all)
   for number in 1..=last_number {
-    mystery = mystery_at(Site { water, number })
-    var skeptic = Skeptic { evidence: mystery.evidence }
-    for step in mystery.steps {
-      hint = explanation(mystery.evidence, step)
-      expect (number, skeptic.objection(hint)) == (number, none)
-    }
-
-    for question, answer in mystery.truth.answers { expect skeptic.open(question) == [answer] }
+    expect_no_objection(mystery_at(Site { water, number }), number)
   }
+}
+
+test "and so does every hint in the sample spate" {
+  expect_no_objection(spate_game(laid_on([])).mystery, 0)
+}
+
+fn expect_no_objection(mystery: Mystery, number: Int) {
+  var skeptic = Skeptic { evidence: mystery.evidence }
+  for step in mystery.steps {
+    hint = explanation(mystery.evidence, step)
+    expect (number, skeptic.objection(hint)) == (number, none)
+  }
+
+  for question, answer in mystery.truth.answers { expect skeptic.open(question) == [answer] }
 }
 
 test "the skeptic objects to a false or missing reason for a true conclusion" {
@@ -41,7 +50,25 @@ test "the skeptic objects to a false or missing reason for a true conclusion" {
     ("Only Miss Larkin", "Only Mme. Orlova"),
     ("own the silver links or the copper wheels", "own the silver links"),
   )
-  mystery = mystery_at(Site { water: :river })
+  expect_objection(mystery_at(Site { water: :river }), right, wrong)
+}
+
+test "and to a false reason about the storms or the pond" {
+  (right, wrong) = each(
+    ("after the grit in case A", "before the grit in case A"),
+    ("the grit in case B", "the grit in case C"),
+    ("case A the first storm", "case A the second storm"),
+    ("garnets on Thursday 11 July", "garnets on Friday 12 July"),
+    ("on Friday 19 July if", "on Thursday 18 July if"),
+    ("leaves it the first", "leaves it the second"),
+    ("these on Sunday 14 July", "these on Friday 12 July"),
+    ("only on Thursday 11 July and Friday 12 July", "only on Thursday 11 July"),
+    ("Wednesday 10 July and Wednesday 17 July", "Wednesday 10 July"),
+  )
+  expect_objection(spate_game(laid_on([])).mystery, right, wrong)
+}
+
+fn expect_objection(mystery: Mystery, right: Str, wrong: Str) {
   var skeptic = Skeptic { evidence: mystery.evidence }
   hints = mystery.steps.map(step => explanation(mystery.evidence, step))
   changed = hints.find_where(hint => hint.contains(right)) else panic("no hint says that")
@@ -86,12 +113,19 @@ fn Skeptic.subject(self, grounds: Str, conclusion: Str) -> (Question, Text) {
   }
 
   for band in @evidence.bands {
-    if blanks(conclusion, "{band.event} was on _") is [date] { return (:night(band), date) }
+    event = if band == :grit and @evidence.weather.is_spate {
+      "the first storm"
+    } else {
+      band.event
+    }
+
+    if blanks(conclusion, "{event} was on _") is [date] { return (:night(band), date) }
   }
 
-  for case in 0..@evidence.cases.size {
-    if not grounds.contains("ase {case_name(case)}") { continue }
-    if blanks(conclusion, "that case begins on _") is [date] { return (:start(case), date) }
+  // "That case" is the last one to be named.
+  if blanks(conclusion, "that case begins on _") is [date] {
+    rest = grounds.split_text("ase ").list().last() else unknown()
+    return (:start(@case_named(rest[..1])), date)
   }
 
   for piece in @evidence.finds {
@@ -108,7 +142,8 @@ fn Skeptic.subject(self, grounds: Str, conclusion: Str) -> (Question, Text) {
 }
 
 fn Skeptic.nights_allowed(self, grounds: Str, band: Band) -> List<Int> {
-  if band == :grit and grounds == "The storm is marked on the calendar." {
+  storms = if @evidence.weather.is_spate { "Both storms are" } else { "The storm is" }
+  if band == :grit and grounds == "{storms} marked on the calendar." {
     return [@evidence.weather.storm]
   }
 
@@ -120,12 +155,24 @@ fn Skeptic.nights_allowed(self, grounds: Str, band: Band) -> List<Int> {
 
 fn Skeptic.starts_allowed(self, grounds: Str, case: Int) -> List<Int> {
   name = case_name(case)
-  by_band = "_ came down only on _, and it's in ring _ of case {name}."
-  if blanks(grounds, by_band) is [stuff, date, number] {
-    band = Band.all.first_where(band => band.stuff == stuff.lower_ascii()) else unknown()
+  by_band = "_ came down only on _, and it's in ring _ of case {name}._"
+  if blanks(grounds, by_band) is [stuff, date, number, more] {
+    band = @single_band(stuff)
     ring = (number.to_int() else unknown()) - 1
     insist(@rings(case, :band(band)).has(ring), "the wrong ring")
-    return @recalled(:night(band), date).map(night => night - ring)
+    start = @certain(:night(band), date) - ring
+    if @evidence.weather.is_spate and @rings(case, :band(:grit)) is [grit] {
+      [storm] = blanks(more, " That puts its grit on _.") else unknown()
+      insist(@storm_named(storm) == start + grit, "the wrong storm")
+    } else if not more.is_empty() {
+      unknown()
+    }
+
+    return [start]
+  }
+
+  if @evidence.weather.is_spate {
+    return [@storm_shown(grounds, case) - @ring(case, :band(:grit))]
   }
 
   by_lint = "The _ fell on _. Case {name} has some, and also lint, which comes on Mondays. "
@@ -140,6 +187,48 @@ fn Skeptic.starts_allowed(self, grounds: Str, case: Int) -> List<Int> {
   )
   insist(mondays.size == 1, "not just one Monday")
   [mondays[0] - lint]
+}
+
+// The night of the storm that a case in a spate has.
+fn Skeptic.storm_shown(self, grounds: Str, case: Int) -> Int {
+  (name, grit, storms) = (case_name(case), @ring(case, :band(:grit)), storm_nights(@evidence))
+  by_pair = "_ came down only once. It's _ the grit in case {name}, but _ the grit in case _, "
+    + "which puts it between the storms. That gives case {name} _, _, in ring {grit + 1}."
+  if blanks(grounds, by_pair) is [stuff, here, there, other, storm, date] {
+    band = @single_band(stuff)
+    insist(@side_of_grit(case, band) == here, "the wrong side")
+    insist(@side_of_grit(@case_named(other), band) == there and there != here, "not between")
+    night = storms[if here == "after" { 0 } else { 1 }]
+    insist(@storm_named(storm) == night and date == date_name(night), "the wrong storm")
+    return night
+  }
+
+  by_fragment = "Case _ uses the _ on _. Case {name} uses them on _ if it has the first storm, or "
+    + "on _ if it has the second storm. They lay loose for only three nights, which leaves it _."
+  [other, fragments, date, if_first, if_second, storm] = blanks(grounds, by_fragment) else unknown()
+  (dated, content) = (@case_named(other), Content.fragment(piece_named(fragments)))
+  used = @settled(:start(dated)) + @ring(dated, content)
+  after = @ring(case, content) - grit
+  insist(date == date_name(used), "the wrong night")
+  insist(storms.map(night => date_name(night + after)) == [if_first, if_second], "the wrong nights")
+  near = storms.filter(night => (night + after - used).abs() < 3)
+  insist(near == [@storm_named(storm)], "the wrong storm")
+  near[0]
+}
+
+fn Skeptic.side_of_grit(self, case: Int, band: Band) -> Text {
+  if @ring(case, :band(band)) < @ring(case, :band(:grit)) { "before" } else { "after" }
+}
+
+fn Skeptic.storm_named(self, name: Str) -> Int {
+  storm_nights(@evidence)[["the first storm", "the second storm"].find(name) else unknown()]
+}
+
+// A band that a hint says came down just once.
+fn Skeptic.single_band(self, stuff: Str) -> Band {
+  band = Band.all.first_where(band => band.stuff == stuff.lower_ascii()) else unknown()
+  insist(band != :grit or not @evidence.weather.is_spate, "it came down twice")
+  band
 }
 
 fn Skeptic.evenings_allowed(self, grounds: Str, piece: Piece) -> List<Int> {
@@ -173,8 +262,7 @@ fn Skeptic.bridges_allowed(self, grounds: Str, piece: Piece) -> List<Int> {
     (case, reach) = (@case_named(name), @named(:bridge(piece), bridge_name))
     insist(not @rings(case, :fragment(piece)).is_empty(), "the wrong case")
     insist(@evidence.cases[case].reach == reach, "the wrong reach")
-    is_stopped = more == ", and none gets past the mill pond"
-    if not is_stopped and not more.is_empty() { unknown() }
+    is_stopped = @is_stopped_by_pond(more, piece)
     return numbers_below(reach + 1)
       .filter(bridge => not (is_stopped and bridge < @evidence.river.mill <= reach))
   }
@@ -183,6 +271,36 @@ fn Skeptic.bridges_allowed(self, grounds: Str, piece: Piece) -> List<Int> {
   [bridges, name, place] = blanks(grounds, by_letter) else unknown()
   owner = @certain(:owner(piece), name)
   @recalled(:bridge(piece), bridges).filter(bridge => @was_on(owner, place, bridge))
+}
+
+fn Skeptic.is_stopped_by_pond(self, words: Str, piece: Piece) -> Bool {
+  if not @evidence.weather.is_spate {
+    if words != "" and words != ", and none gets past the mill pond" { unknown() }
+    return words != ""
+  }
+
+  var below = List<(Int, Int)>()
+  for case, found in @evidence.cases {
+    if found.reach < @evidence.river.mill { continue }
+    for ring in @rings(case, :fragment(piece)) { below.push((case, @settled(:start(case)) + ring)) }
+  }
+
+  if below.is_empty() and words == "" { return false }
+  rule = ", and pass the mill pond only on the two nights after a storm. Below it,"
+  stopped = "{rule} case _ uses these on _, when it didn't overflow, so they can't have passed it"
+  if blanks(words, stopped) is [name, date] {
+    night = @named(:evening(piece), date)
+    insist(below.has((@case_named(name), night)), "the wrong night")
+    insist(not is_overflow(@evidence, night), "it did overflow")
+    return true
+  }
+
+  passed = "{rule} these are used only on _, when it overflowed, so they could have passed it"
+  [dates] = blanks(words, passed) else unknown()
+  nights = items(dates, "and").map(date => @named(:evening(piece), date))
+  insist(Set.of(nights) == Set.of(below.map(used => used.1)), "the wrong nights")
+  insist(nights.all(night => is_overflow(@evidence, night)), "it didn't overflow")
+  false
 }
 
 fn Skeptic.owners_allowed(self, grounds: Str, piece: Piece) -> List<Int> {
@@ -244,8 +362,10 @@ fn Skeptic.unexcused(
   is_good: fn(Int, Str) -> Bool fails Doubt,
 ) -> List<Int> {
   var owners = @evidence.answers(:liar)
-  for excuse in items(excuses, "and") {
-    [name, detail] = blanks(excuse, form) else unknown()
+
+  // The "and" between two storms' dates doesn't begin another excuse.
+  for excuse in items(excuses.replace(@storm_dates(), "*"), "and") {
+    [name, detail] = blanks(excuse.replace("*", @storm_dates()), form) else unknown()
     owner = @named(:liar, name)
     insist(is_good(owner, detail), "a poor excuse")
     owners.retain(other => other != owner)
@@ -264,7 +384,10 @@ fn Skeptic.was_on(self, owner: Int, place: Str, bridge: Int) -> Bool {
 fn Skeptic.says(self, owner: Int, quoted: Str, evening: Int) -> Bool {
   day = day_phrase(@evidence.weather, @evidence.letters[owner].day)
   var nights = Map<Band, Int>()
-  if @evidence.bands.first_where(band => day.ends_with(band.event)) is some(band) {
+  if day.ends_with("one of the storms") {
+    insist(quoted == "{day} (which were on {@storm_dates()})", "a misquoted day")
+    nights[:grit] = @settled(:night(:grit))
+  } else if @evidence.bands.first_where(band => day.ends_with(band.event)) is some(band) {
     [date] = blanks(quoted, "{day} (which was on _)") else fail Doubt { why: "a misquoted day" }
     nights[band] = @certain(:night(band), date)
   } else {
@@ -273,6 +396,8 @@ fn Skeptic.says(self, owner: Int, quoted: Str, evening: Int) -> Bool {
 
   is_day(nights, day, evening)
 }
+
+fn Skeptic.storm_dates(self) -> Text { storm_nights(@evidence).map(date_name).join(" and ") }
 
 fn Skeptic.open(self, question: Question) -> List<Int> {
   @notes.get(question) else @evidence.answers(question)
@@ -302,6 +427,10 @@ fn Skeptic.rings(self, case: Int, content: Content) -> List<Int> {
   @evidence.marks
     .filter(mark => mark.case == case and mark.content == content)
     .map(mark => Int(mark.ring))
+}
+
+fn Skeptic.ring(self, case: Int, content: Content) -> Int {
+  @rings(case, content).first() else fail Doubt { why: "the wrong case" }
 }
 
 fn Skeptic.all_named(self, question: Question, names: Str) -> List<Int> {
