@@ -1,5 +1,5 @@
-import test_tabs { css, open_tab }
-import ./views/playing { go_to, trace_everything }
+import test_tabs { BrowserTab, css, open_tab }
+import ./views/playing { go_to, take_hint, trace_everything }
 
 with test_tabs
 
@@ -66,9 +66,44 @@ test "a closed brook is counted, and leads on to a stream" {
     tab.click(button)
   }
 
-  expect tab.texts(css(".waters i")) == ["1 closed", "0 closed", "0 closed"]
+  expect tab.texts(css(".waters i")) == ["1 closed", "0 closed", "0 closed", "0 closed"]
   tab.click("Cancel")
   expect tab.count(css(".letter")) == 4
+}
+
+fn close_by_hints(tab: BrowserTab) {
+  while not tab.is_visible("Everything has a pin. Check each tag.") { take_hint(tab) }
+  for find in 1..=tab.count(css("[role=tab]")) {
+    tab.click(css("[role=tab]:nth-of-type({find})"))
+    for button in ["Check this tag", "Back to the river"] { tab.click(button) }
+  }
+
+  tab.click("Accuse {tab.texts(css(".doubted b"))[0]}")
+  tab.click("Post it back")
+}
+
+test "a river leads on to the spate of the same number" {
+  set_time_limit(5m)
+  tab = open_tab("/")
+  go_to(tab, "River", 7)
+  close_by_hints(tab)
+  tab.click("On to Spate no. 7")
+  expect tab.texts(css(".site")) == ["Spate no. 7"]
+  expect tab.count(css(".rolled")) == 8 and tab.count(css(".letter")) == 5
+}
+
+test "the last spate is counted once it's closed, and leads on to the first" {
+  set_time_limit(5m)
+  tab = open_tab("/")
+  go_to(tab, "Spate", 200)
+  close_by_hints(tab)
+  tab.click("On to Spate no. 1")
+  for _ in 0..2 {
+    tab.click("Other waters")
+    expect tab.texts(css(".waters i")) == ["0 closed", "0 closed", "0 closed", "1 closed"]
+    expect tab.texts(css("[aria-label=Spate] span")) == ["5 finds", "8 cases", "28 evenings"]
+    tab.reload()
+  }
 }
 
 test "a damaged save gives a fresh desk" {

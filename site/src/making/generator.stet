@@ -7,25 +7,29 @@ import ../rules/pieces { Piece }
 import ../rules/solver { solve }
 import ../rules/story { Story }
 import ./landscape { Landscape, lay_out }
-import ./losses { Loss, drift_marks, drop_piece }
+import ./losses { Loss, drift_marks, drop_pieces }
 import ./recollections { write_letter }
+import ./spates { drop_in_spate }
 import ./waters { Site, Water }
 
 pub fn mystery_at(site: Site) -> Mystery {
   var rng = random.stream(site.number, Int(site.water))
+
+  // This is tossed just once, since a summer with a decoy is less likely to pass.
+  has_decoy = site.water == :spate and rng.chance(0.5)
   loop {
-    if propose(edit rng, site.water) is some(mystery) { return mystery }
+    if propose(edit rng, site.water, has_decoy) is some(mystery) { return mystery }
   }
 }
 
-fn propose(edit rng: Rng, water: Water) -> Mystery? {
+fn propose(edit rng: Rng, water: Water, has_decoy: Bool) -> Mystery? {
   land = try lay_out(edit rng, water)
   liar = rng.below(water.finds)
-  var marks = drift_marks(land), losses = List<Loss>()
-  for owner, piece in rng.sample(Piece.all, water.finds) {
-    // The liar's letter is no help with the evening. Others are exact too, so that it isn't a tell.
-    is_exact = owner == liar or rng.chance(0.3)
-    losses.push(try drop_piece(edit rng, land, edit marks, piece, water.evenings, is_exact))
+  var marks = drift_marks(land)
+  losses = try if water == :spate {
+    drop_in_spate(edit rng, land, edit marks, water, liar, has_decoy)
+  } else {
+    drop_pieces(edit rng, land, edit marks, water, liar)
   }
 
   above_mill = losses.count(loss => land.river.is_above_mill(loss.bridge))

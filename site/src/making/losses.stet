@@ -3,8 +3,13 @@ import random { Rng }
 import ../rules/evidence { Mark, numbers_below }
 import ../rules/pieces { Piece }
 import ./landscape { Landscape }
+import ./waters { Water }
 
 pub data Loss { piece: Piece, bridge: Int, evening: Int }
+
+// Which of the larvae that a piece's fragments get to may use them. `overflow_only` is for those
+// below the mill, while the pond overflows.
+pub type Spread = anywhere | past_next_bridge | overflow_only
 
 pub fn drift_marks(land: Landscape) -> List<Mark> {
   var marks = List<Mark>()
@@ -19,6 +24,27 @@ pub fn drift_marks(land: Landscape) -> List<Mark> {
   marks
 }
 
+// Returns the losses in the order of their owners.
+pub fn drop_pieces(
+  edit rng: Rng,
+  land: Landscape,
+  edit marks: List<Mark>,
+  water: Water,
+  liar: Int,
+) -> List<Loss>? {
+  var losses = List<Loss>()
+  for owner, piece in rng.sample(Piece.all, water.finds) {
+    // The liar's letter is no help with the evening. Others are exact too, so that it isn't a tell.
+    is_exact = owner == liar or rng.chance(0.3)
+    bridge = rng.below(water.bridges)
+    losses.push(
+      try drop_piece(edit rng, land, edit marks, piece, bridge, water.evenings, is_exact, :anywhere)
+    )
+  }
+
+  losses
+}
+
 // Adds the piece's fragments to `marks`. With `is_exact`, they span all three nights that they lie
 // loose, so the cases give the evening without any help from a letter.
 pub fn drop_piece(
@@ -26,14 +52,15 @@ pub fn drop_piece(
   land: Landscape,
   edit marks: List<Mark>,
   piece: Piece,
+  bridge: Int,
   evenings: Size,
   is_exact: Bool,
+  spread: Spread,
 ) -> Loss? {
-  bridge = rng.below(land.river.bridges.size)
   for evening in rng.sample(numbers_below(evenings), evenings) {
     loss = Loss { piece, bridge, evening }
     delays = if is_exact { [0, 2] } else if rng.chance(0.5) { [0, 1] } else { [1, 2] }
-    rings = delays.map(delay => free_rings(land, marks, loss, evening + delay))
+    rings = delays.map(delay => free_rings(land, marks, loss, evening + delay, spread))
     if rings.any(choices => choices.is_empty()) { continue }
     for choices in rings { marks.append(rng.sample(choices, 2)) }
 
@@ -44,12 +71,25 @@ pub fn drop_piece(
 }
 
 // The rings of that night which the fragments could get to, and which hold nothing yet.
-fn free_rings(land: Landscape, marks: [Mark], loss: Loss, night: Int) -> List<Mark> {
+fn free_rings(
+  land: Landscape,
+  marks: [Mark],
+  loss: Loss,
+  night: Int,
+  spread: Spread,
+) -> List<Mark> {
   is_overflowing = land.weather.overflows_on(night)
   var free = List<Mark>()
   for case, larva in land.larvae {
     if not larva.builds_on(night) { continue }
     if not land.river.carries(loss.bridge, larva.reach, is_overflowing) { continue }
+    is_wanted = match spread {
+      :anywhere => true
+      :past_next_bridge => larva.reach > loss.bridge
+      :overflow_only => is_overflowing and not land.river.is_above_mill(larva.reach)
+    }
+
+    if not is_wanted { continue }
     ring = night - larva.start
     if marks.any(mark => mark.case == case and mark.ring == ring) { continue }
     free.push(Mark { case, ring, content: :fragment(loss.piece) })

@@ -123,7 +123,11 @@ pub fn Evidence.ring_with(self, case: Int, content: Content) -> Int? {
 
 // The bands in this case, from its tail.
 pub fn Evidence.bands_in(self, case: Int) -> List<Band> {
-  @marks.filter_map(mark => if mark.case == case and mark.content is :band(band) { some(band) } else { none })
+  @marks.filter_map(mark => if mark.case == case and mark.content is :band(band) {
+    some(band)
+  } else {
+    none
+  })
 }
 
 pub fn numbers_below(count: Int) -> List<Int> {

@@ -62,7 +62,9 @@ fn dating_reasons(evidence: Evidence) -> List<Reason> {
         by_band.push(:shared_band(mark.case, band))
       }
       :fragment(piece) => if evidence.weather.is_spate and evidence.bands_in(mark.case) == [:grit] {
-        for other in 0..evidence.cases.size { by_fragment.push(:which_storm(mark.case, other, piece)) }
+        for other in 0..evidence.cases.size {
+          by_fragment.push(:which_storm(mark.case, other, piece))
+        }
       } else if evidence.ring_with(mark.case, :lint) is not none {
         by_fragment.push(:wash_day(mark.case, piece))
       }

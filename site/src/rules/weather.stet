@@ -1,7 +1,7 @@
 // The summer's storms, whose nights are the only dates that are given.
 import ./memories { Band, Timing }
 
-const week = 7
+pub const week = 7
 
 // A spate has a second storm a week after the first, and each makes the mill pond overflow.
 pub data Weather { storm: Int, is_spate: Bool = false }

@@ -1,4 +1,8 @@
-.waters { display: grid; grid-template-columns: repeat(3, 1fr); gap: 8px }
+.waters { display: grid; grid-template-columns: repeat(4, 1fr); gap: 8px }
+
+@media (max-width: 500px) {
+  .waters { grid-template-columns: repeat(2, 1fr) }
+}
 
 .waters button {
   display: grid;
