@@ -8,6 +8,9 @@ pub const calendar_left = 208.0
 pub const calendar_width = 840.0
 pub const ruler_height = 74.0
 
+// A spate's pond has a second line, which shows the nights when it overflows.
+pub const spillway_height = 18.0
+
 pub data Sheet {
   height: F64 = ruler_height,
   night_width: F64,
@@ -26,7 +29,11 @@ pub fn Sheet.new(evidence: Evidence) -> Sheet {
   }
 
   for bridge in 0..evidence.river.bridges.size {
-    if bridge == evidence.river.mill { sheet.mill = sheet.add_row(36.0) }
+    if bridge == evidence.river.mill {
+      sheet.mill = sheet.add_row(36.0)
+      if evidence.weather.is_spate { sheet.height += spillway_height }
+    }
+
     sheet.bridges.push(sheet.add_row(26.0))
     for case in evidence.cases {
       if case.reach == bridge { sheet.cases.push(sheet.add_row(lane)) }

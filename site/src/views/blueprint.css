@@ -18,6 +18,7 @@
 text { fill: var(--chalk); text-anchor: middle }
 .month { font-size: 17px; font-weight: 700; text-anchor: end }
 .note { font-size: 14px; font-style: italic; text-anchor: start; fill: var(--pale) }
+.note.before { text-anchor: end }
 .weekday { font-size: 13px; fill: var(--pale) }
 .day { font-size: 16px; font-weight: 700 }
 .rule { stroke: #ffffff20 }

@@ -1,7 +1,8 @@
 import ../drawing/sheet { calendar_left, calendar_width, ruler_height, sheet_width }
 import ../office
-import ../rules/calendar { weekday_of }
-import ../words/names { date_name }
+import ../rules/calendar { week_of, weekday_of }
+import ../rules/memories { Band }
+import ../words/names { capitalized, dates_name, storm_name }
 import ./lane { Lane }
 import ./materials { Patch, Swatch }
 import ./pins { Pins, Wake }
@@ -28,6 +29,7 @@ pub view Blueprint() {
 
 view Calendar() {
   live sheet = office.sheet
+  live weather = office.evidence.weather
 
   <g aria-hidden="true">
     <text class="month" x={calendar_left - 14.0} y="60">"July 1907"</text>
@@ -40,24 +42,12 @@ view Calendar() {
         d="M{@sheet.left_of(night)} 36V{@sheet.height}"
       />
     }
-    for band, night in office.dating.nights {
-      <rect
-        class="dated-night {band.name}"
-        x={@sheet.left_of(night)}
-        y="4"
-        width={@sheet.night_width}
-        height={@sheet.height - 4.0}
-        rx="4"
-      />
-      <g transform="translate({@sheet.middle_of(night)} 20)">
-        <Patch content={some(:band(band))} width={@sheet.night_width - 6.0} height={24.0}/>
-      </g>
+    for band, first in office.dating.nights {
+      for night in @weather.nights_of(band, first) { <DatedNight band={band} night={night}/> }
     }
     // Later there may be no room for this, and the key has every band's name.
     if office.dating.nights.size == 1 {
-      <text class="note" x={@sheet.left_of(office.evidence.weather.storm + 1) + 8.0} y="24">
-        "← The storm"
-      </text>
+      for storm in @weather.storms() { <StormNote storm={storm}/> }
     }
     for night in 0..office.evidence.evenings {
       <text class="weekday" x={@sheet.middle_of(night)} y="48">{weekday_of(night).title[..2]}</text>
@@ -66,15 +56,45 @@ view Calendar() {
   </g>
 }
 
+view StormNote(storm: Int) {
+  weather = office.evidence.weather
+  name = capitalized(storm_name(weather, storm))
+
+  // A second storm in the last week may have no room on its right.
+  if weather.is_spate and week_of(weather.storm) >= 2 {
+    <text class="note before" x={office.sheet.left_of(storm) - 8.0} y="24">"{name} →"</text>
+  } else {
+    <text class="note" x={office.sheet.left_of(storm + 1) + 8.0} y="24">"← {name}"</text>
+  }
+}
+
+view DatedNight(band: Band, night: Int) {
+  live sheet = office.sheet
+
+  <rect
+    class="dated-night {band.name}"
+    x={@sheet.left_of(night)}
+    y="4"
+    width={@sheet.night_width}
+    height={@sheet.height - 4.0}
+    rx="4"
+  />
+  <g transform="translate({@sheet.middle_of(night)} 20)">
+    <Patch content={some(:band(band))} width={@sheet.night_width - 6.0} height={24.0}/>
+  </g>
+}
+
 view Key() {
+  live weather = office.evidence.weather
+
   <ul class="key" aria-label="Key to the bands">
     for band in office.evidence.bands {
       <li>
         <Swatch content={:band(band)}/>
         <span>
-          "{band.stuff}, from {band.event} "
-          if office.dating.nights.get(band) is some(night) {
-            <b>{date_name(night)}</b>
+          "{band.stuff}, from {if @weather.repeats(band) { "the two storms" } else { band.event }} "
+          if office.dating.nights.get(band) is some(first) {
+            <b>{dates_name(@weather.nights_of(band, first))}</b>
           } else {
             <i>"not dated yet"</i>
           }

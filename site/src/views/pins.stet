@@ -8,19 +8,34 @@ import ./materials { Fragment }
 pub view Wake() {
   bridge = office.desk.pin_on(:bridge(office.selected)) else return
   evening = office.desk.pin_on(:evening(office.selected)) else return
-  nights =
-    office.evidence.answers(:evening(office.selected)).count(night => lies_loose(evening, night))
+  loose =
+    office.evidence.answers(:evening(office.selected)).filter(night => lies_loose(evening, night))
+  overflowing = loose.filter(night => office.evidence.weather.overflows_on(night))
+  (usual_end, far_end) = (wake_end(bridge, false), wake_end(bridge, true))
+
+  <Shade nights={loose} top={office.sheet.bridges[bridge]} bottom={usual_end}/>
+  if far_end > usual_end {
+    <Shade nights={overflowing} top={usual_end} bottom={far_end}/>
+  }
+}
+
+// How far down the sheet the fragments from this bridge can get.
+fn wake_end(bridge: Int, is_overflowing: Bool) -> F64 {
   last_case = office.evidence.cases.find_last_where(
-    case => office.evidence.river.carries(bridge, case.reach, false)
-  ) else return
-  top = office.sheet.bridges[bridge]
-  bottom = office.sheet.cases[last_case] + office.sheet.case_height / 2.0 + 4.0
+    case => office.evidence.river.carries(bridge, case.reach, is_overflowing)
+  ) else return office.sheet.bridges[bridge]
+  office.sheet.cases[last_case] + office.sheet.case_height / 2.0 + 4.0
+}
+
+// The nights have to be consecutive.
+view Shade(nights: [Int], top: F64, bottom: F64) {
+  first = nights.first() else return
 
   <rect
     class="wake"
-    x={office.sheet.left_of(evening)}
+    x={office.sheet.left_of(first)}
     y={top}
-    width={F64(nights) * office.sheet.night_width}
+    width={F64(nights.size) * office.sheet.night_width}
     height={bottom - top}
     rx="5"
   />

@@ -59,7 +59,7 @@ test "however the finds are heaped, each pin marks its own bridge and evening, a
 
 fn expect_each_drawn(tab: BrowserTab, falls: [Fall]) {
   levels = tab.bounding_boxes(css(".crossing .level"))
-  night_width = tab.bounding_box(css(".dated-night")).width
+  night_width = tab.bounding_boxes(css(".dated-night"))[0].width
   days = tab.bounding_boxes(css(".sheet .day"))
   unit = tab.bounding_box(css(".sheet")).width / sheet_width
   pins = falls.map(fall => tab.bounding_box(css(".pin.{fall.piece.name}")))

@@ -1,9 +1,9 @@
 // The plan of the river, down the left of the blueprint.
 import ../drawing/paths { Point, line, polygon }
-import ../drawing/sheet { calendar_left, calendar_width, midstream }
+import ../drawing/sheet { calendar_left, calendar_width, midstream, spillway_height }
 import ../office
 import ../rules/river { Bridge, Build }
-import ../words/names { bridge_details }
+import ../words/names { bridge_details, date_name }
 
 pub view RiverPlan() {
   live banks = polygon(office.sheet.current(-1.0) + office.sheet.current(1.0).reversed())
@@ -55,6 +55,28 @@ view Mill(place: Point) {
   </g>
   <rect class="pond" x={calendar_left} y={place.y - 9.0} width={calendar_width} height="20"/>
   <text class="details" x={calendar_left + 10.0} y={place.y + 5.0}>
-    "The mill pond. Grit washes through it, but no jewelry gets past."
+    if office.evidence.weather.is_spate {
+      "The mill pond. Jewelry gets past only when it overflows, on the two nights after each storm."
+    } else {
+      "The mill pond. Grit washes through it, but no jewelry gets past."
+    }
   </text>
+  if office.evidence.weather.is_spate { <Spillway top={place.y + 11.0}/> }
+}
+
+view Spillway(top: F64) {
+  live weather = office.evidence.weather
+
+  <rect class="spillway" x={calendar_left} y={top} width={calendar_width} height={spillway_height}/>
+  for night in 0..office.evidence.evenings if @weather.overflows_on(night) {
+    <g class="overflow" role="img" aria-label="The pond overflows on {date_name(night)}">
+      <rect
+        x={office.sheet.left_of(night) + 1.0}
+        y={top}
+        width={office.sheet.night_width - 2.0}
+        height={spillway_height}
+      />
+      <path d="M{office.sheet.middle_of(night)} {top + 3.0}v12m-5-5l5 5l5-5"/>
+    </g>
+  }
 }

@@ -1,0 +1,83 @@
+// What the page shows of a spate. Spate no. 43 has the sample spate's storms, on 10 and 17 July,
+// and its bridges are Chapel and Swan above the mill, and Abbot's, Toll and Market below it.
+import test_tabs { BoundingBox, BrowserTab, css, open_tab }
+import ../making/generator { mystery_at }
+import ../making/waters { Site }
+import ./playing { go_to }
+
+with test_tabs
+
+fn open_spate() -> BrowserTab {
+  tab = open_tab("/")
+  go_to(tab, "Spate", 43)
+  tab
+}
+
+// The dates whose columns this box covers.
+fn dates_under(tab: BrowserTab, box: BoundingBox) -> List<Int> {
+  var dates = List<Int>()
+  for evening, day in tab.bounding_boxes(css(".sheet .day")) {
+    if box.x < day.x + day.width / 2.0 < box.x + box.width { dates.push(evening + 1) }
+  }
+
+  dates
+}
+
+fn dates_of(tab: BrowserTab, selector: Str) -> List<List<Int>> {
+  tab.bounding_boxes(css(selector)).map(box => dates_under(tab, box))
+}
+
+test "both storms are dated from the start, and the pond shows the two nights after each" {
+  tab = open_spate()
+  expect tab.texts(css(".key li"))[0]
+    == "flood grit, from the two storms Wednesday 10 July and Wednesday 17 July"
+  expect tab.is_visible("← The first storm") and tab.is_visible("← The second storm")
+  expect dates_of(tab, ".dated-night") == [[10], [17]]
+  expect dates_of(tab, ".overflow") == [[11], [12], [18], [19]]
+  expect tab.is_visible(
+    "The mill pond. Jewelry gets past only when it overflows, on the two nights after each storm."
+  )
+}
+
+test "even the latest storms are named within the sheet" {
+  var number = 1
+  while mystery_at(Site { water: :spate, number }).evidence.weather.storm != 18 { number += 1 }
+  tab = open_tab("/")
+  go_to(tab, "Spate", number)
+  expect dates_under(tab, tab.bounding_box(css(".note", text: "The first storm →"))).last() == 18
+  expect dates_under(tab, tab.bounding_box(css(".note", text: "The second storm →"))).last() == 25
+}
+
+test "a wake goes on below the pond on just the nights when it overflows" {
+  wakes: List<(Text, List<List<Int>>)> = [
+    ("Monday 8 July", [[8, 9, 10]]),
+    ("Tuesday 9 July", [[9, 10, 11], [11]]),
+    ("Wednesday 10 July", [[10, 11, 12], [11, 12]]),
+    ("Friday 12 July", [[12, 13, 14], [12]]),
+    ("Saturday 13 July", [[13, 14, 15]]),
+    ("Thursday 18 July", [[18, 19, 20], [18, 19]]),
+    ("Sunday 28 July", [[28]]),
+  ]
+  tab = open_spate()
+  tab.click("Swan Bridge")
+  for (evening, dates) in wakes {
+    tab.click(evening)
+    expect dates_of(tab, ".wake") == dates
+
+    parts = tab.bounding_boxes(css(".wake"))
+    (upper, pond) = (parts[0], tab.bounding_box(css(".pond")))
+    expect (upper.y - tab.bounding_boxes(css(".level"))[1].y).abs() < 2.0
+    expect pond.y - 10.0 < upper.y + upper.height < pond.y
+    if parts.get(1) is some(lower) {
+      last_case = tab.bounding_box("Unroll case H")
+      expect (lower.y - upper.y - upper.height).abs() < 2.0
+      expect lower.y + lower.height > last_case.y + last_case.height
+    }
+  }
+}
+
+test "below the mill, a wake covers all three nights whether or not the pond overflows" {
+  tab = open_spate()
+  for answer in ["Abbot's Bridge", "Wednesday 10 July"] { tab.click(answer) }
+  expect dates_of(tab, ".wake") == [[10, 11, 12]]
+}
