@@ -1,6 +1,6 @@
 import random
 import test_tabs { BrowserTab, css, open_blank_tab, open_tab }
-import ./views/playing { go_to, take_hint, trace_pearls }
+import ./views/playing { go_to, take_hint, trace_everything, trace_pearls }
 
 with test_tabs
 
@@ -165,6 +165,23 @@ test "a save from before tabs had their own mysteries opens at its site, with it
   tab.click("Unroll case A")
   [(_, kept)] = json.decode<List<(Site, Desk)>>("[{only_entry(tab)}]") else panic("one was played")
   expect kept.pins.size == 2 and kept.hint_count() == 1 and kept.misses == 2
+}
+
+test "a save from before there were spates opens with its marks, its lit case and its tally" {
+  tab = open_blank_tab()
+  saved = `{"pins":[[{"start":0},6],[{"owner":"pearls"},1]],`
+    + `"struck":[{"question":{"bridge":"pearls"},"answer":0}],"confirmed":[],`
+    + `"refused":[[{"question":"liar","answer":0}]],"misses":1,"hinted":[1],`
+    + `"hinted_rows":[{"owner":"pearls"}]}`
+  tab.store(:local, "desks", `[[{"water":"brook","number":1},` + "{saved}]]")
+  tab.visit("/")
+  expect tab.attribute("Case A", "aria-valuetext") == "Begins on Sunday 7 July, matched"
+  expect tab.texts(css(".choice[aria-pressed=true]")) == ["Col. Brack"]
+  expect tab.texts(css(".struck")) == ["Market Bridge"]
+  tab.click("Col. Brack")
+  trace_everything(tab)
+  for button in ["Accuse Col. Brack", "Post it back"] { tab.click(button) }
+  expect tab.texts(css(".tally")) == ["Closed with 2 hints and 1 wrong answer."]
 }
 
 type Errand = open | go | reload | unroll | start_over

@@ -3,7 +3,7 @@
 import test_tabs { BoundingBox, BrowserTab, css, open_tab }
 import ../making/generator { mystery_at }
 import ../making/waters { Site }
-import ./playing { go_to }
+import ./playing { go_to, take_hint }
 
 with test_tabs
 
@@ -49,6 +49,7 @@ test "even the latest storms are named within the sheet" {
 }
 
 test "a wake goes on below the pond on just the nights when it overflows" {
+  set_time_limit(2m)
   wakes: List<(Text, List<List<Int>>)> = [
     ("Monday 8 July", [[8, 9, 10]]),
     ("Tuesday 9 July", [[9, 10, 11], [11]]),
@@ -80,4 +81,72 @@ test "below the mill, a wake covers all three nights whether or not the pond ove
   tab = open_spate()
   for answer in ["Abbot's Bridge", "Wednesday 10 July"] { tab.click(answer) }
   expect dates_of(tab, ".wake") == [[10, 11, 12]]
+}
+
+const lit = css(".lane.dated .label")
+const advice = css(".keeper p")
+
+// Case H has the first storm and case A the second, and they share confetti.
+test "nothing is lit or dated until a case on each storm is linked to the other" {
+  tab = open_spate()
+  confetti = css(".key li", showing: "confetti")
+  opening = tab.texts(advice)
+  expect tab.has_text(advice, "Two storms came a week apart")
+  take_hint(tab)
+  expect tab.attribute("Case H", "aria-valuetext") == "Begins on Saturday 6 July"
+  expect tab.count(lit) == 0 and tab.has_text(confetti, "not dated yet")
+  expect tab.texts(advice) == opening
+  take_hint(tab)
+  expect tab.texts(lit) == ["A", "H"] and tab.has_text(confetti, "Sunday 14 July")
+  expect tab.has_text(advice, "Linked cases light up when they have grit on both storms.")
+  tab.press_in("Case A", "right")
+  expect tab.count(lit) == 0 and tab.has_text(confetti, "not dated yet")
+}
+
+test "the page says the same of the case with only grit, at whichever storm it lies" {
+  tab = open_spate()
+  hints = each(2, 7)
+  for _ in 0..hints { take_hint(tab) }
+  tab.click("Unroll case D")
+  var seen = List<List<Text>>()
+  for date in ["Monday 8 July", "Monday 15 July"] {
+    for _ in 0..7 { tab.press("right") }
+    expect tab.attribute("Case D", "aria-valuetext") == "Begins on {date}"
+    expect tab.count(lit) == hints
+    seen.push(tab.texts(css(".advice, .blueprint")))
+  }
+
+  expect seen[0] == seen[1]
+  expect tab.has_text(advice, "One case has only grit, and won't light up.") == (hints == 7)
+}
+
+test "the field guide gives a spate's rules there, in place of those that don't hold" {
+  (water, is_spate) = each(("Spate", true), ("River", false))
+  tab = open_tab("/")
+  go_to(tab, water, 1)
+  tab.click("How to read a case")
+  for words in ["came down twice", "grit on both storms", "true of either", "pond overflows"] {
+    expect tab.has_text(css(".field-guide"), words) == is_spate
+  }
+
+  for words in ["Each kind of band", "The same band", "A case with no band", "sink in the mill"] {
+    expect tab.has_text(css(".field-guide"), words) != is_spate
+  }
+}
+
+test "nothing in the first brook, or its hints, suggests a second storm or an overflow" {
+  set_time_limit(2m)
+  tab = open_tab("/")
+  expect tab.count(css(".overflow, .spillway")) == 0
+  tab.click("How to read a case")
+  var said = tab.texts(css(".page"))
+  tab.click("Back to the river")
+  while not tab.has_text(advice, "You need no hint.") {
+    tab.click(css(".keeper button"))
+    said.extend(tab.texts(advice))
+  }
+
+  for word in ["storms", "first storm", "second storm", "which storm", "overflow", "twice"] {
+    expect not said.any(text => text.contains(word))
+  }
 }
