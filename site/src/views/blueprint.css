@@ -11,8 +11,12 @@
 .sheet { display: block; width: 100%; min-width: 760px; max-width: none; user-select: none }
 .scroll-note { margin: 4px 10px; color: var(--pale); font-size: 14px; font-style: italic }
 
+/* It keeps its height while it's empty, so that the sheet doesn't jump as it scrolls. */
+.unseen { display: flex; height: 22px; margin: 0 10px; color: var(--brass); font-size: 15px }
+.ahead { margin-left: auto }
+
 @media (min-width: 804px) {
-  .scroll-note { display: none }
+  .scroll-note, .unseen { display: none }
 }
 
 text { fill: var(--chalk); text-anchor: middle }

@@ -1,3 +1,4 @@
+import page
 import ../drawing/sheet { calendar_left, calendar_width, ruler_height, sheet_width }
 import ../office
 import ../rules/calendar { week_of, weekday_of }
@@ -8,15 +9,44 @@ import ./materials { Patch, Swatch }
 import ./pins { Pins, Wake }
 import ./river_plan { RiverPlan }
 
+// The part of the sheet that's scrolled into view, in the sheet's own units.
+data Sight { left: F64 = 0.0, right: F64 = sheet_width }
+
 pub view Blueprint() {
+  var sight = Sight {}
+
+  fn measure() {
+    // From this width, blueprint.css has room for the whole sheet.
+    if Window.matches_media("(min-width: 804px)") {
+      @sight = Sight {}
+      return
+    }
+
+    frame = page.rect(".scroller") else return
+    paper = page.rect(".sheet") else return
+    if paper.width == 0.0 { return }
+    scale = sheet_width / paper.width
+    left = (frame.x - paper.x) * scale
+    @sight = Sight { left, right: left + frame.width * scale }
+  }
+
+  task follow_window {
+    loop {
+      await next_draw()
+      measure()
+      await Window.wait_for(["resize"])
+    }
+  }
+
   <section class="blueprint" aria-label="Blueprint of the cases">
+    <UnseenStorms sight={@sight}/>
     // The cases take the arrow keys, so scrolling by them needs a Tab stop of its own.
-    <div class="scroller" role="group" aria-label="The sheet" tabindex="0">
+    <div class="scroller" role="group" aria-label="The sheet" tabindex="0" on.scroll={measure()}>
       <svg class="sheet" viewBox="0 0 {sheet_width} {office.sheet.height}">
         <Calendar/>
         <RiverPlan/>
         for case in 0..office.evidence.cases.size {
-          <Lane case={case}/>
+          <Lane case={case} left_edge={@sight.left}/>
         }
         <Wake/>
         <Pins/>
@@ -25,6 +55,22 @@ pub view Blueprint() {
     <p class="scroll-note">"Swipe an empty part of the sheet to see the rest →"</p>
     <Key/>
   </section>
+}
+
+view UnseenStorms(sight: Sight) {
+  live storms = office.evidence.weather.storms()
+  live behind = @storms.filter(storm => office.sheet.middle_of(storm) < sight.left)
+  live ahead = @storms.filter(storm => office.sheet.middle_of(storm) > sight.right)
+
+  <p class="unseen">
+    if not @behind.is_empty() { <span>"← {storms_name(@behind)}"</span> }
+    if not @ahead.is_empty() { <span class="ahead">"{storms_name(@ahead)} →"</span> }
+  </p>
+}
+
+fn storms_name(storms: [Int]) -> Text {
+  [storm] = storms else return "Both storms"
+  capitalized(storm_name(office.evidence.weather, storm))
 }
 
 view Calendar() {
@@ -58,7 +104,7 @@ view Calendar() {
 
 view StormNote(storm: Int) {
   weather = office.evidence.weather
-  name = capitalized(storm_name(weather, storm))
+  name = storms_name([storm])
 
   // A second storm in the last week may have no room on its right.
   if weather.is_spate and week_of(weather.storm) >= 2 {

@@ -1,3 +1,4 @@
+.label { pointer-events: none }
 .label circle { fill: var(--blue); stroke: var(--chalk) }
 .label text { fill: var(--chalk); font-size: 15px; font-weight: 700; text-anchor: middle }
 .dated .label circle { fill: var(--chalk) }

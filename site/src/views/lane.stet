@@ -1,14 +1,18 @@
 // One case's row of the blueprint, where it's unrolled and slid along.
+import ../drawing/paths { Point }
 import ../drawing/sheet { calendar_left, midstream }
 import ../office
 import ../rules/evidence { Question }
 import ../words/names { case_name, date_name, rings_described }
 import ./case_drawing { Rolled, Unrolled }
 
-pub view Lane(case: Int) {
+// `left_edge` is how far the sheet has scrolled. The case's letter stops there, on top of the case.
+pub view Lane(case: Int, left_edge: F64) {
   var was_unrolled_here = false
   var drag: Drag? = none
   live middle = office.sheet.cases[case]
+  live home = midstream(@middle - 4.0)
+  live label = Point(max(@home.x, left_edge + 14.0), @home.y)
   live height = office.sheet.case_height
   live is_dragged_away = @drag is some(drag) and office.desk.pin_on(:start(case)) != drag.night()
   live is_lit = office.dating.cases.has(case) and not @is_dragged_away
@@ -23,10 +27,6 @@ pub view Lane(case: Int) {
   }
 
   <g class="lane" class.dated={@is_lit} data-case={case_name(case)}>
-    <g class="label" transform="translate({midstream(@middle - 4.0).text()})" aria-hidden="true">
-      <circle r="11"/>
-      <text y="5">{case_name(case)}</text>
-    </g>
     <g transform="translate({calendar_left} {@middle})">
       if office.desk.pin_on(:start(case)) is some(start) {
         <Slider case={case} start={start} drag={edit @drag} takes_focus={@was_unrolled_here}/>
@@ -46,6 +46,10 @@ pub view Lane(case: Int) {
           on.keydown.space.prevent={unroll()}
         />
       }
+    </g>
+    <g class="label" transform="translate({@label.text()})" aria-hidden="true">
+      <circle r="11"/>
+      <text y="5">{case_name(case)}</text>
     </g>
   </g>
 }
