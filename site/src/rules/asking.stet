@@ -58,6 +58,12 @@ pub fn Hint.find(self, mystery: Mystery) -> Piece? {
   }
 }
 
+// The case that it places.
+pub fn Hint.case(self, mystery: Mystery) -> Int? {
+  :step(position) = self else return none
+  if mystery.steps[position].reason.question() is :start(case) { case } else { none }
+}
+
 // Whether a hint that was given earlier should still be shown. This can't go by which hint is next,
 // since that depends on whether the marks on the tags are right.
 pub fn Hint.stands(self, game: Game) -> Bool {

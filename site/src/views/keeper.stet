@@ -4,6 +4,7 @@ import ../office
 import ../rules/asking { Hint, carry_out, count_hint, hint_for }
 import ../words/advice { explanation, nudge, slip_explanation, slip_nudge }
 import ../words/guidance { guidance }
+import ./lane { keep_in_sight }
 
 table Stage | button: Str {
   unasked   | "Give me a hint"
@@ -33,6 +34,7 @@ pub view Keeper() {
     open_tag(hint)
     if @is_explained {
       office.play(game => carry_out(edit game, hint))
+      if hint.case(office.game.mystery) is some(case) { keep_in_sight(case) }
     } else {
       @is_explained = true
     }

@@ -4,6 +4,7 @@
 .dated .label circle { fill: var(--chalk) }
 .dated .label text { fill: var(--deep) }
 
+.berth { fill: none }
 .handle { fill: transparent; outline: none; cursor: grab }
 .handle.rolled { cursor: pointer }
 .handle:hover { fill: #ffffff12 }

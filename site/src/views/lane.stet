@@ -6,13 +6,18 @@ import ../rules/evidence { Question }
 import ../words/names { case_name, date_name, rings_described }
 import ./case_drawing { Rolled, Unrolled }
 
+const letter_room = 28.0
+
+// Scrolls just as far as it takes to show an unrolled case.
+pub fn keep_in_sight(case: Int) { Window.scroll_into_view("berth-{case}") }
+
 // `left_edge` is how far the sheet has scrolled. The case's letter stops there, on top of the case.
 pub view Lane(case: Int, left_edge: F64) {
   var was_unrolled_here = false
   var drag: Drag? = none
   live middle = office.sheet.cases[case]
   live home = midstream(@middle - 4.0)
-  live label = Point(max(@home.x, left_edge + 14.0), @home.y)
+  live label = Point(max(@home.x, left_edge + letter_room / 2.0), @home.y)
   live height = office.sheet.case_height
   live is_dragged_away = @drag is some(drag) and office.desk.pin_on(:start(case)) != drag.night()
   live is_lit = office.dating.cases.has(case) and not @is_dragged_away
@@ -24,6 +29,7 @@ pub view Lane(case: Int, left_edge: F64) {
 
     // Another tab may have placed it already.
     office.play(game => if game.desk.pin_on(question) is none { game.pin(question, 0) })
+    keep_in_sight(case)
   }
 
   <g class="lane" class.dated={@is_lit} data-case={case_name(case)}>
@@ -71,6 +77,7 @@ view Slider(case: Int, start: Int, edit drag: Drag?, takes_focus: Bool) {
     @drag = none
     question = Question.start(case)
     office.play(game => game.pin(question, night))
+    keep_in_sight(case)
   }
 
   fn grab(event: PointerEvent) {
@@ -84,6 +91,7 @@ view Slider(case: Int, start: Int, edit drag: Drag?, takes_focus: Bool) {
     if @drag is some(drag) and drag.pointer == event.id {
       nights = (event.client_x - drag.from) / night_width
       @drag = Drag { ..drag, position: (F64(start) + nights).clamp(0.0, F64(@latest)) }
+      keep_in_sight(case)
     }
   }
 
@@ -105,6 +113,15 @@ view Slider(case: Int, start: Int, edit drag: Drag?, takes_focus: Bool) {
     event.prevent_default()
   }
 
+  // The case takes a moment to glide to its place, so the sheet scrolls to this instead.
+  <rect
+    id="berth-{case}"
+    class="berth"
+    x={@position * office.sheet.night_width - letter_room}
+    y={-office.sheet.case_height / 2.0 - 4.0}
+    width={letter_room + F64(@rings) * office.sheet.night_width + 4.0}
+    height={office.sheet.case_height + 8.0}
+  />
   <g
     class="slider"
     class.held={@drag is not none}

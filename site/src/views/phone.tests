@@ -1,14 +1,19 @@
 // What stays in view when the window is too narrow for the sheet.
-import test_tabs { BoundingBox, BrowserTab, becomes_true, css, open_tab }
-import ./playing { go_to }
+import test_tabs { BoundingBox, BrowserTab, becomes_true, css, open_blank_tab, wait }
+import ../making/generator { mystery_at }
+import ../making/waters { Site, Water }
+import ../words/names { case_name }
+import ./playing { go_to, take_hint }
 
 with test_tabs
 
 const scroller = css(".scroller")
 
 fn open_phone(water: Str, number: Int) -> BrowserTab {
-  tab = open_tab("/")
+  tab = open_blank_tab()
+  tab.add_touch_screen()
   tab.resize(390, 844)
+  tab.visit("/")
   go_to(tab, water, number)
   tab
 }
@@ -64,5 +69,61 @@ test "each case's letter stays beside its row as the sheet scrolls" {
   for distance in [0.0, 30.0, 100.0, 400.0, -250.0] {
     tab.scroll_by(scroller, distance, 0.0)
     expect becomes_true(5s, () => shows_each_letter(tab))
+  }
+}
+
+// This waits for the case to finish gliding.
+fn shows_case(tab: BrowserTab, name: Str) -> Bool {
+  wait(1s)
+  becomes_true(5s, () => {
+    (case, days) = (tab.bounding_box("Case {name}"), tab.bounding_boxes(css(".sheet .day")))
+    start = tab.attribute("Case {name}", "aria-valuenow")?.to_int() else panic("it's unrolled")
+    has_arrived = 0.0 < days[start].x - case.x < (days[1].x - days[0].x) / 2.0
+    has_arrived and is_in_sight(tab, case) and shows_each_letter(tab)
+  })
+}
+
+test "a case that's moved by the keys stays in sight, and so do all the letters" {
+  set_time_limit(2m)
+  tab = open_phone("River", 35)
+  tab.click("Unroll case F")
+  for key in ["end", "left", "home"] {
+    tab.press(key)
+    expect shows_case(tab, "F")
+    expect not tab.bounding_box(css("[data-case=F] .label")).overlaps(tab.bounding_box("Case F"))
+  }
+
+  for _ in 0..12 { tab.press("right") }
+  expect shows_case(tab, "F")
+  expect tab.texts(css(".lane .label")).join("") == "ABCDEFGHI"
+}
+
+test "a case is in sight once it's unrolled, and as a finger drags it past the edge" {
+  tab = open_phone("Brook", 1)
+  tab.press_in("Unroll case B", "enter")
+  expect shows_case(tab, "B")
+
+  // The finger's place is measured from the frame, which doesn't scroll.
+  (case, frame) = (tab.bounding_box("Case B"), tab.bounding_box(scroller))
+  (across, down) = (case.x - frame.x + 10.0, case.y - frame.y + 10.0)
+  tab.finger_down(scroller, across, down)
+  tab.finger_move(scroller, across + 5.0 * case.width / 7.0, down)
+  expect tab.count(css(".held")) == 1
+  expect becomes_true(5s, () => is_in_sight(tab, tab.bounding_box("Case B")))
+  tab.finger_up()
+  expect tab.attribute("Case B", "aria-valuenow") == "5" and shows_case(tab, "B")
+}
+
+test "each case that a hint places is brought into sight, even in a short window" {
+  set_time_limit(5m)
+  site = Site { water: each(Water.stream, Water.spate) }
+  tab = open_phone(site.water.title, site.number)
+  tab.resize(390, 500)
+  for step in mystery_at(site).steps {
+    :start(case) = step.reason.question() else continue
+    take_hint(tab)
+    expect shows_case(tab, case_name(case))
+    box = tab.bounding_box("Case {case_name(case)}")
+    expect 0.0 <= box.y and box.y + box.height <= 501.0
   }
 }
