@@ -37,9 +37,24 @@ pub fn crossdate(evidence: Evidence, desk: Desk) -> Dating {
 }
 
 fn is_linked_to_both_storms(evidence: Evidence, desk: Desk, case: Int, start: Int) -> Bool {
+  proved require desk.pin_on(:start(case)) == start
+
+  // Grit on the first storm can't be lying too late, and grit on the second can't be too early.
+  claim every story: Story {
+    if result and story.fits(evidence) { start == story.answer(:start(case)) }
+  }
+
   var group = Dating {}
   group.add(evidence, case, start)
+  prove every story: Story {
+    if story.fits(evidence) { group.is_off_by(lateness(desk, story, case), desk, story) }
+  }
+
   spread(edit group, evidence, desk)
+  prove every story: Story {
+    if story.fits(evidence) { group.is_off_by(lateness(desk, story, case), desk, story) }
+  }
+
   evidence.weather.storms().all(
     storm => evidence.marks.any(
       mark => group.cases.has(mark.case) and is_grit_on(desk, mark, storm)
@@ -53,6 +68,11 @@ fn is_grit_on(desk: Desk, mark: Mark, night: Int) -> Bool {
 
 // Adds each case that a chain of matched bands ties to what's dated already.
 fn spread(edit dating: Dating, evidence: Evidence, desk: Desk) {
+  proved require every case in dating.cases { desk.pins.has(:start(case)) }
+
+  claim every case in (old dating).cases { dating.cases.has(case) }
+
+  claim keeps_in_step(evidence, desk, old dating, dating)
   claim if is_playable(evidence, desk) {
     dating.lights_every_match(evidence.weather, desk, evidence.marks)
   }
@@ -62,8 +82,11 @@ fn spread(edit dating: Dating, evidence: Evidence, desk: Desk) {
     invariant dating.cases.size >= pass
       or dating.lights_every_match(evidence.weather, desk, evidence.marks)
 
+    invariant keeps_in_step(evidence, desk, old dating, dating)
+
     spec before = dating
     for at, mark in evidence.marks {
+      invariant keeps_in_step(evidence, desk, old dating, dating)
       invariant every case in dating.cases { desk.pins.has(:start(case)) }
 
       // Nothing changes until the pass comes to a match that isn't lit yet.
@@ -85,6 +108,17 @@ fn spread(edit dating: Dating, evidence: Evidence, desk: Desk) {
 
 fn Dating.add(edit self, evidence: Evidence, case: Int, start: Int) {
   claim if (old self).dates_just_lit_bands(evidence.marks) { @dates_just_lit_bands(evidence.marks) }
+
+  claim every other: Int {
+    @cases.has(other) == (other == case or (old @cases).has(other))
+  }
+
+  claim every band, night in @nights {
+    (old @nights).get(band) == night
+      or (not evidence.weather.repeats(band) and any mark in evidence.marks {
+        mark.case == case and mark.content == :band(band) and night == start + mark.ring
+      })
+  }
 
   if @cases.has(case) { return }
   @cases.add(case)
@@ -108,8 +142,26 @@ spec fn is_playable(evidence: Evidence, desk: Desk) -> Bool {
   every question, answer in desk.pins { evidence.offers(question, answer) }
 }
 
+// Cases that match are all too early or too late by the same number of nights.
+spec fn keeps_in_step(evidence: Evidence, desk: Desk, before: Dating, after: Dating) -> Bool {
+  every story: Story {
+    every case in before.cases {
+      nights = lateness(desk, story, case)
+      if story.fits(evidence) and before.is_off_by(nights, desk, story) {
+        after.is_off_by(nights, desk, story)
+      }
+    }
+  }
+}
+
+spec fn lateness(desk: Desk, story: Story, case: Int) -> Int {
+  if desk.pin_on(:start(case)) is some(start) { start - story.answer(:start(case)) } else { 0 }
+}
+
 // Whether each case and each band lies this many nights later than the story has it.
 spec fn Dating.is_off_by(self, nights: Int, desk: Desk, story: Story) -> Bool {
+  opaque
+
   (every case in @cases {
     desk.pin_on(:start(case)) == story.answer(:start(case)) + nights
   }) and every band, night in @nights { night == story.answer(:night(band)) + nights }

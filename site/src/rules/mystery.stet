@@ -89,7 +89,20 @@ pub fn certify(take evidence: Evidence, take truth: Story, reasons: [Reason]) ->
   is_complete = evidence.questions()
     .all(question => steps.any(step => step.reason.question() == question and step.left.size == 1))
   if not is_complete { return none }
+  proof has_no_rival(evidence, truth, steps)
   Mystery { evidence, truth, steps }
+}
+
+proof fn has_no_rival(evidence: Evidence, truth: Story, steps: [Step]) {
+  require truth.fits(evidence) and every step in steps { step.is_safe(evidence) }
+  claim every other: Story {
+    if other.fits(evidence) {
+      every step in steps {
+        question = step.reason.question()
+        if step.left.size == 1 { other.answer(question) == truth.answer(question) }
+      }
+    }
+  }
 }
 
 fn follow(evidence: Evidence, reasons: [Reason]) -> List<Step> {

@@ -16,6 +16,8 @@ pub proof fn is_sound(reason: Reason, evidence: Evidence, known: Options, story:
   prove if reason is :dated_case(_, _) { survives }
   prove if reason is :shared_band(_, _) { survives }
   prove if reason is :wash_day(_, _) { survives }
+  prove if reason is :between_storms(_, _, _) { survives }
+  prove if reason is :which_storm(_, _, _) { survives }
   prove if reason is :fragment_nights(_) { survives }
   prove if reason is :fragment_reaches(_) { survives }
   prove if reason is :looks(_) { survives }
