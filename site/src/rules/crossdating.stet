@@ -3,7 +3,7 @@ import ./desk { Desk }
 import ./evidence { Evidence, Mark }
 import ./memories { Band }
 import ./story { Story }
-import ./weather { Weather }
+import ./weather { Weather, week }
 
 // The cases that a chain of matched bands ties to every storm, and the nights on which their bands
 // first came down.
@@ -23,10 +23,28 @@ pub fn crossdate(evidence: Evidence, desk: Desk) -> Dating {
     result.lights_every_match(evidence.weather, desk, evidence.marks)
   }
 
+  // In a spate, a case is lit just when its linked group has grit on both storms.
+  claim if evidence.weather.is_spate {
+    every case in result.cases { group_has_both_storms(evidence, desk, case) }
+  }
+
+  claim if evidence.weather.is_spate {
+    result.lights_every_group(evidence, desk, evidence.cases.size)
+  }
+
   var dating = Dating {}
   dating.nights[:grit] = evidence.weather.storm
   if evidence.weather.is_spate {
     for case in 0..evidence.cases.size {
+      invariant dating.nights.has(:grit) and dating.dates_just_lit_bands(evidence.marks)
+      invariant dating.is_read_off_cases(evidence, desk)
+      invariant every lit in dating.cases { group_has_both_storms(evidence, desk, lit) }
+      invariant every story: Story {
+        if story.fits(evidence) { dating.is_off_by(0, desk, story) }
+      }
+
+      invariant dating.lights_every_group(evidence, desk, case)
+
       start = desk.pin_on(:start(case)) else continue
       if is_linked_to_both_storms(evidence, desk, case, start) { dating.add(evidence, case, start) }
     }
@@ -37,15 +55,50 @@ pub fn crossdate(evidence: Evidence, desk: Desk) -> Dating {
 }
 
 fn is_linked_to_both_storms(evidence: Evidence, desk: Desk, case: Int, start: Int) -> Bool {
-  proved require desk.pin_on(:start(case)) == start
+  proved require evidence.weather.is_spate and desk.pin_on(:start(case)) == start
 
   // Grit on the first storm can't be lying too late, and grit on the second can't be too early.
   claim every story: Story {
     if result and story.fits(evidence) { start == story.answer(:start(case)) }
   }
 
+  claim if result { group_has_both_storms(evidence, desk, case) }
+  claim every story: Story {
+    if story.fits(evidence)
+        and is_playable(evidence, desk)
+        and group_has_both_storms(evidence, desk, case) {
+      result
+    }
+  }
+
+  group = linked_group(evidence, desk, case, start)
+  has_grit_on(evidence, desk, group, evidence.weather.storm)
+    and has_grit_on(evidence, desk, group, evidence.weather.storm + week)
+}
+
+fn linked_group(evidence: Evidence, desk: Desk, case: Int, start: Int) -> Set<Int> {
+  proved require evidence.weather.is_spate and desk.pin_on(:start(case)) == start
+
+  claim result.has(case)
+  claim every cases: Set<Int> {
+    if cases.has(case) and is_closed(evidence, desk, cases) {
+      every other in result { cases.has(other) }
+    }
+  }
+
+  claim every story: Story {
+    if story.fits(evidence) and is_playable(evidence, desk) { is_closed(evidence, desk, result) }
+  }
+
+  claim every story: Story {
+    if story.fits(evidence) {
+      every other in result { lateness(desk, story, other) == lateness(desk, story, case) }
+    }
+  }
+
   var group = Dating {}
   group.add(evidence, case, start)
+  prove group.is_read_off_cases(evidence, desk)
   prove every story: Story {
     if story.fits(evidence) { group.is_off_by(lateness(desk, story, case), desk, story) }
   }
@@ -55,15 +108,25 @@ fn is_linked_to_both_storms(evidence: Evidence, desk: Desk, case: Int, start: In
     if story.fits(evidence) { group.is_off_by(lateness(desk, story, case), desk, story) }
   }
 
-  evidence.weather.storms().all(
-    storm => evidence.marks.any(
-      mark => group.cases.has(mark.case) and is_grit_on(desk, mark, storm)
-    )
-  )
+  prove every story: Story {
+    if story.fits(evidence) and is_playable(evidence, desk) {
+      is_closed(evidence, desk, group.cases)
+    }
+  } by {
+    leaves_no_link(evidence, desk, group, story, case)
+  }
+
+  group.cases
 }
 
-fn is_grit_on(desk: Desk, mark: Mark, night: Int) -> Bool {
-  mark.content == :band(:grit) and desk.pin_on(:start(mark.case)) == night - mark.ring
+fn has_grit_on(evidence: Evidence, desk: Desk, cases: Set<Int>, night: Int) -> Bool {
+  claim result == has_band_on(evidence, desk, cases, :grit, night)
+
+  evidence.marks.any(
+    mark => mark.content == :band(:grit)
+      and cases.has(mark.case)
+      and desk.pin_on(:start(mark.case)) == night - mark.ring
+  )
 }
 
 // Adds each case that a chain of matched bands ties to what's dated already.
@@ -71,8 +134,19 @@ fn spread(edit dating: Dating, evidence: Evidence, desk: Desk) {
   proved require every case in dating.cases { desk.pins.has(:start(case)) }
 
   claim every case in (old dating).cases { dating.cases.has(case) }
+  claim if (old dating).nights.has(:grit) { dating.nights.has(:grit) }
+  claim if (old dating).dates_just_lit_bands(evidence.marks) {
+    dating.dates_just_lit_bands(evidence.marks)
+  }
+
+  claim every story: Story {
+    if story.fits(evidence) and (old dating).is_off_by(0, desk, story) {
+      dating.is_off_by(0, desk, story)
+    }
+  }
 
   claim keeps_in_step(evidence, desk, old dating, dating)
+  claim follows_links(evidence, desk, old dating, dating)
   claim if is_playable(evidence, desk) {
     dating.lights_every_match(evidence.weather, desk, evidence.marks)
   }
@@ -83,10 +157,12 @@ fn spread(edit dating: Dating, evidence: Evidence, desk: Desk) {
       or dating.lights_every_match(evidence.weather, desk, evidence.marks)
 
     invariant keeps_in_step(evidence, desk, old dating, dating)
+    invariant follows_links(evidence, desk, old dating, dating)
 
     spec before = dating
     for at, mark in evidence.marks {
       invariant keeps_in_step(evidence, desk, old dating, dating)
+      invariant follows_links(evidence, desk, old dating, dating)
       invariant every case in dating.cases { desk.pins.has(:start(case)) }
 
       // Nothing changes until the pass comes to a match that isn't lit yet.
@@ -109,6 +185,7 @@ fn spread(edit dating: Dating, evidence: Evidence, desk: Desk) {
 fn Dating.add(edit self, evidence: Evidence, case: Int, start: Int) {
   claim if (old self).dates_just_lit_bands(evidence.marks) { @dates_just_lit_bands(evidence.marks) }
 
+  claim if (old @nights).has(:grit) { @nights.has(:grit) }
   claim every other: Int {
     @cases.has(other) == (other == case or (old @cases).has(other))
   }
@@ -140,6 +217,78 @@ fn Dating.add(edit self, evidence: Evidence, case: Int, start: Int) {
 // Every Game's desk is playable.
 spec fn is_playable(evidence: Evidence, desk: Desk) -> Bool {
   every question, answer in desk.pins { evidence.offers(question, answer) }
+}
+
+// A case's linked group is the least closed set that has it.
+spec fn group_has_both_storms(evidence: Evidence, desk: Desk, case: Int) -> Bool {
+  opaque
+
+  first = evidence.weather.storm
+  every group: Set<Int> {
+    if group.has(case) and is_closed(evidence, desk, group) {
+      has_band_on(evidence, desk, group, :grit, first)
+        and has_band_on(evidence, desk, group, :grit, first + 7)
+    }
+  }
+}
+
+// Whether no band but grit lines up between a case in the set and one outside it.
+spec fn is_closed(evidence: Evidence, desk: Desk, cases: Set<Int>) -> Bool {
+  opaque
+
+  every mark in evidence.marks {
+    if mark.content is :band(band)
+        and band != :grit
+        and desk.pin_on(:start(mark.case)) is some(start) {
+      cases.has(mark.case) or not has_band_on(evidence, desk, cases, band, start + mark.ring)
+    }
+  }
+}
+
+spec fn has_band_on(
+  evidence: Evidence,
+  desk: Desk,
+  cases: Set<Int>,
+  band: Band,
+  night: Int,
+) -> Bool {
+  any mark in evidence.marks {
+    cases.has(mark.case)
+      and mark.content == :band(band)
+      and desk.pin_on(:start(mark.case)) == night - mark.ring
+  }
+}
+
+// Whether each case that's been added is linked to one that was there before.
+spec fn follows_links(evidence: Evidence, desk: Desk, before: Dating, after: Dating) -> Bool {
+  if evidence.weather.is_spate and before.is_read_off_cases(evidence, desk) {
+    after.is_read_off_cases(evidence, desk) and every group: Set<Int> {
+      if is_closed(evidence, desk, group) {
+        every case in after.cases {
+          any known in before.cases { group.has(known) == group.has(case) }
+        }
+      }
+    }
+  }
+}
+
+spec fn Dating.is_read_off_cases(self, evidence: Evidence, desk: Desk) -> Bool {
+  every band, night in @nights {
+    band == :grit or has_band_on(evidence, desk, @cases, band, night)
+  }
+}
+
+// This is about the first `count` cases.
+spec fn Dating.lights_every_group(self, evidence: Evidence, desk: Desk, count: Int) -> Bool {
+  every story: Story {
+    if story.fits(evidence) and is_playable(evidence, desk) {
+      every case in 0..count {
+        if desk.pins.has(:start(case)) and group_has_both_storms(evidence, desk, case) {
+          @cases.has(case)
+        }
+      }
+    }
+  }
 }
 
 // Cases that match are all too early or too late by the same number of nights.
@@ -202,4 +351,11 @@ proof fn none_is_left(evidence: Evidence, desk: Desk, dating: Dating) {
   if dating.cases.size >= evidence.cases.size {
     prove every case in 0..evidence.cases.size { dating.cases.has(case) }
   }
+}
+
+proof fn leaves_no_link(evidence: Evidence, desk: Desk, group: Dating, story: Story, case: Int) {
+  require story.fits(evidence) and group.is_off_by(lateness(desk, story, case), desk, story)
+  require group.dates_just_lit_bands(evidence.marks)
+  require group.lights_every_match(evidence.weather, desk, evidence.marks)
+  claim is_closed(evidence, desk, group.cases)
 }

@@ -1,3 +1,6 @@
+import random
+import ../making/generator { mystery_at }
+import ../making/waters { Site, last_number }
 import ./sample { sample_evidence }
 import ./sample_spate { july, laid_on, spate_evidence }
 
@@ -37,4 +40,28 @@ test "the link between the storms may go through a case that has no grit" {
   evidence.marks.push(Mark { case: 3, ring: 5, content: :band(:weed) })
   expect crossdate(evidence, laid_on([8, 12, 7, 10])).cases.size == 0
   expect crossdate(evidence, laid_on([8, 12, 7, 11])).cases == Set.of([0, 1, 3])
+}
+
+test "in every spate, with cases a week early or late, only those that belong there light up" {
+  set_time_limit(5m)
+  var rng = random.new(1), lit = 0
+  for number in 1..=last_number {
+    mystery = mystery_at(Site { water: :spate, number })
+    (evidence, truth) = (mystery.evidence, mystery.truth)
+    for _ in 0..20 {
+      var desk = Desk {}
+      for case in 0..evidence.cases.size {
+        start = truth.answer(:start(case)) + 7 * rng.between(-1, 1)
+        if evidence.offers(:start(case), start) { desk.pins[:start(case)] = start }
+      }
+
+      for case in crossdate(evidence, desk).cases {
+        expect desk.pin_on(:start(case)) == truth.answer(:start(case))
+        expect evidence.bands_in(case) != [:grit]
+        lit += 1
+      }
+    }
+  }
+
+  expect lit > 0
 }
