@@ -261,6 +261,8 @@ spec fn has_band_on(
 
 // Whether each case that's been added is linked to one that was there before.
 spec fn follows_links(evidence: Evidence, desk: Desk, before: Dating, after: Dating) -> Bool {
+  opaque
+
   if evidence.weather.is_spate and before.is_read_off_cases(evidence, desk) {
     after.is_read_off_cases(evidence, desk) and every group: Set<Int> {
       if is_closed(evidence, desk, group) {
@@ -272,13 +274,14 @@ spec fn follows_links(evidence: Evidence, desk: Desk, before: Dating, after: Dat
   }
 }
 
+// Whether each band's date, apart from grit's, is where one of these cases has it.
 spec fn Dating.is_read_off_cases(self, evidence: Evidence, desk: Desk) -> Bool {
   every band, night in @nights {
     band == :grit or has_band_on(evidence, desk, @cases, band, night)
   }
 }
 
-// This is about the first `count` cases.
+// Whether each of the first `count` cases is lit if its linked group has both storms.
 spec fn Dating.lights_every_group(self, evidence: Evidence, desk: Desk, count: Int) -> Bool {
   every story: Story {
     if story.fits(evidence) and is_playable(evidence, desk) {
@@ -293,6 +296,8 @@ spec fn Dating.lights_every_group(self, evidence: Evidence, desk: Desk, count: I
 
 // Cases that match are all too early or too late by the same number of nights.
 spec fn keeps_in_step(evidence: Evidence, desk: Desk, before: Dating, after: Dating) -> Bool {
+  opaque
+
   every story: Story {
     every case in before.cases {
       nights = lateness(desk, story, case)
