@@ -18,6 +18,7 @@ test "no published mystery has changed its evidence, its answers or the order of
     (Water.brook, "eead0043d5b38961", "fde52c5beba5a75b", "54ebfcceca2bd2fc"),
     (Water.stream, "fa942c8ddf460ec3", "05a306931b9ae78f", "fdf5805599e3da8e"),
     (Water.river, "76e1f97664eca283", "14e7b5cdab497671", "578bbfdcc225b1f5"),
+    (Water.spate, "95c865aa7fd11865", "1b3a84b9314e5bb4", "a3813ffd6d43948c"),
   )
   mysteries = List.filled_by(published, index => mystery_at(Site { water, number: index + 1 }))
   expect fingerprint(mysteries.map(mystery => evidence_text(mystery.evidence))) == evidence
