@@ -40,7 +40,7 @@ fn spate_guidance(evidence: Evidence, dated: Set<Int>) -> Text {
       + "one night, so link the rest by those."
   } else {
     "One case has only grit, and won't light up. Its fragments tell which storm it has. Then trace "
-      + "each find. Its fragments were used downstream, that night or in the next two, and could "
-      + "pass the pond only on the two nights after a storm. “One of the storms” may mean either."
+      + "each find. Its fragments were used downstream, that night or in the next two, and beyond "
+      + "the pond only on the two nights after a storm. “One of the storms” may mean either."
   }
 }
