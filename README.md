@@ -24,6 +24,8 @@ It's written in Stet, whose pages are experimental. It has only been tried in Ch
 
 - A browser that's killed may lose its last minute of moves.
 - Two tabs that save within milliseconds of each other may lose one move.
+- A release from before the Spates can't read their work, and drops it at its next move. That goes
+  for a tab that's still open on one, too.
 
 ## The rules
 
@@ -101,9 +103,10 @@ time, as it's made. The page can only show one that passed. Of any that passes:
 
 - Its solution fits the evidence, and any story that fits gives the same answers. "Fits" is the
   rules of the river and the letters above, as `Story.fits` states them.
-- In that solution, no fragment is upstream of its bridge, past the mill pond, earlier than its
-  evening or more than two nights later. Just one find's owner gets the day wrong.
-- A chain of steps answers every question. Each applies one of 14 kinds of inference to what the
+- In that solution, no fragment is upstream of its bridge, earlier than its evening or more than two
+  nights later. None is past the mill pond, except on a Spate's four overflow nights. Just one find's
+  owner gets the day wrong.
+- A chain of steps answers every question. Each applies one of 16 kinds of inference to what the
   steps before it established, and none rules out the answer of a story that fits.
 
 **Hints.** These are about which hint is given and what it marks, and not about its words.
@@ -126,8 +129,9 @@ time, as it's made. The page can only show one that passed. Of any that passes:
 as it's dragged away is only tested.
 
 - A lit case lies where the solution has it, and each date in the key is the solution's.
-- The key dates the storm and the bands of the lit cases, and no others.
-- A case is lit whenever one of its bands lies on that band's date in the key.
+- The key dates the grit and the bands of the lit cases, and no others.
+- A case is lit whenever one of its bands, other than a Spate's grit, lies on its date in the key.
+- In a Spate, a case is lit just when its linked group has grit lying on both storms.
 
 **Moves.**
 
@@ -149,17 +153,19 @@ as it's dragged away is only tested.
 
 ## What's only tested
 
-- That the generator finds a mystery at all. All 600 are made in the tests.
-- That none of the 600 has changed. Fingerprints cover every bridge, ring and letter, the answers,
+- That the generator finds a mystery at all. All 800 are made in the tests.
+- What a Spate is made of: no case with both storms, the two that share a band, the one with only
+  grit, and where its finds fell. All 200 are checked.
+- That none of the 800 has changed. Fingerprints cover every bridge, ring and letter, the answers,
   and what each step concludes. They leave out the page's wording, which is free to change. They're
   also taken in JavaScript, which is what a player runs.
 - That the letters' words mean what the rules do. A separate plain reader goes by those words, tries
-  every answer, and finds just the solution that each of the 600 accepts.
-- That a step's words are right. A separate skeptic reads every explanation in the 600, checks each
+  every answer, and finds just the solution that each of the 800 accepts.
+- That a step's words are right. A separate skeptic reads every explanation in the 800, checks each
   statement against the evidence and the earlier hints, and works out the conclusion again, with no
-  trial and error. Each of the 14 kinds, with its nudge, is also compared with wording that was
+  trial and error. Each of the 16 kinds, with its nudge, is also compared with wording that was
   worked out by hand.
-- That the key has a band's date before a hint relies on it, when hints alone solve each of the 600,
+- That the key has a band's date before a hint relies on it, when hints alone solve each of the 800,
   and from randomly muddled desks.
 - That the page offers a hint at every stage, and gives nothing away unasked.
 - Which of several slips comes first, and what the keeper says of it. That asking notes the hint
@@ -167,8 +173,11 @@ as it's dragged away is only tested.
 - That a desk comes back the same from its saved text, that each site keeps its own, and that a move
   starts from the newest save.
 - That each tab keeps its own mystery.
-- All that's drawn, dragging and the keys. The order of the bridges, the cases and the mill is
-  checked for all 600, and the rest for a few.
+- All that's drawn, dragging, scrolling and the keys. The order of the bridges, the cases and the
+  mill is checked for all 800, and the rest for a few.
+
+A Spate should open within a second, and that was only measured by hand. In Chromium on a desktop
+machine, each of the 200 loaded in under half a second. No. 26 takes the longest to make.
 
 ## The code
 
