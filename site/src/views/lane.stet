@@ -8,8 +8,11 @@ import ./case_drawing { Rolled, Unrolled }
 
 const letter_room = 28.0
 
-// Scrolls just as far as it takes to show an unrolled case.
-pub fn keep_in_sight(case: Int) { Window.scroll_into_view("berth-{case}") }
+// Scrolls just as far as it takes to show an unrolled case. A wider window has the whole sheet
+// beside the keeper, as app.css lays it out, and is left where the player put it.
+pub fn keep_in_sight(case: Int) {
+  if Window.matches_media("(max-width: 1130px)") { Window.scroll_into_view("berth-{case}") }
+}
 
 // `left_edge` is how far the sheet has scrolled. The case's letter stops there, on top of the case.
 pub view Lane(case: Int, left_edge: F64) {
