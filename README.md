@@ -93,6 +93,23 @@ A player also relies on these:
   its work. A save that isn't JSON at all starts every site afresh.
 - A published mystery never changes, since a save holds only its number and the player's marks.
 
+"Undo" is always on screen. Ctrl+Z or Cmd+Z does the same, except while a dialog is open.
+
+- It takes back this tab's last move, and then the one before. Straight after a move, it puts every
+  case, pin, crossing-out and doubt back just as it was. What's undone stays so after a reload.
+- For Undo, a move is whatever changes a mark: unrolling a case, one drag or key press that shifts it,
+  one "Mark it for me", or making or lifting a pin, a crossing-out or a doubt. So a wrong accusation
+  is a move just when it lifts a doubt.
+- It never takes back a confirmation, a refusal, the last decision or anything in the tally, and it
+  doesn't bring back a hint. It passes over the moves on a traced tag, and on the doubts once the
+  thrower is named.
+- It passes over the moves on a case, a tag's row or the doubts if another tab has since changed that
+  one, so that tab's work is kept.
+- It opens the tag that it changes, and scrolls just far enough to show the row, the case or the
+  letter, in a window of any width.
+- It's grayed out when there's nothing that it can take back. A reload, going to another mystery and
+  "Start over", in any tab on this one, each forget the moves so far. There's no redo.
+
 ## What's proved
 
 The proofs are about calls that return, so they don't rule out a panic or an endless search. None
