@@ -10,6 +10,9 @@ pub data Choice { question: Question, answer: Int }
 // What a check found on one question. A check's replies are refused all together.
 pub data Reply { question: Question, answer: Int? }
 
+// One question's pin, and the answers to it that are crossed out.
+pub data Marks { question: Question, pin: Int?, struck: List<Int> }
+
 pub data Desk {
   // A case is unrolled once its start has a pin, which says where it lies.
   pins: Map<Question, Int> = Map(),
@@ -34,6 +37,18 @@ pub fn Desk.pin_on(self, question: Question) -> Int? { @pins.get(question) }
 
 pub fn Desk.is_struck(self, question: Question, answer: Int) -> Bool {
   @struck.has(Choice { question, answer })
+}
+
+pub fn Desk.marks_on(self, question: Question) -> Marks {
+  struck = @struck.filter(choice => choice.question == question).map(choice => choice.answer)
+  Marks { question, pin: @pin_on(question), struck }
+}
+
+// Whether its question has just these marks, in whatever order they were made.
+pub fn Desk.shows(self, marks: Marks) -> Bool {
+  @pin_on(marks.question) == marks.pin
+    and marks.struck.all(answer => @is_struck(marks.question, answer))
+    and @struck.all(choice => choice.question != marks.question or marks.struck.has(choice.answer))
 }
 
 pub fn Desk.has_confirmed(self, questions: [Question]) -> Bool {

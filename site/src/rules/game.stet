@@ -1,5 +1,5 @@
 // The moves that a player can make.
-import ./desk { Choice, Desk, Fate, Reply }
+import ./desk { Choice, Desk, Fate, Marks, Reply }
 import ./evidence { Question }
 import ./mystery { Mystery }
 
@@ -134,6 +134,20 @@ pub fn Game.rub_out(edit self, question: Question, spared: [Int]) {
   }
 
   @desk.struck.retain(choice => choice.question != question or spared.has(choice.answer))
+}
+
+// Gives a question the marks that it once had, unless it's been confirmed since.
+pub fn Game.put_back(edit self, marks: Marks) {
+  question = marks.question
+  if @desk.confirmed.has(question) { return }
+  match marks.pin {
+    some(answer) if not @can_mark(question, answer) => return
+    some(answer) => @desk.pins[question] = answer
+    none => _ = @desk.pins.swap_remove(question)
+  }
+
+  @rub_out(question, [])
+  @desk.struck.append(marks.struck.map(answer => Choice { question, answer }))
 }
 
 // Confirms all of these answers or none of them, so a miss doesn't say which was wrong.
