@@ -24,6 +24,10 @@
   --pencil: #5c5342;
   --wax: #9e2a1e;
   --lifted: 0 6px 20px #0006;
+
+  /* Undo floats over this much of the foot of the window. */
+  --undo-room: 60px;
+  scroll-padding-bottom: var(--undo-room);
 }
 
 body { background: var(--night) }

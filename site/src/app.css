@@ -1,6 +1,6 @@
 .page {
   min-height: 100dvh;
-  padding: 10px max(14px, 50% - 780px) 16px;
+  padding: 10px max(14px, 50% - 780px) var(--undo-room);
   background: var(--night);
   color: var(--chalk);
 }

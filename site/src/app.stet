@@ -8,12 +8,19 @@ import ./views/finale { Finale }
 import ./views/keeper { Keeper }
 import ./views/letters { Letters }
 import ./views/tags { Tags }
+import ./views/undo { UndoButton }
 
 // No handler starts a mystery over without asking.
 claim before office.start_over(_) { dialog.confirm returned true }
 
 // Nothing else writes to the save, so nothing can wipe it by going around `start_over`.
-claim never uses Storage.set except [office.play, office.visit, office.keep_site, office.start_over]
+claim never uses Storage.set except [
+  office.play,
+  office.undo,
+  office.visit,
+  office.keep_site,
+  office.start_over,
+]
 
 view Page() {
   <div class="page light">
@@ -64,6 +71,7 @@ view Workroom() {
     <div class="column bench">
       <Blueprint/>
       <Tags/>
+      <UndoButton/>
     </div>
     <Letters/>
   </main>

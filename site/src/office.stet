@@ -6,8 +6,9 @@ import ./making/generator { mystery_at }
 import ./making/waters { Site, Water }
 import ./rules/crossdating { crossdate }
 import ./rules/desk { Desk }
-import ./rules/evidence { tag_questions }
+import ./rules/evidence { Question, tag_questions }
 import ./rules/game { Game }
+import ./rules/history { History }
 import ./rules/pieces { Piece }
 
 // The site that the player last went to, in any tab.
@@ -66,17 +67,36 @@ pub fn is_traced(piece: Piece) -> Bool { @desk.has_confirmed(tag_questions(piece
 pub live is_all_traced = @evidence.finds.all(piece => is_traced(piece))
 pub live is_liar_caught = @desk.has_confirmed([:liar])
 
-// Makes a move on the newest saved desk, which a tab that has slept may not be showing yet.
+var history = History()
+pub live can_undo = @history.can_undo()
+
 pub fn play(move: pure fn(edit Game)) {
-  (place, played) = (@site, @mystery)
-  @saved_desks.change(desks => {
-    var newest = Game(played, desks.swap_remove(place) else Desk {})
+  change_newest((newest, moves) => {
+    before = copy newest
     move(edit newest)
-    desks[place] = newest.desk
+    moves.record(before, newest)
   })
 }
 
+// Returns the question whose marks it has put back.
+pub fn undo() -> Question? { change_newest((newest, moves) => moves.undo(edit newest)) }
+
+// Works on the newest saved desk, which a tab that has slept may not be showing yet.
+fn change_newest<R: Owned>(work: pure fn(edit Game, edit History) -> R) -> R {
+  (place, played, so_far) = (@site, @mystery, @history)
+  (outcome, kept) = @saved_desks.change(desks => {
+    var newest = Game(played, desks.swap_remove(place) else Desk {}), moves = so_far
+    done = work(edit newest, edit moves)
+    desks[place] = newest.desk
+    (done, moves)
+  })
+
+  @history = kept
+  outcome
+}
+
 pub fn visit(place: Site) {
+  if place != @site { @history = History() }
   @site = place
   @chosen = none
   keep_site()
@@ -87,6 +107,7 @@ pub var fresh_starts = 0
 
 pub fn start_over(place: Site) {
   @saved_desks.change(desks => desks.retain((other, _) => other != place))
+  @history = History()
   @fresh_starts += 1
 }
 
