@@ -1,5 +1,6 @@
 import icons { Icon }
 import widgets/dialog
+import widgets/shortcuts
 import ./office
 import ./views/blueprint { Blueprint }
 import ./views/chooser { Chooser }
@@ -8,7 +9,7 @@ import ./views/finale { Finale }
 import ./views/keeper { Keeper }
 import ./views/letters { Letters }
 import ./views/tags { Tags }
-import ./views/undo { UndoButton }
+import ./views/undo { UndoButton, undo }
 
 // No handler starts a mystery over without asking.
 claim before office.start_over(_) { dialog.confirm returned true }
@@ -23,7 +24,14 @@ claim never uses Storage.set except [
 ]
 
 view Page() {
-  <div class="page light">
+  var listener = shortcuts.Listener()
+
+  fn hear(event: KeyEvent) {
+    command = shortcuts.Command { id: "undo", label: "Undo", keys: "mod+z" }
+    if @listener.press(event, [command]) is not none { undo() }
+  }
+
+  <div class="page light" on.keydown={hear(event)}>
     <Masthead/>
     // The key makes the views forget one sitting's hints and refusals before the next.
     <Workroom key={(office.site, office.fresh_starts)}/>

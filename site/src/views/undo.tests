@@ -167,3 +167,60 @@ test "a move can be undone while the storage is full" {
   tab.reload()
   expect tab.count(css(".slider")) == 1 and not is_rolled_up(tab, "A")
 }
+
+test "Ctrl+Z or Cmd+Z undoes wherever the focus is, and no other key does" {
+  keys = each("ctrl+z", "meta+z")
+  tab = open_tab("/")
+  tab.press(keys)
+  for button in ["Col. Brack", "Market Bridge", "Unroll case B"] { tab.click(button) }
+  for other in ["z", "ctrl+shift+z", "meta+shift+z", "ctrl+alt+z", "ctrl+y"] { tab.press(other) }
+  expect tab.is_focused("Case B")
+  tab.press(keys)
+  expect is_rolled_up(tab, "B") and tab.count(pinned) == 2
+  tab.press(keys)
+  expect tab.texts(pinned) == ["Col. Brack"]
+  tab.click(css("h1"))
+  tab.press(keys)
+  expect tab.count(pinned) == 0
+}
+
+test "in a spate, Ctrl+Z waits for the field guide to close, and puts out a linked case" {
+  tab = open_tab("/")
+  go_to(tab, "Spate", 43)
+  for _ in 0..2 { take_hint(tab) }
+  tab.click("How to read a case")
+  tab.press("ctrl+z")
+  tab.click("Back to the river")
+  expect tab.texts(lit) == ["A", "H"]
+  expect tab.count(css(".key li:has(b)"), showing: "confetti") == 1
+  tab.press("ctrl+z")
+  expect is_rolled_up(tab, "A") and tab.count(lit) == 0
+  expect place_of(tab, "H") == "Begins on Saturday 6 July"
+  expect tab.count(css(".key li:has(b)"), showing: "confetti") == 0
+}
+
+test "Ctrl+Z does nothing under any dialog, wherever the focus is" {
+  set_time_limit(2m)
+  tab = open_tab("/")
+  trace_everything(tab)
+  tab.click("Unroll case B")
+  for opener in [
+    "How to read a case",
+    "Other waters",
+    "Start over",
+    "See the exploded view",
+    "Accuse Col. Brack",
+  ] {
+    tab.click(opener)
+    tab.press("ctrl+z")
+
+    // A paste into what can't take the focus leaves nothing focused.
+    tab.paste(css("dialog footer, .confirm-buttons"), "")
+    expect tab.count(css(":focus")) == 0
+    for key in ["ctrl+z", "escape"] { tab.press(key) }
+    expect tab.count(css("dialog")) == 0 and not is_rolled_up(tab, "B")
+  }
+
+  tab.press("ctrl+z")
+  expect is_rolled_up(tab, "B")
+}
