@@ -7,11 +7,15 @@ import ../words/names { case_name, date_name, rings_described }
 import ./case_drawing { Rolled, Unrolled }
 
 const letter_room = 28.0
+const rolled_width = 340.0
 
-// Scrolls just as far as it takes to show an unrolled case. A wider window has the whole sheet
-// beside the keeper, as app.css lays it out, and is left where the player put it.
+// Scrolls just as far as it takes to show a case.
+pub fn show_case(case: Int) { Window.scroll_into_view("berth-{case}") }
+
+// A wider window has the whole sheet beside the keeper, as app.css lays it out, and is left where
+// the player put it.
 pub fn keep_in_sight(case: Int) {
-  if Window.matches_media("(max-width: 1130px)") { Window.scroll_into_view("berth-{case}") }
+  if Window.matches_media("(max-width: 1130px)") { show_case(case) }
 }
 
 // `left_edge` is how far the sheet has scrolled. The case's letter stops there, on top of the case.
@@ -40,11 +44,12 @@ pub view Lane(case: Int, left_edge: F64) {
       if office.desk.pin_on(:start(case)) is some(start) {
         <Slider case={case} start={start} drag={edit @drag} takes_focus={@was_unrolled_here}/>
       } else {
+        <Berth case={case} left={0.0} width={rolled_width}/>
         <Rolled case={case}/>
         <rect
           class="handle rolled"
           y={-@height / 2.0}
-          width="340"
+          width={rolled_width}
           height={@height}
           rx="6"
           role="button"
@@ -61,6 +66,18 @@ pub view Lane(case: Int, left_edge: F64) {
       <text y="5">{case_name(case)}</text>
     </g>
   </g>
+}
+
+// A case takes a moment to glide to its place, so the sheet scrolls to this instead.
+view Berth(case: Int, left: F64, width: F64) {
+  <rect
+    id="berth-{case}"
+    class="berth"
+    x={left - letter_room}
+    y={-office.sheet.case_height / 2.0 - 4.0}
+    width={letter_room + width + 4.0}
+    height={office.sheet.case_height + 8.0}
+  />
 }
 
 // `position` is where the case's tail is being held, in nights. It's only saved once it's let go.
@@ -116,14 +133,10 @@ view Slider(case: Int, start: Int, edit drag: Drag?, takes_focus: Bool) {
     event.prevent_default()
   }
 
-  // The case takes a moment to glide to its place, so the sheet scrolls to this instead.
-  <rect
-    id="berth-{case}"
-    class="berth"
-    x={@position * office.sheet.night_width - letter_room}
-    y={-office.sheet.case_height / 2.0 - 4.0}
-    width={letter_room + F64(@rings) * office.sheet.night_width + 4.0}
-    height={office.sheet.case_height + 8.0}
+  <Berth
+    case={case}
+    left={@position * office.sheet.night_width}
+    width={F64(@rings) * office.sheet.night_width}
   />
   <g
     class="slider"

@@ -6,6 +6,9 @@ import ../words/phrases { day_phrase, look_phrase, place_phrase }
 import ../words/voices { voice_of }
 import ./materials { Swatch }
 
+// Scrolls just as far as it takes to show a letter's heading, where a doubt is marked.
+pub fn show_letter(owner: Int) { Window.scroll_into_view("letter-{owner}") }
+
 pub view Letters() {
   <section class="letters" aria-label="Letters">
     <h2>"The letters " <small>"One of them gets the day wrong."</small></h2>
@@ -26,7 +29,7 @@ view Folded(letter: Letter, owner: Int, is_open: Bool) {
   )
 
   <details class="letter" class.doubted={@is_doubted} open={is_open}>
-    <summary>
+    <summary id="letter-{owner}">
       <span>
         <b>{voice.name}</b>
         <span class="gist">"{look} · {place} · " <span class="day">{day}</span></span>

@@ -127,3 +127,59 @@ test "each case that a hint places is brought into sight, even in a short window
     expect 0.0 <= box.y and box.y + box.height <= 501.0
   }
 }
+
+// Whether all of it is in a window of this size, and clear of the Undo button.
+fn is_on_screen(tab: BrowserTab, target: Str, width: F64 = 390.0, height: F64 = 844.0) -> Bool {
+  becomes_true(5s, () => {
+    box = tab.bounding_box(target)
+    (target == "Undo" or not box.overlaps(tab.bounding_box("Undo")))
+      and -1.0 <= box.x
+      and box.x + box.width <= width
+      and -1.0 <= box.y
+      and box.y + box.height <= height
+  })
+}
+
+const evening_row = css("[aria-label=Evening]")
+
+test "an undone case is in sight, and Undo is on screen from the sheet and from a tag" {
+  set_time_limit(2m)
+  tab = open_phone("River", 35)
+  tab.click("Unroll case F")
+  for key in ["end", "home"] { tab.press(key) }
+  expect is_on_screen(tab, "Undo")
+  tab.click("Undo")
+  expect tab.attribute("Case F", "aria-valuetext") == "Begins on Saturday 20 July"
+  expect shows_case(tab, "F") and is_on_screen(tab, "Case F")
+  tab.scroll_by(css(".key"), 0.0, 900.0)
+  expect is_on_screen(tab, evening_row) and is_on_screen(tab, "Undo")
+}
+
+test "a case that's rolled up again is brought into sight, by the button or by the keys" {
+  set_time_limit(2m)
+  tab = open_phone(each("Brook", "Spate"), 1)
+  tab.click("Unroll case A")
+  tab.scroll_by(scroller, 400.0, 0.0)
+  tab.scroll_by(scroller, 0.0, 900.0)
+  expect becomes_true(5s, () => tab.bounding_box("Case A").y < 0.0)
+  if each(false, true) { tab.tap("Undo") } else { tab.press("ctrl+z") }
+  expect is_on_screen(tab, "Unroll case A") and is_in_sight(tab, tab.bounding_box("Unroll case A"))
+}
+
+test "undo scrolls to the row, the letter or the case that it changes, at any width" {
+  set_time_limit(2m)
+  (width, height) = each((390, 844), (1280, 400))
+  tab = open_phone("Brook", 1)
+  tab.resize(width, height)
+  (across, down, letter) = (F64(width), F64(height), css("summary", showing: "Dr. Quill"))
+  for target in [letter, "Doubt the day that Dr. Quill gives", "Unroll case A", "Friday 12 July"] {
+    tab.click(target)
+  }
+
+  tab.click(css("[role=tab]", text: "Crystals"))
+  tab.hover(css("h1"))
+  for changed in [evening_row, "Unroll case A", letter] {
+    tab.press("ctrl+z")
+    expect is_on_screen(tab, changed, width: across, height: down)
+  }
+}

@@ -14,6 +14,12 @@ type Tool = pin | pencil
 var tool = Tool.pin
 var on_show: Piece? = none
 
+// Opens this row's tag, and scrolls just as far as it takes to show the row.
+pub fn show_row(question: Question) {
+  office.select(question.find() else panic("a row is on a tag"))
+  Window.scroll_into_view("row-{row_name(question)}")
+}
+
 pub view Tags() {
   <section class="tags" aria-label="Finds">
     <tabs.Tabs
@@ -80,7 +86,7 @@ view Form(piece: Piece) {
 view Choices(question: Question) {
   label = row_name(question)
 
-  <div class="choices" role="group" aria-label={label}>
+  <div id="row-{label}" class="choices" role="group" aria-label={label}>
     <span class="label">{label}</span>
     <div class="answers" class.calendar={question is :evening(_)}>
       for answer in office.evidence.answers(question) {

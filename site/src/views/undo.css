@@ -8,6 +8,7 @@
   background: var(--deep);
   color: var(--chalk);
   box-shadow: var(--lifted);
+  touch-action: manipulation;
 }
 
 .undo:hover { background: var(--blue) }

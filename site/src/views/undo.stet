@@ -1,9 +1,18 @@
 import icons { Icon }
 import ../office
+import ./lane { show_case }
+import ./letters { show_letter }
+import ./tags { show_row }
 
 pub fn undo() {
+  doubted = office.desk.pin_on(:liar)
   question = office.undo() else return
-  if question.find() is some(piece) { office.select(piece) }
+  match question {
+    :start(case) => show_case(case)
+    :owner(_) | :bridge(_) | :evening(_) => show_row(question)
+    :liar => if (office.desk.pin_on(:liar) else doubted) is some(owner) { show_letter(owner) }
+    :night(_) => panic("a band's night isn't for the player to mark")
+  }
 }
 
 pub view UndoButton() {
