@@ -29,9 +29,16 @@ pub view Lane(case: Int, left_edge: F64) {
   live is_dragged_away = @drag is some(drag) and office.desk.pin_on(:start(case)) != drag.night()
   live is_lit = office.dating.cases.has(case) and not @is_dragged_away
 
+  // Undo can move the case, or roll it up, even while it's held.
+  task follow_desk {
+    restart on office.desk.pin_on(:start(case))
+
+    @drag = none
+    if office.desk.pin_on(:start(case)) is none { @was_unrolled_here = false }
+  }
+
   fn unroll() {
     @was_unrolled_here = true
-    @drag = none
     question = Question.start(case)
 
     // Another tab may have placed it already.

@@ -224,3 +224,33 @@ test "Ctrl+Z does nothing under any dialog, wherever the focus is" {
   tab.press("ctrl+z")
   expect is_rolled_up(tab, "B")
 }
+
+test "Ctrl+Z calls off a drag of the case that it changes" {
+  tab = open_tab("/")
+  tab.click("Unroll case B")
+  was_shifted = each(false, true)
+  if was_shifted { tab.press("right") }
+  tab.point_at("Case B", 10.0, 10.0)
+  tab.pointer_down()
+  tab.point_at("Case B", 200.0, 10.0)
+  expect tab.count(css(".held")) == 1
+  tab.press("ctrl+z")
+  tab.pointer_up()
+  expect if was_shifted {
+    place_of(tab, "B") == "Begins on Monday 1 July"
+  } else {
+    is_rolled_up(tab, "B")
+  }
+
+  for _ in 0..2 { take_hint(tab) }
+  expect tab.texts(lit) == ["A", "B"] and tab.count(css(".held")) == 0
+}
+
+test "a case that's been rolled up again doesn't take the focus when a hint places it" {
+  tab = open_tab("/")
+  for button in ["Unroll case A", "Undo"] { tab.click(button) }
+  take_hint(tab)
+  expect tab.is_focused("Give me a hint")
+  for button in ["Undo", "Unroll case A"] { tab.click(button) }
+  expect tab.is_focused("Case A")
+}
