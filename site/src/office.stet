@@ -13,7 +13,9 @@ import ./rules/pieces { Piece }
 
 // The site that the player last went to, in any tab.
 live last_site = storage.slot("site", Site {})
-live saved_desks = storage.slot("desks", Map<Site, Desk>(), from_text: read_desks)
+
+live saved_desks =
+  storage.slot("desks", Map<Site, Desk>(), from_text: read_desks, on.outside_change: catch_up())
 
 // A desk that can't be read is left out, so that it doesn't take the other sites' with it.
 fn read_desks(text: Str) -> Map<Site, Desk>? {
@@ -70,6 +72,11 @@ pub live is_liar_caught = @desk.has_confirmed([:liar])
 var history = History()
 pub live can_undo = @history.can_undo()
 
+// A site's desk is missing once another tab has started it over.
+fn catch_up() {
+  if @saved_desks.value.has(@site) { @history.catch_up(@game) } else { @history = History() }
+}
+
 pub fn play(move: pure fn(edit Game)) {
   change_newest((newest, moves) => {
     before = copy newest
@@ -85,7 +92,8 @@ pub fn undo() -> Question? { change_newest((newest, moves) => moves.undo(edit ne
 fn change_newest<R: Owned>(work: pure fn(edit Game, edit History) -> R) -> R {
   (place, played, so_far) = (@site, @mystery, @history)
   (outcome, kept) = @saved_desks.change(desks => {
-    var newest = Game(played, desks.swap_remove(place) else Desk {}), moves = so_far
+    var moves = if desks.has(place) { so_far } else { History() }
+    var newest = Game(played, desks.swap_remove(place) else Desk {})
     done = work(edit newest, edit moves)
     desks[place] = newest.desk
     (done, moves)
