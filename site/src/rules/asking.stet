@@ -42,6 +42,9 @@ pub fn carry_out(edit game: Game, hint: Hint) {
     if has_slip(game, row) { has_slip(old game, row) and hint != :slip(row) }
   }
 
+  // It marks just one question, so one Undo takes it all back.
+  claim any question: Question { game.desk.keeps_other_marks(old game.desk, question) }
+
   match hint {
     :slip(row) => mend_slip(edit game, row)
     :step(position) => pencil_in(edit game, position)

@@ -40,12 +40,19 @@ pub fn Desk.is_struck(self, question: Question, answer: Int) -> Bool {
 }
 
 pub fn Desk.marks_on(self, question: Question) -> Marks {
+  claim result.question == question and @shows(result)
+
   struck = @struck.filter(choice => choice.question == question).map(choice => choice.answer)
   Marks { question, pin: @pin_on(question), struck }
 }
 
 // Whether its question has just these marks, in whatever order they were made.
 pub fn Desk.shows(self, marks: Marks) -> Bool {
+  claim result
+    == (@pin_on(marks.question) == marks.pin and every answer: Int {
+      @is_struck(marks.question, answer) == marks.struck.has(answer)
+    })
+
   @pin_on(marks.question) == marks.pin
     and marks.struck.all(answer => @is_struck(marks.question, answer))
     and @struck.all(choice => choice.question != marks.question or marks.struck.has(choice.answer))
@@ -66,6 +73,13 @@ pub fn Desk.replies_to(self, questions: [Question]) -> List<Reply> {
 // Whether the pins that are now on these questions have already been checked, and refused.
 pub fn Desk.has_refused(self, questions: [Question]) -> Bool {
   @refused.has(@replies_to(questions))
+}
+
+// Whether this question has just the pin and the crossings-out that it had before.
+pub spec fn Desk.keeps_marks(self, before: Desk, question: Question) -> Bool {
+  @pin_on(question) == before.pin_on(question) and every answer: Int {
+    @is_struck(question, answer) == before.is_struck(question, answer)
+  }
 }
 
 // Whether every other question has just the pin and the crossings-out that it had before.

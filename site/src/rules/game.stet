@@ -138,6 +138,15 @@ pub fn Game.rub_out(edit self, question: Question, spared: [Int]) {
 
 // Gives a question the marks that it once had, unless it's been confirmed since.
 pub fn Game.put_back(edit self, marks: Marks) {
+  spec is_open = not (old @desk).confirmed.has(marks.question)
+  spec is_offered = if marks.pin is some(answer) {
+    (old @mystery).evidence.offers(marks.question, answer)
+  }
+
+  claim if is_open and is_offered { @desk.shows(marks) } else { identical(self, old self) }
+  claim @desk.keeps_other_marks(old @desk, marks.question)
+  claim identical(@desk, Desk { ..old @desk, pins: @desk.pins, struck: @desk.struck })
+
   question = marks.question
   if @desk.confirmed.has(question) { return }
   match marks.pin {
