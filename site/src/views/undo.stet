@@ -5,6 +5,8 @@ import ./letters { show_letter }
 import ./tags { show_row }
 
 pub fn undo() {
+  // The keys get here even while the button is grayed out, and shouldn't write to the save then.
+  if not office.can_undo { return }
   doubted = office.desk.pin_on(:liar)
   question = office.undo() else return
   match question {

@@ -172,6 +172,7 @@ test "Ctrl+Z or Cmd+Z undoes wherever the focus is, and no other key does" {
   keys = each("ctrl+z", "meta+z")
   tab = open_tab("/")
   tab.press(keys)
+  expect tab.stored(:local, "desks") is none
   for button in ["Col. Brack", "Market Bridge", "Unroll case B"] { tab.click(button) }
   for other in ["z", "ctrl+shift+z", "meta+shift+z", "ctrl+alt+z", "ctrl+y"] { tab.press(other) }
   expect tab.is_focused("Case B")
