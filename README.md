@@ -10,9 +10,9 @@ learn who lost what, where and when.
    its tag. A right answer redraws the piece in exploded view.
 3. **Name** the writer who got the day wrong, read why, and decide whether their piece goes back.
 
-A hint first says where to look, then gives the reasoning, and then makes the marks. There are 200
-numbered mysteries in each of four waters (Brook, Stream, River and Spate), and your work on each is
-kept in the browser.
+A hint first says where to look, then gives the reasoning, and then makes the marks. "Undo" takes back
+your moves, one at a time. There are 200 numbered mysteries in each of four waters (Brook, Stream,
+River and Spate), and your work on each is kept in the browser.
 
     stet run --watch                 # serves the page, and needs Node 22.15 or later
     stet prove --thorough            # proves the claims
@@ -26,6 +26,10 @@ It's written in Stet, whose pages are experimental. It has only been tried in Ch
 - Two tabs that save within milliseconds of each other may lose one move.
 - A release from before the Spates can't read their work, and drops it at its next move. That goes
   for a tab that's still open on one, too.
+- A tab that has slept can only compare the marks with those it last saw. If another tab has changed
+  a row and changed it back, or started over and played on, Undo may still take back a move from
+  before that, on a row that looks the same.
+- On a phone, the notice that the storage is full covers Undo until it's dismissed.
 
 ## The rules
 
@@ -165,8 +169,18 @@ as it's dragged away is only tested.
 - No move takes back a confirmation, a refusal or that decision. That covers any method that `Game`
   is given later, but not a handler that replaces the whole game.
 - A game that's rebuilt from its desk, as it is after each move and reload, is the same game.
-- No handler calls `start_over` until the player has said yes, and only it, `play` and `visit`
-  write to the save that tabs share. These rest on Stet's experimental model of a page.
+- No handler calls `start_over` until the player has said yes, and only it, `play`, `undo` and
+  `visit` write to the save that tabs share. These rest on Stet's experimental model of a page.
+
+**Undo.** These are about a game and its history, and not about how the page keeps the two.
+
+- Straight after a move that changes the marks on one open question and confirms nothing, Undo is
+  offered, and puts every case, pin, crossing-out and doubt back. The history is then as it was
+  before that move, too. One "Mark it for me" marks no more than one question.
+- What changes no mark adds nothing to the history.
+- Undo changes the marks on one question at most, and nothing else on the desk. That's never a
+  question that's confirmed, or one whose marks differ from those that this tab last saw.
+- It only gives up when all the moves that are left are on such questions.
 
 ## What's only tested
 
@@ -190,6 +204,8 @@ as it's dragged away is only tested.
 - That a desk comes back the same from its saved text, that each site keeps its own, and that a move
   starts from the newest save.
 - That each tab keeps its own mystery.
+- That the page gives every move to the history, saves what's undone, and forgets the moves when it
+  should, also with two tabs. Long runs of moves and undoing are compared with a pile of copies.
 - All that's drawn, dragging, scrolling and the keys. The order of the bridges, the cases and the
   mill is checked for all 800, and the rest for a few.
 
@@ -206,7 +222,9 @@ machine, each of the 200 loaded in under half a second. No. 26 takes the longest
 | drawing/ | The geometry of the blueprint and the jewelry |
 | office.stet, views/ | The page's state, and what it shows |
 
-The page uses Stet's look, icons, dialog and tabs. It leaves out extra/sortable, since a case slides
-along a scale and isn't put in order, and extra/zoomable, whose drag would compete with the cases'.
-On a phone the blueprint scrolls sideways instead. It also leaves out extra/panes, since the
-blueprint has a fixed shape, and widgets/toasts, since a refusal should stay beside its tag.
+The page uses Stet's look, icons, dialog, tabs and shortcuts. It leaves out extra/sortable, since a
+case slides along a scale and isn't put in order, and extra/zoomable, whose drag would compete with
+the cases'. On a phone the blueprint scrolls sideways instead. It also leaves out extra/panes, since
+the blueprint has a fixed shape, and widgets/toasts, since a refusal should stay beside its tag.
+Undo doesn't use extra/undo, which brings back a whole earlier value and can't drop some steps and
+keep others, as a traced tag or another tab's work calls for.
