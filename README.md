@@ -116,19 +116,23 @@ A player also relies on these:
 
 ## What's proved
 
-The proofs are about calls that return, so they don't rule out a panic or an endless search. None
-says what's drawn, or that a button makes the move that it names.
+The proofs are about the game's rules. None says what's drawn, that a button makes the move that it
+names, or that a move gets saved. Nor do they rule out a panic or an endless search.
+
+Here a *question* is one thing to work out: where a case lies, a band's date, a row of a tag, or who
+the thrower is. The *marks* are where the cases lie, the pins, the crossings-out and the doubt. A
+*desk* is all that a player has done to one mystery.
 
 **Every mystery.** A generator proposes summers at random, and `certify` checks each one at run
 time, as it's made. The page can only show one that passed. Of any that passes:
 
-- Its solution fits the evidence, and any story that fits gives the same answers. "Fits" is the
-  rules of the river and the letters above, as `Story.fits` states them.
+- Exactly one solution fits the evidence, under the rules of the river and the letters above, as
+  `Story.fits` states them.
 - In that solution, no fragment is upstream of its bridge, earlier than its evening or more than two
   nights later. None is past the mill pond, except on a Spate's four overflow nights. Just one find's
   owner gets the day wrong.
 - A chain of steps answers every question. Each applies one of 16 kinds of inference to what the
-  steps before it established, and none rules out the answer of a story that fits.
+  steps before it established, and none rules out a right answer.
 
 **Hints.** These are about which hint is given and what it marks, and not about its words.
 
@@ -162,25 +166,31 @@ as it's dragged away is only tested.
   deciding) changes a pin or a crossing-out on another question.
 - A check succeeds exactly when all its pins are right, and confirms only those. An accusation
   confirms the thrower exactly when it names them, and a wrong one lifts a doubt only from whoever
-  it names. Nothing wrong is ever confirmed, and nothing right is refused, even from a damaged save.
-- A wrong check or accusation is remembered, and adds to the tally only the first time. Noting a hint
-  adds to it only if that step, or a slip in that row, hasn't been noted.
+  it names.
+- Nothing wrong is ever confirmed, and nothing right is refused. A damaged save that says otherwise
+  starts that mystery afresh.
+- A wrong check or accusation is remembered, and adds to the tally only the first time. A hint adds
+  to it only once for each step, and once for each row with a slip.
 - The last decision can be made when every tag and the thrower are confirmed, and not before.
-- No move takes back a confirmation, a refusal or that decision. That covers any method that `Game`
-  is given later, but not a handler that replaces the whole game.
-- A game that's rebuilt from its desk, as it is after each move and reload, is the same game.
-- No handler calls `start_over` until the player has said yes, and only it, `play`, `undo` and
-  `visit` write to the save that tabs share. These rest on Stet's experimental model of a page.
+- No move takes back a confirmation, a refusal or that decision. That covers moves that are added
+  later, but not code that replaces the whole game, as "Start over" does.
+- A desk that came from real play is never mistaken for a damaged one, and gives back the same game.
+- "Start over" waits until the player has said yes. Only it, a move, Undo and going to another mystery
+  write to the save that tabs share, though what they write isn't proved. Both rules rest on Stet's
+  experimental model of a page.
 
-**Undo.** These are about a game and its history, and not about how the page keeps the two.
+**Undo.** These are about one press, and take it that the page has told Undo of every move.
 
-- Straight after a move that changes the marks on one open question and confirms nothing, Undo is
-  offered, and puts every case, pin, crossing-out and doubt back. The history is then as it was
-  before that move, too. One "Mark it for me" marks no more than one question.
-- What changes no mark adds nothing to the history.
-- Undo changes the marks on one question at most, and nothing else on the desk. That's never a
-  question that's confirmed, or one whose marks differ from those that this tab last saw.
-- It only gives up when all the moves that are left are on such questions.
+- Straight after a move, Undo is offered, and puts every mark back. The earlier moves are still there
+  to undo. Here a move changes the marks on one question, and confirms nothing.
+- What changes no mark gives Undo nothing more to take back.
+- Those two are proved only when this tab had already seen the desk as it stood. That leaves out the
+  first move after a reload or a return to saved work, and the first after sleeping through another
+  tab's changes.
+- One "Mark it for me" marks no more than one question.
+- Undo changes the marks on one question at most, and nothing else on the desk.
+- It never changes a question that's confirmed, or one whose marks have changed since this tab last
+  saw them. It does take a move back whenever one is left on any other question.
 
 ## What's only tested
 
@@ -205,7 +215,9 @@ as it's dragged away is only tested.
   starts from the newest save.
 - That each tab keeps its own mystery.
 - That the page gives every move to the history, saves what's undone, and forgets the moves when it
-  should, also with two tabs. Long runs of moves and undoing are compared with a pile of copies.
+  should, also with two tabs.
+- That several presses of Undo in a row each put back the right marks. Long runs of moves and undoing
+  are compared with a pile of copies.
 - All that's drawn, dragging, scrolling and the keys. The order of the bridges, the cases and the
   mill is checked for all 800, and the rest for a few.
 
