@@ -140,6 +140,38 @@ test "moves that are made while the storage is full are saved once there's room"
   expect tab.count(css(".slider")) == 4
 }
 
+fn unrolled_cases(tab: BrowserTab) -> Text { tab.texts(css(".lane:has(.slider) .label")).join("") }
+
+fn make_unsaved_moves(tab: BrowserTab, buttons: [Str]) {
+  tab.set_storage_full(true)
+  for button in buttons { tab.click(button) }
+  tab.click("Dismiss")
+  tab.set_storage_full(false)
+}
+
+test "after a failed save, new moves are saved, and so is what another tab has done since" {
+  set_time_limit(2m)
+  (other_brook, expected) = each((some(2), "AD"), (some(1), "ACD"), (none, "ABD"))
+  tab = open_tab("/")
+  tab.click("Unroll case A")
+  make_unsaved_moves(tab, ["Unroll case B"])
+  if other_brook is some(number) {
+    other = open_tab("/")
+    go_to(other, "Brook", number)
+    other.click("Unroll case C")
+    other.close()
+  }
+
+  tab.click("Unroll case D")
+  trace_pearls(tab)
+  before = unrolled_cases(tab)
+  tab.reload()
+  expect tab.texts(css(".traced h3")) == ["The seed-pearl necklace"]
+  expect before == expected and unrolled_cases(tab) == expected
+  go_to(tab, "Brook", 2)
+  expect unrolled_cases(tab) == if other_brook == 2 { "C" } else { "" }
+}
+
 test "a desk that can't be read doesn't cost the work at another site" {
   tab = open_tab("/")
   tab.click("Col. Brack")
