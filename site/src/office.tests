@@ -172,6 +172,70 @@ test "after a failed save, new moves are saved, and so is what another tab has d
   expect unrolled_cases(tab) == if other_brook == 2 { "C" } else { "" }
 }
 
+// A tab in a browser of its own, so that the test says when it hears of a save.
+data Player { tab: BrowserTab, site: Site, is_overtaken: Bool = false }
+
+fn open_player(browser: Str, place: Site) -> Player {
+  tab = open_blank_tab(browser: browser)
+  tab.store(:local, "site", json.encode(place))
+  tab.visit("/")
+  Player { tab, site: place }
+}
+
+fn crossings_shown(tab: BrowserTab) -> List<Int> {
+  tab.texts(css(".calendar .struck")).map(day => (day[3..].to_int() else panic("a date")) - 1)
+}
+
+fn crossings_saved(text: Text?, place: Site) -> List<Int> {
+  desks = json.decode<Map<Site, Desk>>(text else "[]") catch _ { panic("the save can be read") }
+  (desks.get(place) else Desk {}).struck.map(choice => choice.answer).sorted()
+}
+
+test "whenever there's room, a move is saved, other tabs' work is kept, and the page shows the save" {
+  set_time_limit(2m)
+  var rng = random.new(each(0..24))
+  var players = [
+    open_player("first", Site {}),
+    open_player("second", Site {}),
+    open_player("third", Site { number: 2 }),
+  ]
+
+  // Each move crosses out a new evening, unless it starts over.
+  for evening in 0..14 {
+    turn = rng.below(players.size)
+    Player { tab, site: place, is_overtaken } = copy players[turn]
+    (has_room, starts_over) = (rng.chance(0.6), rng.chance(0.15))
+    (before, shown) = (tab.stored(:local, "desks"), crossings_shown(tab))
+    tab.set_storage_full(not has_room)
+    if starts_over {
+      for button in ["Start over", "Wipe them"] { tab.click(button) }
+    } else {
+      tab.right_click(css(".calendar .choice:nth-child({evening + 1})"))
+    }
+
+    tab.set_storage_full(false)
+    after = tab.stored(:local, "desks")
+    for other in players {
+      if other.site == place { continue }
+      expect crossings_saved(after, other.site) == crossings_saved(before, other.site)
+    }
+
+    if has_room {
+      earlier = if is_overtaken { crossings_saved(before, place) } else { shown }
+      expect crossings_saved(after, place) == if starts_over { [] } else { earlier + [evening] }
+      expect crossings_shown(tab) == crossings_saved(after, place)
+      expect tab.count(css("[role=alert]"), showing: "couldn't be saved") == 0
+    }
+
+    players[turn].is_overtaken = false
+    for index, edit other in players {
+      if index == turn or after == before { continue }
+      other.tab.store(:local, "desks", after, is_heard: rng.chance(0.5))
+      other.is_overtaken = true
+    }
+  }
+}
+
 test "a desk that can't be read doesn't cost the work at another site" {
   tab = open_tab("/")
   tab.click("Col. Brack")
