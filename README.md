@@ -24,6 +24,9 @@ It's written in Stet, whose pages are experimental. It has only been tried in Ch
 
 - A browser that's killed may lose its last minute of moves.
 - Two tabs that save within milliseconds of each other may lose one move.
+- Moves that are made while the storage is full are saved with the first move that has room, unless
+  another tab has saved since, on any mystery. Then they're lost, and the page shows just what's
+  saved: at once, or after its next move if the tab had slept.
 - A release from before the Spates can't read their work, and drops it at its next move. That goes
   for a tab that's still open on one, too.
 - A tab that has slept can only compare the marks with those it last saw. If another tab has changed
@@ -95,6 +98,7 @@ A player also relies on these:
   duplicates or restores keeps its original's. Tabs on the same mystery share their work.
 - A move in one tab keeps what another has saved, and a desk that can't be read costs no other site
   its work. A save that isn't JSON at all starts every site afresh.
+- Every move that there's room for is saved, even after a save has failed.
 - A published mystery never changes, since a save holds only its number and the player's marks.
 
 "Undo" is always on screen. Ctrl+Z or Cmd+Z does the same, except while a dialog is open.
@@ -212,7 +216,8 @@ as it's dragged away is only tested.
 - Which of several slips comes first, and what the keeper says of it. That asking notes the hint
   that's given, and that a hint which has gone doesn't come back.
 - That a desk comes back the same from its saved text, that each site keeps its own, and that a move
-  starts from the newest save.
+  starts from the newest save. Runs of moves in three tabs, with the storage full at random, check
+  that each move with room is saved and costs no other tab its work.
 - That each tab keeps its own mystery.
 - That the page gives every move to the history, saves what's undone, and forgets the moves when it
   should, also with two tabs.

@@ -14,8 +14,44 @@ import ./rules/pieces { Piece }
 // The site that the player last went to, in any tab.
 live last_site = storage.slot("site", Site {})
 
+const desks_key = "desks"
+
 live saved_desks =
-  storage.slot("desks", Map<Site, Desk>(), from_text: read_desks, on.outside_change: catch_up())
+  storage.slot(desks_key, Map<Site, Desk>(), from_text: read_desks, on.outside_change: catch_up())
+
+// After a failed save, the slot stops following other tabs, and won't `change` what they've saved.
+// So until a save succeeds, this follows them instead, and their desks replace any unsaved moves.
+live other_tabs = storage.watch(desks_key, on.outside_change: look_for_newer_desks())
+var last_seen_text: Text? = none
+var newer_desks: Map<Site, Desk>? = none
+
+live known_desks = @newer_desks else @saved_desks.value
+
+fn look_for_newer_desks() {
+  if not @saved_desks.has_failed { return }
+  text = Storage.get(:local, desks_key) else return
+  if text == @last_seen_text { return }
+  @last_seen_text = text
+  @newer_desks = read_desks(text) else return
+  catch_up()
+}
+
+// Works on the newest saved desks, which a tab that has slept may not be showing yet.
+fn change_desks<R: Owned>(work: pure fn(edit Map<Site, Desk>) -> R) -> R {
+  outcome = if @saved_desks.has_failed {
+    look_for_newer_desks()
+    var newest = copy @known_desks
+    done = work(edit newest)
+    @saved_desks.set(newest)
+    done
+  } else {
+    @saved_desks.change(work)
+  }
+
+  @newer_desks = none
+  if @saved_desks.has_failed { @last_seen_text = Storage.get(:local, desks_key) }
+  outcome
+}
 
 // A desk that can't be read is left out, so that it doesn't take the other sites' with it.
 fn read_desks(text: Str) -> Map<Site, Desk>? {
@@ -50,7 +86,7 @@ pub fn keep_site() {
 fn kept_site() -> Site? { json.try_decode<Site>(try Storage.get(:session, "site")) }
 
 live mystery = Frozen.of(mystery_at(@site))
-pub live game = Game(@mystery, @saved_desks.value.get(@site) else Desk {})
+pub live game = Game(@mystery, @known_desks.get(@site) else Desk {})
 
 pub live evidence = @mystery.evidence
 pub live sheet = Sheet(@evidence)
@@ -74,7 +110,7 @@ pub live can_undo = @history.can_undo()
 
 // A site's desk is missing once another tab has started it over.
 fn catch_up() {
-  if @saved_desks.value.has(@site) { @history.catch_up(@game) } else { @history = History() }
+  if @known_desks.has(@site) { @history.catch_up(@game) } else { @history = History() }
 }
 
 pub fn play(move: pure fn(edit Game)) {
@@ -88,10 +124,9 @@ pub fn play(move: pure fn(edit Game)) {
 // Returns the question whose marks it has put back.
 pub fn undo() -> Question? { change_newest((newest, moves) => moves.undo(edit newest)) }
 
-// Works on the newest saved desk, which a tab that has slept may not be showing yet.
 fn change_newest<R: Owned>(work: pure fn(edit Game, edit History) -> R) -> R {
   (place, played, so_far) = (@site, @mystery, @history)
-  (outcome, kept) = @saved_desks.change(desks => {
+  (outcome, kept) = change_desks(desks => {
     var moves = if desks.has(place) { so_far } else { History() }
     var newest = Game(played, desks.swap_remove(place) else Desk {})
     done = work(edit newest, edit moves)
@@ -114,11 +149,11 @@ pub fn visit(place: Site) {
 pub var fresh_starts = 0
 
 pub fn start_over(place: Site) {
-  @saved_desks.change(desks => desks.retain((other, _) => other != place))
+  change_desks(desks => desks.retain((other, _) => other != place))
   @history = History()
   @fresh_starts += 1
 }
 
 pub fn closed_count(water: Water) -> Int {
-  @saved_desks.value.count((place, saved) => place.water == water and saved.fate is not none)
+  @known_desks.count((place, saved) => place.water == water and saved.fate is not none)
 }

@@ -172,6 +172,27 @@ test "after a failed save, new moves are saved, and so is what another tab has d
   expect unrolled_cases(tab) == if other_brook == 2 { "C" } else { "" }
 }
 
+test "unsaved moves go as soon as another tab saves, so they aren't checked or undone" {
+  (tab, other) = (open_tab("/"), open_tab("/"))
+  tab.click("Unroll case A")
+  make_unsaved_moves(tab, ["Col. Brack", "Tanners' Bridge", "Tuesday 2 July"])
+  expect tab.is_enabled("Check this tag")
+  other.click("Unroll case C")
+  expect unrolled_cases(tab) == "AC" and tab.is_disabled("Check this tag")
+  tab.click("Undo")
+  expect unrolled_cases(other) == "C" and tab.is_disabled("Undo")
+}
+
+test "unsaved moves are saved when the room is made by clearing the storage" {
+  tab = open_tab("/")
+  tab.click("Unroll case A")
+  make_unsaved_moves(tab, ["Unroll case B"])
+  tab.store(:local, "desks", none)
+  tab.click("Unroll case D")
+  tab.reload()
+  expect unrolled_cases(tab) == "ABD"
+}
+
 // A tab in a browser of its own, so that the test says when it hears of a save.
 data Player { tab: BrowserTab, site: Site, is_overtaken: Bool = false }
 
