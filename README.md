@@ -78,6 +78,8 @@ A player also relies on these:
 - No hint takes for granted a band's date that the key doesn't show yet.
 - Where the sheet scrolls, it says which way an unseen storm lies, and each case's letter stays in
   view. A case that's moved, by hand or by a hint, is kept in sight.
+- At any zoom, a dragged case moves as many nights as the finger does, up to the calendar's ends. So
+  on a page that's pinched larger, it's only brought back into sight once the finger is lifted.
 - A lit case lies where it truly belongs, and a date in the key is the true one.
 - Finds that share a bridge and an evening are drawn side by side, smaller if need be, in that
   evening's column and touching that bridge's line. Five or six overlap, with the open tag's on top.

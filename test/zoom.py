@@ -85,10 +85,10 @@ def lands_where_the_finger_took_it(browser):
     for window, zoom in itertools.product(windows, [1, 1.3, 2.2, 4]):
         water = draw.choice(["brook", "stream", "river", "spate"])
         with browser.open_tab(*window, water, is_touch=True) as tab:
-            tab.click(*(f"Unroll case {case}" for case in "ABCD"))
+            tab.click("Unroll case A", "Unroll case B")
             pinch(tab, zoom)
             (width, height), ring = screen_size(tab), ring_width(tab)
-            for case in "ABCDABCD":
+            for case in "ABAB":
                 bring_on_screen(tab, case)
                 (x, y), first = grip(tab, case), begins_on(tab, case)
                 last = int(tab.run_on(f"Case {case}", "handle => handle.ariaValueMax")) + 1

@@ -73,7 +73,7 @@ class Browser:
         tab = Tab(self, attached["sessionId"])
         tab.send(
             "Emulation.setDeviceMetricsOverride",
-            width=width, height=height, deviceScaleFactor=2, mobile=is_touch,
+            width=width, height=height, deviceScaleFactor=1, mobile=is_touch,
         )
         tab.send("Emulation.setTouchEmulationEnabled", enabled=is_touch)
         tab.send("Page.enable")

@@ -5,6 +5,7 @@ import ../office
 import ../rules/evidence { Question }
 import ../words/names { case_name, date_name, rings_described }
 import ./case_drawing { Rolled, Unrolled }
+import ./glass
 
 const letter_room = 28.0
 const rolled_width = 340.0
@@ -94,6 +95,8 @@ fn Drag.night(self) -> Int {
   @position.round().to_int() else panic("a case stays on the sheet")
 }
 
+fn across(event: PointerEvent) -> F64 { glass.point_at(event.client_x, event.client_y).x }
+
 view Slider(case: Int, start: Int, edit drag: Drag?, takes_focus: Bool) {
   live latest = office.evidence.answer_count(:start(case)) - 1
   live rings = office.evidence.cases[case].rings
@@ -109,16 +112,18 @@ view Slider(case: Int, start: Int, edit drag: Drag?, takes_focus: Bool) {
 
   fn grab(event: PointerEvent) {
     if event.button == 0 {
-      @drag = Drag { pointer: event.id, from: event.client_x, position: F64(start) }
+      @drag = Drag { pointer: event.id, from: across(event), position: F64(start) }
     }
   }
 
   fn follow(event: PointerEvent) {
     night_width = event.width / F64(@rings)
     if @drag is some(drag) and drag.pointer == event.id {
-      nights = (event.client_x - drag.from) / night_width
+      nights = (across(event) - drag.from) / night_width
       @drag = Drag { ..drag, position: (F64(start) + nights).clamp(0.0, F64(@latest)) }
-      keep_in_sight(case)
+
+      // A pinched page would pan away from the finger, so that waits until it's lifted.
+      if not glass.is_pinched() { keep_in_sight(case) }
     }
   }
 
