@@ -1,9 +1,9 @@
 // What stays in view when the window is too narrow for the sheet.
-import test_tabs { BoundingBox, BrowserTab, becomes_true, css, open_blank_tab, wait }
+import test_tabs { BoundingBox, BrowserTab, becomes_true, css, open_blank_tab, open_tab, wait }
 import ../making/generator { mystery_at }
 import ../making/waters { Site, Water }
 import ../words/names { case_name }
-import ./playing { go_to, take_hint }
+import ./playing { go_to, pin_tag, take_hint }
 
 with test_tabs
 
@@ -182,4 +182,42 @@ test "undo scrolls to the row, the letter or the case that it changes, at any wi
     tab.press("ctrl+z")
     expect is_on_screen(tab, changed, width: across, height: down)
   }
+}
+
+const question = css(".finale")
+const tag = css("[role=tabpanel]")
+
+test "closing the last tag's drawing leads to the last question, and no other drawing does" {
+  set_time_limit(2m)
+  tab = open_phone("Brook", 1)
+  for (find, owner, bridge, evening) in [
+    ("Seed pearls", "Col. Brack", "Tanners' Bridge", "Tuesday 2 July"),
+    ("Crystals", "Widow Ashby", "Tanners' Bridge", "Monday 8 July"),
+    ("Gold curls", "Dr. Quill", "Market Bridge", "Tuesday 9 July"),
+  ] {
+    pin_tag(tab, find, [owner, bridge, evening, "Check this tag", "Back to the river"])
+    expect is_on_screen(tab, if find == "Gold curls" { question } else { css(".traced h3") })
+  }
+
+  tab.press("enter")
+  expect tab.count(css("dialog")) == 0 and tab.texts(css(".finale [role=status]")).join("") == ""
+  tab.press("tab")
+  expect tab.is_focused("Accuse Widow Ashby")
+  tab.scroll_by(question, 0.0, tab.bounding_box(tag).y - 300.0)
+  for button in ["See the exploded view", "Back to the river"] { tab.click(button) }
+  expect is_on_screen(tab, tag) and tab.bounding_box(question).y < 0.0
+}
+
+test "on a laptop, Escape from the last drawing leads to the last question" {
+  set_time_limit(5m)
+  tab = open_tab("/")
+  tab.resize(1366, 768)
+  go_to(tab, "River", 35)
+  while not tab.is_visible("Everything has a pin. Check each tag.") { take_hint(tab) }
+  for find in 1..=tab.count(css("[role=tab]")) {
+    for button in [css("[role=tab]:nth-of-type({find})"), "Check this tag"] { tab.click(button) }
+    tab.press("escape")
+  }
+
+  expect is_on_screen(tab, question, width: 1366.0, height: 768.0)
 }
