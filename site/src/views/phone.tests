@@ -3,7 +3,7 @@ import test_tabs { BoundingBox, BrowserTab, becomes_true, css, open_blank_tab, o
 import ../making/generator { mystery_at }
 import ../making/waters { Site, Water }
 import ../words/names { case_name }
-import ./playing { go_to, pin_tag, take_hint }
+import ./playing { go_to, open_pinned, pin_tag, take_hint }
 
 with test_tabs
 
@@ -220,4 +220,61 @@ test "on a laptop, Escape from the last drawing leads to the last question" {
   }
 
   expect is_on_screen(tab, question, width: 1366.0, height: 768.0)
+}
+
+test "in any window, however the last drawing is closed, the question is in view and next for Tab" {
+  set_time_limit(5m)
+  (water, width, height) = each(
+    (Water.river, 320, 568),
+    (Water.spate, 568, 320),
+    (Water.stream, 820, 1180),
+    (Water.river, 1140, 400),
+    (Water.brook, 1920, 1080),
+  )
+  tab = open_pinned(Site { water }, (width, height), 1)
+  tab.click("Check this tag")
+  match each("tap", "enter", "escape") {
+    "tap" => tab.tap("Back to the river")
+    "enter" => tab.press_in("Back to the river", "enter")
+    else => tab.press("escape")
+  }
+
+  saved = tab.stored(:local, "desks")
+  tab.press("enter")
+  expect is_on_screen(tab, question, width: F64(width), height: F64(height))
+  expect tab.stored(:local, "desks") == saved and tab.count(css("dialog")) == 0
+  tab.press("tab")
+  expect tab.is_focused(css(".finale button:first-of-type"))
+}
+
+// Taps this point of the window, which has to be on `target`.
+fn tap_at(tab: BrowserTab, target: Str, x: F64, y: F64) {
+  box = tab.bounding_box(target)
+  tab.finger_down(target, x - box.x, y - box.y)
+  tab.finger_up()
+}
+
+test "a second tap presses nothing that has come under the finger, but a later one does" {
+  set_time_limit(5m)
+  button = each("Accuse Widow Ashby", "Accuse Col. Brack", "Accuse Dr. Quill", "Give me a hint")
+
+  // The first tab only finds out where the button will be.
+  scout = open_pinned(Site {}, (390, 1000), 1, browser: "scout")
+  for step in ["Check this tag", "Back to the river"] { scout.click(step) }
+  expect is_on_screen(scout, question, height: 1000.0)
+  box = scout.bounding_box(button)
+  (x, y) = (box.x + box.width / 2.0, box.y + box.height / 2.0)
+
+  // That's outside the drawing, where a tap closes it.
+  tab = open_pinned(Site {}, (390, 1000), 1)
+  tab.click("Check this tag")
+  saved = tab.stored(:local, "desks")
+  tap_at(tab, css("dialog"), x, y)
+  wait(each(0ms, 600ms))
+  tap_at(tab, button, x + 8.0, y - 8.0)
+  tab.press("enter")
+  expect tab.stored(:local, "desks") == saved and tab.count(css("dialog")) == 0
+  wait(1s)
+  tap_at(tab, button, x, y)
+  expect tab.stored(:local, "desks") != saved
 }

@@ -1,5 +1,10 @@
 // Steps that the page tests share. The answers are the first brook's, worked out from its drawings.
-import test_tabs { BrowserTab, css }
+import json
+import test_tabs { BrowserTab, css, open_blank_tab }
+import ../making/generator { mystery_at }
+import ../making/waters { Site }
+import ../rules/desk { Desk }
+import ../rules/evidence { tag_questions }
 
 pub fn pin_tag(tab: BrowserTab, find: Str, answers: [Str]) {
   tab.click(css("[role=tab]", text: find))
@@ -36,4 +41,22 @@ pub fn go_to(tab: BrowserTab, water: Str, number: Int) {
   tab.click(water)
   tab.type(css("dialog input"), "{number}")
   tab.click("Go there")
+}
+
+// Opens any mystery on a touch screen, with the right pins on every tag and the first few unchecked.
+pub fn open_pinned(site: Site, window: (Int, Int), unchecked: Int, browser: Str = "tab") -> BrowserTab {
+  mystery = mystery_at(site)
+  var saved = Desk {}
+  for index, piece in mystery.evidence.finds {
+    for question in tag_questions(piece) { saved.pins[question] = mystery.truth.answer(question) }
+    if index >= unchecked { saved.confirmed.extend(tag_questions(piece)) }
+  }
+
+  tab = open_blank_tab(browser: browser)
+  tab.add_touch_screen()
+  tab.resize(window.0, window.1)
+  tab.store(:local, "site", json.encode(site))
+  tab.store(:local, "desks", "[[{json.encode(site)},{json.encode(saved)}]]")
+  tab.visit("/")
+  tab
 }
