@@ -80,6 +80,9 @@ A player also relies on these:
   view. A case that's moved, by hand or by a hint, is kept in sight.
 - At any zoom, a dragged case moves as many nights as the finger does, up to the calendar's ends. So
   on a page that's pinched larger, it's only brought back into sight once the finger is lifted.
+- Closing the drawing of the tag that completes the set brings the whole last question into view, and
+  the next Tab reaches its first name. Enter does nothing there, and nor does a tap on the same spot
+  within a second. Looking at a drawing again later leaves the page where it is.
 - A lit case lies where it truly belongs, and a date in the key is the true one.
 - Finds that share a bridge and an evening are drawn side by side, smaller if need be, in that
   evening's column and touching that bridge's line. Five or six overlap, with the open tag's on top.

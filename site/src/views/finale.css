@@ -6,6 +6,7 @@
   border-radius: 6px;
   background: var(--manila);
   color: var(--ink);
+  scroll-margin-top: 8px;
 }
 
 .finale p { width: 100%; margin: 0; line-height: 1.35 }

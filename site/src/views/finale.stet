@@ -7,6 +7,12 @@ import ../words/endings { Ending, ending_of }
 import ../words/names { owner_name }
 import ./jewel { Miniature }
 
+// The focus goes to the question and not to a name, so that a stray key accuses nobody.
+pub fn show_last_question() {
+  Window.focus("last-question")
+  Window.scroll_to("last-question")
+}
+
 pub view Finale() {
   var is_reading = false
   var cleared: Int? = none
@@ -16,7 +22,7 @@ pub view Finale() {
     if office.is_liar_caught { @is_reading = true } else { @cleared = owner }
   }
 
-  <section class="finale" aria-label="The last question" tabindex="-1">
+  <section id="last-question" class="finale" aria-label="The last question" tabindex="-1">
     if office.is_liar_caught {
       <p>"The {thrown_piece().whole} was thrown on purpose, and its owner has written again."</p>
       <button class="primary" on.click={@is_reading = true}>"Read the last letter"</button>

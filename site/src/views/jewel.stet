@@ -5,8 +5,8 @@ import ../office
 import ../rules/pieces { Piece }
 import ../words/names { loss_described }
 
-pub view Plate(piece: Piece, on.close) {
-  <dialog.Dialog class="plate" aria-label="The {piece.whole}" on.close={on.close()}>
+pub view Plate(piece: Piece, on.close, ...dialog) {
+  <dialog.Dialog class="plate" aria-label="The {piece.whole}" on.close={on.close()} ...>
     <Exploded piece={piece}/>
     <footer>
       <div>
