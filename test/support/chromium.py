@@ -65,7 +65,7 @@ class Browser:
                 return reply["result"]
 
     @contextlib.contextmanager
-    def open_tab(self, width, height, water="brook", number=1, is_touch=False):
+    def open_tab(self, width, height, water="brook", number=1, is_touch=False, pixel_ratio=1):
         """Opens this mystery, with no saved work."""
         context = self.send("Target.createBrowserContext")
         target = self.send("Target.createTarget", params={"url": "about:blank", **context})
@@ -73,7 +73,7 @@ class Browser:
         tab = Tab(self, attached["sessionId"])
         tab.send(
             "Emulation.setDeviceMetricsOverride",
-            width=width, height=height, deviceScaleFactor=1, mobile=is_touch,
+            width=width, height=height, deviceScaleFactor=pixel_ratio, mobile=is_touch,
         )
         tab.send("Emulation.setTouchEmulationEnabled", enabled=is_touch)
         tab.send("Page.enable")
