@@ -65,7 +65,71 @@ def shows_the_first_brook(browser, theme):
         check_differs(tab, theme, "a lit case", tab.box("[data-case=A] .label"), crossed, picture(tab))
 
 
+def check_all_texts(tab, theme):
+    check_texts(tab, theme, "dialog" if tab.has("dialog") else "body")
+
+
+def shows_every_text(browser, theme, width, height, water):
+    """Plays a mystery to its end, in a window that's tall enough for all of it."""
+    with open_themed(browser, theme, width, height, water) as tab:
+        for opener, closer in [
+            ("How to read a case", "Back to the river"),
+            ("Other waters", "Cancel"),
+            ("Start over", "Cancel"),
+        ]:
+            tab.click(opener)
+            check_all_texts(tab, theme)
+            tab.click(closer)
+
+        # A hint is showing, over a tag that has every kind of mark.
+        tab.click(*(f".choices:nth-child({row}) .choice" for row in [1, 2, 3]), "Check this tag")
+        tab.click(".choice:last-child", event="contextmenu")
+        tab.click(".letter button", "Give me a hint")
+        assert tab.has(".refused") and tab.has(".struck") and tab.has(".hint")
+        check_all_texts(tab, theme)
+
+        tab.run("""async () => {
+          while (!document.querySelector(".keeper").textContent.includes("You need no hint")) {
+            document.querySelector(".keeper button").click()
+            await new Promise(done => setTimeout(done))
+          }
+        }""")
+        for find in range(tab.run("() => document.querySelectorAll('[role=tab]').length")):
+            tab.click(f"[role=tab]:nth-of-type({find + 1})", "Check this tag")
+            if find == 0:
+                check_all_texts(tab, theme)
+            tab.click("Back to the river")
+
+        check_all_texts(tab, theme)
+        thrower = tab.run_on(".doubted b", "name => name.textContent")
+        for button in [f"Accuse {thrower}", "Post it back"]:
+            tab.click(button)
+            check_all_texts(tab, theme)
+
+
+def shows_every_mark(browser, theme):
+    with open_themed(browser, theme) as tab:
+
+        def check_click(button, what, target=None):
+            box, before = tab.box(target or button), picture(tab)
+            tab.click(button)
+            check_differs(tab, theme, what, box, before, picture(tab))
+
+        check_click("Tanners' Bridge", "that Undo is offered", "Undo")
+        check_click("Tuesday 2 July", "a pin on an evening")
+        check_click("Undo", "a pin on the sheet", ".pin")
+        check_click("Cross out", "which tool is in hand")
+        check_click("Monday 1 July", "a crossed-out evening")
+        check_click(".letter button", "a doubt", ".letter summary .day")
+        check_click("Crystals", "which tag is open")
+        tab.click("Other waters")
+        check_click("Stream", "which water is chosen")
+
+
 with open_browser() as browser:
     for theme in ["light", "dark"]:
         shows_the_first_brook(browser, theme)
+        shows_every_mark(browser, theme)
+        shows_every_text(browser, theme, 1280, 1300, "spate")
+        shows_every_text(browser, theme, 390, 2200, "brook")
 sys.exit("\n".join(faults) or None)

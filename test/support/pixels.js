@@ -44,9 +44,9 @@ window.pixels = {
       if (!/\w/.test(data) || !parentElement.checkVisibility()) continue
       const range = new Range()
       range.selectNode(walker.currentNode)
-      const edge = parentElement.closest(".scroller, dialog, html").getBoundingClientRect().right
+      const { left, right } = parentElement.closest(".scroller, html").getBoundingClientRect()
       const boxes = [...range.getClientRects()]
-        .filter(box => box.width > 5 && box.right <= edge && box.bottom <= innerHeight)
+        .filter(box => box.width > 5 && left <= box.left && box.right <= right && box.bottom <= innerHeight)
         .map(({ x, y, width, height }) => [x, y, width, height])
       if (boxes.length > 0) found.push([data, boxes.every(box => this.has_ink(picture, box))])
     }
