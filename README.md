@@ -83,6 +83,8 @@ A player also relies on these:
 - Closing the drawing of the tag that completes the set brings the whole last question into view, and
   the next Tab reaches its first name. Enter does nothing there, and nor does a tap on the same spot
   within a second. Looking at a drawing again later leaves the page where it is.
+- With forced colors, light or dark, all text can be read and every mark shows. The blueprint and the
+  jewels keep their own colors.
 - A lit case lies where it truly belongs, and a date in the key is the true one.
 - Finds that share a bridge and an evening are drawn side by side, smaller if need be, in that
   evening's column and touching that bridge's line. Five or six overlap, with the open tag's on top.

@@ -35,3 +35,14 @@ body { background: var(--night) }
 dialog { background: var(--paper); color: var(--ink) }
 dialog footer { background: var(--paper) }
 dialog h2 { font-size: 24px; font-style: italic; font-weight: 400; outline: none }
+
+@media (forced-colors: active) {
+  button:disabled { border-style: dashed; opacity: 1 }
+
+  /* The look exempts these from the theme, so the views' own colors would show through. */
+  .page button:is([aria-pressed="true"], [aria-selected="true"]) {
+    background: Highlight !important;
+    color: HighlightText !important;
+    outline-color: CanvasText;
+  }
+}

@@ -66,7 +66,12 @@ def shows_the_first_brook(browser, theme):
 
 
 def check_all_texts(tab, theme):
-    check_texts(tab, theme, "dialog" if tab.has("dialog") else "body")
+    if not tab.has("dialog"):
+        return check_texts(tab, theme, "body")
+    check_texts(tab, theme, "dialog")
+    ground = tab.run_on("dialog", "dialog => getComputedStyle(dialog).background")
+    if ground.startswith("rgba") and "gradient" not in ground:
+        faults.append(f"{theme}: the page shows through a dialog")
 
 
 def shows_every_text(browser, theme, width, height, water):

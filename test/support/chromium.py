@@ -23,7 +23,8 @@ def open_browser():
     threading.Thread(target=server.serve_forever, daemon=True).start()
     with tempfile.TemporaryDirectory(ignore_cleanup_errors=True) as profile:
         program = os.environ.get("CHROME_PATH") or shutil.which("chromium") or "google-chrome"
-        flags = ["--headless", "--remote-debugging-pipe", f"--user-data-dir={profile}"]
+        flags = ["--headless", "--disable-gpu", "--remote-debugging-pipe"]
+        flags.append(f"--user-data-dir={profile}")
 
         # Root can't have Chromium's sandbox.
         if os.geteuid() == 0:

@@ -4,6 +4,13 @@
   outline: 1px solid var(--faint);
   outline-offset: -6px;
   box-shadow: var(--lifted);
+
+  /* A contrast theme would take away the blue, and leave the white that's drawn on it. */
+  forced-color-adjust: none;
+}
+
+@media (forced-colors: active) {
+  .blueprint { --pale: var(--chalk); background: #123f80 }
 }
 
 .scroller { overflow-x: auto }

@@ -9,6 +9,9 @@
   color: var(--chalk);
   outline: 1px solid var(--faint);
   outline-offset: -8px;
+
+  /* A contrast theme would take away the blue, and leave the white that's drawn on it. */
+  forced-color-adjust: none;
 }
 
 .plate footer {

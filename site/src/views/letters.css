@@ -46,3 +46,7 @@ footer {
 
 footer i { font-size: 15px; line-height: 1.2 }
 footer button { flex: none }
+
+@media (forced-colors: active) {
+  mark, .doubted mark.day { color: CanvasText }
+}

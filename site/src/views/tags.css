@@ -81,3 +81,15 @@ footer p.refused { color: var(--wax); font-weight: 700 }
   .calendar .choice:nth-child(7n):not(:last-child) { margin-right: 0 }
   .choice, .calendar .choice { padding-block: 7px }
 }
+
+/* A contrast theme takes away the background that draws the stroke. */
+@media (forced-colors: active) {
+  .choice.struck::before {
+    content: "";
+    position: absolute;
+    inset: 0;
+    background:
+      linear-gradient(to top left, #0000 calc(50% - 2px), CanvasText, #0000 calc(50% + 2px));
+    forced-color-adjust: none;
+  }
+}
