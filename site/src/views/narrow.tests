@@ -1,6 +1,9 @@
 // On the narrowest phones, only the sheet scrolls sideways.
 import test_tabs { BoundingBox, BrowserTab, css, open_blank_tab, wait }
-import ./playing { trace_pearls }
+import ../making/generator { mystery_at }
+import ../making/waters { Site, Water }
+import ../words/names { owner_name }
+import ./playing { open_pinned, trace_pearls }
 
 with test_tabs
 
@@ -38,6 +41,59 @@ test "a traced tag can be read whole, and Undo stays on screen" {
   for distance in [3000.0, -200.0, -3000.0] {
     tab.scroll_by(tag, 0.0, distance)
     wait(1s)
+    expect shows_undo(tab, width)
+  }
+}
+
+const frames: List<Text> = [
+  "html",
+  "header",
+  "section",
+  "[role=tablist]",
+  "[role=tabpanel]",
+  ".letter",
+  "dialog",
+  "dialog ul",
+  "footer",
+]
+
+// The frames that hold something wider than themselves.
+fn spilling(tab: BrowserTab) -> List<Text> {
+  frames.filter(frame => tab.count(css(frame)) > 0 and tab.overflows_horizontally(css(frame)))
+}
+
+test "in every water and at every stage, only the sheet scrolls sideways, and Undo is on screen" {
+  set_time_limit(5m)
+  (site, width) = (Site { water: each(Water.all) }, each(320, 360))
+  mystery = mystery_at(site)
+  finds = mystery.evidence.finds.size
+  var steps: List<Text> = [
+    "How to read a case",
+    "Back to the river",
+    "Other waters",
+    "Cancel",
+    "Start over",
+    "Cancel",
+    "Give me a hint",
+    "Spell it out",
+    "Mark it for me",
+  ]
+
+  for nth in 1..=finds {
+    steps.extend([
+      css(".letter:nth-of-type({nth}) summary"),
+      css("[role=tab]:nth-of-type({nth})"),
+      "Check this tag",
+      "Back to the river",
+    ])
+  }
+
+  thrower = owner_name(mystery.evidence, mystery.truth.answer(:liar))
+  steps.extend(["Accuse {thrower}", "Post it back", "Back to the river"])
+  tab = open_pinned(site, (width, height), finds)
+  for step in steps {
+    tab.click(step)
+    expect (step, spilling(tab)) == (step, [])
     expect shows_undo(tab, width)
   }
 }
