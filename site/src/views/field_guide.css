@@ -2,7 +2,7 @@
 
 ul {
   display: grid;
-  grid-template-columns: repeat(auto-fit, minmax(270px, 1fr));
+  grid-template-columns: repeat(auto-fit, minmax(min(270px, 100%), 1fr));
   gap: 16px 22px;
   padding: 0;
   list-style: none;

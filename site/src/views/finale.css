@@ -36,7 +36,7 @@ h3 { outline: none; padding-top: 12px; border-top: 1px solid #0002; font-size: 1
 .thanks {
   --miniature: 60px;
   display: grid;
-  grid-template-columns: repeat(auto-fit, minmax(260px, 1fr));
+  grid-template-columns: repeat(auto-fit, minmax(min(260px, 100%), 1fr));
   gap: 10px;
   padding: 0;
   list-style: none;

@@ -59,7 +59,7 @@ const frames: List<Text> = [
 
 // The frames that hold something wider than themselves.
 fn spilling(tab: BrowserTab) -> List<Text> {
-  frames.filter(frame => tab.count(css(frame)) > 0 and tab.overflows_horizontally(css(frame)))
+  frames.filter(frame => tab.is_visible(css(frame)) and tab.overflows_horizontally(css(frame)))
 }
 
 test "in every water and at every stage, only the sheet scrolls sideways, and Undo is on screen" {

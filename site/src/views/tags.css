@@ -70,7 +70,15 @@ footer { display: flex; flex-wrap: wrap; align-items: center; gap: 8px 12px; mar
 footer p { flex: 1 1 180px; margin: 0; color: var(--pencil); font-size: 15px; line-height: 1.2 }
 footer p.refused { color: var(--wax); font-weight: 700 }
 
-.traced { display: flex; align-items: center; gap: 16px }
+/* On a narrow phone, the picture shrinks to leave room for the words. */
+.traced {
+  --miniature: 100%;
+  display: grid;
+  grid-template-columns: minmax(0, 140px) 1fr;
+  align-items: center;
+  gap: 16px;
+}
+
 .traced div { display: grid; justify-items: start; gap: 6px }
 .traced h3 { font-size: 20px }
 
