@@ -1,4 +1,4 @@
-// On the narrowest phones, only the sheet scrolls sideways.
+// From 320 px up, only the sheet scrolls sideways.
 import test_tabs { BoundingBox, BrowserTab, css, open_blank_tab, wait }
 import ../making/generator { mystery_at }
 import ../making/waters { Site, Water }
@@ -95,5 +95,14 @@ test "in every water and at every stage, only the sheet scrolls sideways, and Un
     tab.click(step)
     expect (step, spilling(tab)) == (step, [])
     expect shows_undo(tab, width)
+  }
+}
+
+test "a river's row of traced tags doesn't scroll sideways in a wider window either" {
+  set_time_limit(2m)
+  tab = open_pinned(Site { water: :river, number: 4 }, (320, height), 0)
+  for width in 321..1300 by 30 {
+    tab.resize(width, height)
+    expect (width, spilling(tab)) == (width, [])
   }
 }
