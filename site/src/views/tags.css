@@ -1,4 +1,11 @@
-.tags :global([role="tablist"]) { gap: 3px; margin: 0; padding: 0; border: 0; box-shadow: none }
+.tags :global([role="tablist"]) {
+  flex-wrap: wrap;
+  gap: 3px;
+  margin: 0;
+  padding: 0;
+  border: 0;
+  box-shadow: none;
+}
 
 .tags :global([role="tab"]) {
   gap: 6px;
@@ -83,7 +90,6 @@ footer p.refused { color: var(--wax); font-weight: 700 }
 .traced h3 { font-size: 20px }
 
 @media (max-width: 800px) {
-  .tags :global([role="tablist"]) { flex-wrap: wrap }
   .choices { grid-template-columns: minmax(0, 1fr) }
   .calendar { display: grid; grid-template-columns: repeat(7, 1fr) }
   .calendar .choice:nth-child(7n):not(:last-child) { margin-right: 0 }
