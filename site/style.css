@@ -45,4 +45,7 @@ dialog h2 { font-size: 24px; font-style: italic; font-weight: 400; outline: none
     color: HighlightText !important;
     outline-color: CanvasText;
   }
+
+  /* A tab's focus ring is drawn inside it. */
+  .page button[aria-selected="true"] { outline-color: HighlightText; outline-offset: -4px }
 }
