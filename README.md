@@ -16,7 +16,7 @@ River and Spate), and your work on each is kept in the browser.
 
     stet run --watch                 # serves the page, and needs Node 22.15 or later
     stet prove --thorough            # proves the claims
-    stet test --thorough --scripts   # runs the tests, some of them in Chromium
+    stet test --thorough --scripts   # runs the tests, some of them in Chromium, and needs Python 3.10 or later
 
 It's written in Stet, whose pages are experimental. It has only been tried in Chromium.
 
@@ -32,7 +32,16 @@ It's written in Stet, whose pages are experimental. It has only been tried in Ch
 - A tab that has slept can only compare the marks with those it last saw. If another tab has changed
   a row and changed it back, or started over and played on, Undo may still take back a move from
   before that, on a row that looks the same.
-- On a phone, the notice that the storage is full covers Undo until it's dismissed.
+- On a phone, the notice that the storage is full covers Undo until it's dismissed. Once it has been,
+  it doesn't come back while the storage stays full.
+- A save that's cut short starts every mystery afresh, with no notice. Its text is kept under
+  "desks.unread", but the page doesn't offer it back.
+- A desk with one impossible mark starts afresh, with no notice and no copy.
+- Accusing the same writer twice running does nothing, even if they've been doubted in between.
+- A hint that's asked for after a mystery is closed can still add to its tally.
+- A hint that leaves a choice goes away only on the right pin, which is a free check.
+- On a page that's pinched larger, Undo or part of the last question may be out of view. At 320 px, a
+  Brook's case can be wider than the screen.
 
 ## The rules
 
@@ -83,6 +92,7 @@ A player also relies on these:
 - Closing the drawing of the tag that completes the set brings the whole last question into view, and
   the next Tab reaches its first name. Enter does nothing there, and nor does a tap on the same spot
   within a second. Looking at a drawing again later leaves the page where it is.
+- From 320 px up, only the sheet scrolls sideways, and a tag can be read whole.
 - With forced colors, light or dark, all text can be read and every mark shows. The blueprint and the
   jewels keep their own colors.
 - A lit case lies where it truly belongs, and a date in the key is the true one.
@@ -232,6 +242,8 @@ as it's dragged away is only tested.
   are compared with a pile of copies.
 - All that's drawn, dragging, scrolling and the keys. The order of the bridges, the cases and the
   mill is checked for all 800, and the rest for a few.
+- Drags on a pinched page, and the contrast of each text and mark under forced colors. Both use
+  Chromium's emulation, and neither has been tried on a real phone or in Windows.
 
 A Spate should open within a second, and that was only measured by hand. In Chromium on a desktop
 machine, each of the 200 loaded in under half a second. No. 26 takes the longest to make.
@@ -245,6 +257,8 @@ machine, each of the 200 loaded in under half a second. No. 26 takes the longest
 | words/ | The letters, the keeper's guidance and hints, and the endings |
 | drawing/ | The geometry of the blueprint and the jewelry |
 | office.stet, views/ | The page's state, and what it shows |
+
+A page test can't keep a pinch or force colors, so two scripts in test/ drive Chromium themselves.
 
 The page uses Stet's look, icons, dialog, tabs and shortcuts. It leaves out extra/sortable, since a
 case slides along a scale and isn't put in order, and extra/zoomable, whose drag would compete with
