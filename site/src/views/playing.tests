@@ -43,8 +43,14 @@ pub fn go_to(tab: BrowserTab, water: Str, number: Int) {
   tab.click("Go there")
 }
 
-// Opens any mystery on a touch screen, with the right pins on every tag and the first few unchecked.
-pub fn open_pinned(site: Site, window: (Int, Int), unchecked: Int, browser: Str = "tab") -> BrowserTab {
+// Opens any mystery on a touch screen, with the right pins on every tag and the first few
+// unchecked.
+pub fn open_pinned(
+  site: Site,
+  window: (Int, Int),
+  unchecked: Int,
+  browser: Str = "tab",
+) -> BrowserTab {
   mystery = mystery_at(site)
   var saved = Desk {}
   for index, piece in mystery.evidence.finds {
