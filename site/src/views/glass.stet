@@ -16,7 +16,8 @@ const tap_time = 1s
 
 var first_tap: Point? = none
 
-// For when a tap has brought something else under the finger.
+// For when a tap has brought something else under the finger. Stet drops a quick second press by
+// itself, but still gives it the focus, so a stray Enter would then press that control.
 pub fn ignore_second_tap(point: Point) { @first_tap = point }
 
 task catch_second_tap {
