@@ -1,5 +1,6 @@
-import test_tabs { BrowserTab, css, open_tab }
-import ./views/playing { go_to, take_hint, trace_everything }
+import test_tabs { css, open_tab }
+import ./testing/steps { accuse_the_doubted, go_to, trace_by_hints, trace_everything }
+import ./testing/targets { hint }
 
 with test_tabs
 
@@ -21,10 +22,10 @@ test "each site keeps its own work, and a hint doesn't follow to another" {
   tab = open_tab("/")
   tab.click("Unroll case B")
   tab.click("Give me a hint")
-  expect tab.count(css(".hint")) == 1
+  expect tab.count(hint) == 1
   go_to(tab, "River", 12)
   expect tab.texts(css(".site")) == ["River no. 12"]
-  expect tab.count(css(".rolled")) == 9 and tab.count(css(".hint")) == 0
+  expect tab.count(css(".rolled")) == 9 and tab.count(hint) == 0
   go_to(tab, "Brook", 1)
   expect tab.count(css(".rolled")) == 3
 }
@@ -45,7 +46,7 @@ test "starting over asks first" {
   expect tab.count(css(".rolled")) == 3
   tab.click("Start over")
   tab.click("Wipe them")
-  expect tab.count(css(".rolled")) == 4 and tab.count(css(".hint")) == 0
+  expect tab.count(css(".rolled")) == 4 and tab.count(hint) == 0
 }
 
 test "starting over leaves the work at other sites alone" {
@@ -71,22 +72,13 @@ test "a closed brook is counted, and leads on to a stream" {
   expect tab.count(css(".letter")) == 4
 }
 
-fn close_by_hints(tab: BrowserTab) {
-  while not tab.is_visible("Everything has a pin. Check each tag.") { take_hint(tab) }
-  for find in 1..=tab.count(css("[role=tab]")) {
-    tab.click(css("[role=tab]:nth-of-type({find})"))
-    for button in ["Check this tag", "Back to the river"] { tab.click(button) }
-  }
-
-  tab.click("Accuse {tab.texts(css(".doubted b"))[0]}")
-  tab.click("Post it back")
-}
-
 test "a river leads on to the spate of the same number" {
   set_time_limit(5m)
   tab = open_tab("/")
   go_to(tab, "River", 7)
-  close_by_hints(tab)
+  trace_by_hints(tab)
+  accuse_the_doubted(tab)
+  tab.click("Post it back")
   tab.click("On to Spate no. 7")
   expect tab.texts(css(".site")) == ["Spate no. 7"]
   expect tab.count(css(".rolled")) == 8 and tab.count(css(".letter")) == 5
@@ -96,7 +88,9 @@ test "the last spate is counted once it's closed, and leads on to the first" {
   set_time_limit(5m)
   tab = open_tab("/")
   go_to(tab, "Spate", 200)
-  close_by_hints(tab)
+  trace_by_hints(tab)
+  accuse_the_doubted(tab)
+  tab.click("Post it back")
   tab.click("On to Spate no. 1")
   for _ in 0..2 {
     tab.click("Other waters")

@@ -1,6 +1,7 @@
 import random
 import test_tabs { BrowserTab, css, open_blank_tab, open_tab }
-import ./views/playing { go_to, take_hint, trace_everything, trace_pearls }
+import ./testing/steps { confirm_start_over, go_to, take_hint, trace_everything, trace_pearls }
+import ./testing/targets { crossed_out, hint, pinned }
 
 with test_tabs
 
@@ -24,7 +25,7 @@ test "a tab that has slept gives a hint about a slip that was made in another" {
   worker.right_click("Col. Brack")
   sleep_through(sleeper, worker)
   sleeper.click("Give me a hint")
-  expect sleeper.has_text(css(".hint"), "crossed out too soon")
+  expect sleeper.has_text(hint, "crossed out too soon")
 }
 
 type Move = unroll | slide | pin | cross_out | doubt
@@ -119,13 +120,13 @@ test "undo brings nothing back after another tab has started over" {
   (tab, other) = (open_tab("/"), open_tab("/"))
   for _ in 0..2 { tab.click("Widow Ashby") }
   if each(false, true) {
-    for button in ["Start over", "Wipe them"] { other.click(button) }
+    confirm_start_over(other)
   } else {
     tab.store(:local, "desks", "[]", is_heard: false)
     tab.click("Undo")
   }
 
-  expect tab.is_disabled("Undo") and tab.count(css(".choice[aria-pressed=true]")) == 0
+  expect tab.is_disabled("Undo") and tab.count(pinned) == 0
 }
 
 test "moves that are made while the storage is full are saved once there's room" {
@@ -229,7 +230,7 @@ test "whenever there's room, a move is saved, other tabs' work is kept, and the 
     (before, shown) = (tab.stored(:local, "desks"), crossings_shown(tab))
     tab.set_storage_full(not has_room)
     if starts_over {
-      for button in ["Start over", "Wipe them"] { tab.click(button) }
+      confirm_start_over(tab)
     } else {
       tab.right_click(css(".calendar .choice:nth-child({evening + 1})"))
     }
@@ -268,7 +269,7 @@ test "a desk that can't be read doesn't cost the work at another site" {
   tab.reload()
   tab.click("Market Bridge")
   tab.reload()
-  expect tab.texts(css(".choice[aria-pressed=true]")) == ["Col. Brack", "Market Bridge"]
+  expect tab.texts(pinned) == ["Col. Brack", "Market Bridge"]
 }
 
 // One site and its desk, as they're saved.
@@ -293,7 +294,7 @@ test "whichever name or number is damaged in one site's save, another site keeps
     damaged = "{victim[..at]}{if byte.is_digit() { "-1" } else { "?" }}{victim[at + 1..]}"
     tab.store(:local, "desks", "[{damaged},{sound},{damaged}]")
     tab.reload()
-    expect tab.texts(css(".choice[aria-pressed=true]")) == ["Col. Brack"]
+    expect tab.texts(pinned) == ["Col. Brack"]
   }
 }
 
@@ -302,7 +303,7 @@ test "a save from the first release still opens" {
   saved = `{"pins":[[{"owner":"pearls"},1]],"struck":[],"confirmed":[],"misses":2,"hinted":[1]}`
   tab.store(:local, "desks", `[[{"water":"brook","number":1},` + "{saved}]]")
   tab.reload()
-  expect tab.texts(css(".choice[aria-pressed=true]")) == ["Col. Brack"]
+  expect tab.texts(pinned) == ["Col. Brack"]
 }
 
 fn site_shown(tab: BrowserTab) -> Text { tab.texts(css(".site")).join("") }
@@ -348,8 +349,8 @@ test "a save from before there were spates opens with its marks, its lit case an
   tab.store(:local, "desks", `[[{"water":"brook","number":1},` + "{saved}]]")
   tab.visit("/")
   expect tab.attribute("Case A", "aria-valuetext") == "Begins on Sunday 7 July, matched"
-  expect tab.texts(css(".choice[aria-pressed=true]")) == ["Col. Brack"]
-  expect tab.texts(css(".struck")) == ["Market Bridge"]
+  expect tab.texts(pinned) == ["Col. Brack"]
+  expect tab.texts(crossed_out) == ["Market Bridge"]
   tab.click("Col. Brack")
   trace_everything(tab)
   for button in ["Accuse Col. Brack", "Post it back"] { tab.click(button) }
@@ -380,7 +381,7 @@ test "whatever is done in one tab, the others keep their mysteries and share tha
       :reload => tab.reload()
       :unroll => if attempt(tab, :unroll) { unrolled[place] = 1 }
       :start_over => {
-        for button in ["Start over", "Wipe them"] { tab.click(button) }
+        confirm_start_over(tab)
         unrolled[place] = 0
       }
     }

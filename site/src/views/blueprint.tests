@@ -2,8 +2,8 @@ import test_tabs { BrowserTab, becomes_true, css, open_tab }
 import ../making/generator { mystery_at }
 import ../making/waters { Site }
 import ../rules/evidence { Content }
+import ../testing/steps { go_to, trace_by_hints }
 import ../words/names { case_name }
-import ./playing { go_to, take_hint }
 
 with test_tabs
 
@@ -70,13 +70,8 @@ test "hints alone get every tag of a large river right" {
   set_time_limit(5m)
   tab = open_tab("/")
   go_to(tab, "River", 3)
-  while not tab.is_visible("Everything has a pin. Check each tag.") { take_hint(tab) }
-  for find in 1..=6 {
-    tab.click(css("[role=tab]:nth-of-type({find})"))
-    tab.click("Check this tag")
-    tab.click("Back to the river")
-  }
-
+  trace_by_hints(tab)
+  expect tab.count(css("[role=tab]")) == 6
   expect tab.is_visible("Whose letter gets the day wrong?")
 }
 

@@ -1,5 +1,6 @@
 import test_tabs { css, open_tab }
-import ./playing { pin_tag, trace_everything }
+import ../testing/steps { check_tag, switch_to_tag, trace_everything }
+import ../testing/targets { doubted }
 
 with test_tabs
 
@@ -41,15 +42,15 @@ test "a wrong accusation leaves a doubt on someone else alone" {
   tab.click("Doubt the day that Widow Ashby gives")
   trace_everything(tab)
   tab.click("Accuse Dr. Quill")
-  expect tab.texts(css(".doubted b")) == ["Widow Ashby"]
+  expect tab.texts(doubted) == ["Widow Ashby"]
   tab.click("Accuse Widow Ashby")
   expect tab.count(css(".doubted")) == 0
 }
 
 test "a wrong answer that's given again, after looking elsewhere, is counted once" {
   tab = open_tab("/")
-  pin_tag(tab, "Seed pearls", ["Widow Ashby", "Market Bridge", "Friday 5 July", "Check this tag"])
-  for find in ["Crystals", "Seed pearls"] { pin_tag(tab, find, []) }
+  check_tag(tab, "Seed pearls", ["Widow Ashby", "Market Bridge", "Friday 5 July"])
+  for find in ["Crystals", "Seed pearls"] { switch_to_tag(tab, find) }
   if tab.is_enabled("Check this tag") { tab.click("Check this tag") }
   trace_everything(tab)
   for name in ["Dr. Quill", "Widow Ashby", "Dr. Quill", "Col. Brack"] { tab.click("Accuse {name}") }

@@ -2,13 +2,11 @@ import test_tabs { BrowserTab, css, open_tab }
 import ../making/generator { mystery_at }
 import ../making/waters { Site }
 import ../rules/evidence { tag_questions }
+import ../testing/steps { cross_out, switch_to_tag, take_hint, trace_everything }
+import ../testing/targets { hint, keepers_button, open_tag }
 import ../words/names { answer_name, capitalized }
-import ./playing { cross_out, take_hint, trace_everything }
 
 with test_tabs
-
-const hint = css(".keeper .hint")
-const keepers_button = css(".keeper button")
 
 test "a hint points, then explains, then slides the case" {
   tab = open_tab("/")
@@ -45,9 +43,9 @@ test "a hint goes away when a case that it rests on is moved" {
 test "a hint opens the tag that it's about, and corrects a wrong pin" {
   tab = open_tab("/")
   tab.click("Friday 12 July")
-  tab.click(css("[role=tab]", text: "Gold curls"))
+  switch_to_tag(tab, "Gold curls")
   for _ in 0..5 { take_hint(tab) }
-  expect tab.texts(css("[role=tab][aria-selected=true]")) == ["Seed pearls"]
+  expect tab.texts(open_tag) == ["Seed pearls"]
   expect tab.attribute("Tuesday 2 July", "aria-pressed") == "true"
   expect tab.attribute("Friday 12 July", "aria-pressed") == "false"
 }

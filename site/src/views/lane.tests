@@ -1,25 +1,24 @@
 // In the first brook the storm was on Sunday 7 July. Case B has 7 rings, with brick in the third
 // and flood grit in the fifth.
 import test_tabs { css, open_blank_tab, open_tab }
-import ./playing { go_to, take_hint }
+import ../testing/steps { go_to, take_hint }
+import ../testing/targets { lit }
 
 with test_tabs
-
-const dated_cases = css(".lane.dated .label")
 
 test "a case is dated when its grit is under the storm's, and that dates its brick" {
   tab = open_tab("/")
   tab.click("Unroll case B")
   expect tab.is_focused("Case B")
   tab.press("right")
-  expect tab.count(dated_cases) == 0
+  expect tab.count(lit) == 0
   tab.press("right")
-  expect tab.texts(dated_cases) == ["B"]
+  expect tab.texts(lit) == ["B"]
   expect tab.attribute("Case B", "aria-valuetext") == "Begins on Wednesday 3 July, matched"
   expect tab.texts(css(".key b")) == ["Sunday 7 July", "Friday 5 July", "every Monday"]
 
   tab.reload()
-  expect tab.texts(dated_cases) == ["B"]
+  expect tab.texts(lit) == ["B"]
   tab.press_in("Case B", "right")
   expect tab.texts(css(".key b")) == ["Sunday 7 July", "every Monday"]
 }
@@ -89,9 +88,9 @@ test "a lit case goes out as it's dragged away, and lights again if the drag is 
   tab.point_at("Case B", 10.0, 10.0)
   tab.pointer_down()
   tab.point_at("Case B", 10.0 + night * 4.0, 10.0)
-  expect tab.count(dated_cases) == 0
+  expect tab.count(lit) == 0
   tab.press("escape")
-  expect tab.texts(dated_cases) == ["B"]
+  expect tab.texts(lit) == ["B"]
 }
 
 test "wherever a matched case is held, it's lit just if its grit is drawn in the storm's column" {
@@ -107,7 +106,7 @@ test "wherever a matched case is held, it's lit just if its grit is drawn in the
   for across in 300..1000 by 35 {
     tab.point_at(css(".sheet"), F64(across), 200.0)
     grit = tab.bounding_box(css("[data-case={case}] .ring:has(.grit) .wall"))
-    is_lit = tab.texts(dated_cases).has(case)
+    is_lit = tab.texts(lit).has(case)
     expect is_lit == (storm.x < grit.x + grit.width / 2.0 < storm.x + storm.width)
     if is_lit { lit_stops += 1 }
   }
@@ -119,7 +118,7 @@ test "the browser's key for going back doesn't slide a case" {
   tab = open_tab("/")
   take_hint(tab)
   tab.press_in("Case A", "alt+left")
-  expect tab.texts(dated_cases) == ["A"]
+  expect tab.texts(lit) == ["A"]
 }
 
 test "each key slides a case when it's pressed alone, and never as part of a shortcut" {

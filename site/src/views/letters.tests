@@ -1,4 +1,5 @@
 import test_tabs { css, open_tab }
+import ../testing/targets { doubted }
 
 with test_tabs
 
@@ -17,7 +18,7 @@ test "each letter gives a thing, a place and a day, and its gist says the same" 
 test "a doubt can be taken back" {
   tab = open_tab("/")
   tab.click("Doubt the day that Widow Ashby gives")
-  expect tab.texts(css(".doubted b")) == ["Widow Ashby"]
+  expect tab.texts(doubted) == ["Widow Ashby"]
   tab.click("Doubt the day that Widow Ashby gives")
   expect tab.count(css(".doubted")) == 0
 }

@@ -2,13 +2,13 @@
 import test_tabs { BoundingBox, BrowserTab, css, open_blank_tab, wait }
 import ../making/generator { mystery_at }
 import ../making/waters { Site, Water }
+import ../testing/steps { open_pinned, trace_pearls }
+import ../testing/targets { tag }
 import ../words/names { owner_name }
-import ./playing { open_pinned, trace_pearls }
 
 with test_tabs
 
 const height = 568
-const tag = css("[role=tabpanel]")
 
 fn holds(outer: BoundingBox, inner: BoundingBox) -> Bool {
   outer.x <= inner.x

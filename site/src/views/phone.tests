@@ -2,12 +2,11 @@
 import test_tabs { BoundingBox, BrowserTab, becomes_true, css, open_blank_tab, open_tab, wait }
 import ../making/generator { mystery_at }
 import ../making/waters { Site, Water }
+import ../testing/steps { check_tag, go_to, open_pinned, switch_to_tag, take_hint, trace_by_hints }
+import ../testing/targets { last_question, scroller, tag }
 import ../words/names { case_name }
-import ./playing { go_to, open_pinned, pin_tag, take_hint }
 
 with test_tabs
-
-const scroller = css(".scroller")
 
 fn open_phone(water: Str, number: Int) -> BrowserTab {
   tab = open_blank_tab()
@@ -176,16 +175,13 @@ test "undo scrolls to the row, the letter or the case that it changes, at any wi
     tab.click(target)
   }
 
-  tab.click(css("[role=tab]", text: "Crystals"))
+  switch_to_tag(tab, "Crystals")
   tab.hover(css("h1"))
   for changed in [evening_row, "Unroll case A", letter] {
     tab.press("ctrl+z")
     expect is_on_screen(tab, changed, width: across, height: down)
   }
 }
-
-const question = css(".finale")
-const tag = css("[role=tabpanel]")
 
 test "closing the last tag's drawing leads to the last question, and no other drawing does" {
   set_time_limit(2m)
@@ -195,17 +191,18 @@ test "closing the last tag's drawing leads to the last question, and no other dr
     ("Crystals", "Widow Ashby", "Tanners' Bridge", "Monday 8 July"),
     ("Gold curls", "Dr. Quill", "Market Bridge", "Tuesday 9 July"),
   ] {
-    pin_tag(tab, find, [owner, bridge, evening, "Check this tag", "Back to the river"])
-    expect is_on_screen(tab, if find == "Gold curls" { question } else { css(".traced h3") })
+    check_tag(tab, find, [owner, bridge, evening])
+    tab.click("Back to the river")
+    expect is_on_screen(tab, if find == "Gold curls" { last_question } else { css(".traced h3") })
   }
 
   tab.press("enter")
   expect tab.count(css("dialog")) == 0 and tab.texts(css(".finale [role=status]")).join("") == ""
   tab.press("tab")
   expect tab.is_focused("Accuse Widow Ashby")
-  tab.scroll_by(question, 0.0, tab.bounding_box(tag).y - 300.0)
+  tab.scroll_by(last_question, 0.0, tab.bounding_box(tag).y - 300.0)
   for button in ["See the exploded view", "Back to the river"] { tab.click(button) }
-  expect is_on_screen(tab, tag) and tab.bounding_box(question).y < 0.0
+  expect is_on_screen(tab, tag) and tab.bounding_box(last_question).y < 0.0
 }
 
 test "on a laptop, Escape from the last drawing leads to the last question" {
@@ -213,13 +210,8 @@ test "on a laptop, Escape from the last drawing leads to the last question" {
   tab = open_tab("/")
   tab.resize(1366, 768)
   go_to(tab, "River", 35)
-  while not tab.is_visible("Everything has a pin. Check each tag.") { take_hint(tab) }
-  for find in 1..=tab.count(css("[role=tab]")) {
-    for button in [css("[role=tab]:nth-of-type({find})"), "Check this tag"] { tab.click(button) }
-    tab.press("escape")
-  }
-
-  expect is_on_screen(tab, question, width: 1366.0, height: 768.0)
+  trace_by_hints(tab, closes_by_escape: true)
+  expect is_on_screen(tab, last_question, width: 1366.0, height: 768.0)
 }
 
 test "in any window, however the last drawing is closed, the question is in view and next for Tab" {
@@ -241,7 +233,7 @@ test "in any window, however the last drawing is closed, the question is in view
 
   saved = tab.stored(:local, "desks")
   tab.press("enter")
-  expect is_on_screen(tab, question, width: F64(width), height: F64(height))
+  expect is_on_screen(tab, last_question, width: F64(width), height: F64(height))
   expect tab.stored(:local, "desks") == saved and tab.count(css("dialog")) == 0
   tab.press("tab")
   expect tab.is_focused(css(".finale button:first-of-type"))
@@ -261,7 +253,7 @@ test "a second tap presses nothing that has come under the finger, but a later o
   // The first tab only finds out where the button will be.
   scout = open_pinned(Site {}, (390, 1000), 1, browser: "scout")
   for step in ["Check this tag", "Back to the river"] { scout.click(step) }
-  expect is_on_screen(scout, question, height: 1000.0)
+  expect is_on_screen(scout, last_question, height: 1000.0)
   box = scout.bounding_box(button)
   (x, y) = (box.x + box.width / 2.0, box.y + box.height / 2.0)
 

@@ -3,8 +3,8 @@ import test_tabs { BrowserTab, css, open_tab }
 import ../drawing/sheet { sheet_width }
 import ../making/generator { mystery_at }
 import ../making/waters { Site, Water, last_number }
+import ../testing/steps { go_to, pin_tag, switch_to_tag }
 import ../words/names { bridge_name, capitalized, date_name }
-import ./playing { go_to, pin_tag }
 
 with test_tabs
 
@@ -15,7 +15,7 @@ test "two finds on one bridge and evening are drawn apart, and as lone pins once
   for find in finds { pin_tag(tab, find, ["Toll Bridge", "Thursday 25 July"]) }
   (amber, copper) = (css(".pin.amber"), css(".pin.copper"))
   for find in finds {
-    pin_tag(tab, find, [])
+    switch_to_tag(tab, find)
     expect not tab.bounding_box(amber).overlaps(tab.bounding_box(copper))
   }
 
@@ -52,7 +52,7 @@ test "however the finds are heaped, each pin marks its own bridge and evening, a
 
   // What's drawn last is on top.
   for piece in evidence.finds {
-    pin_tag(tab, capitalized(piece.fragments), [])
+    switch_to_tag(tab, capitalized(piece.fragments))
     expect tab.count(css(".sheet > .pin.{piece.name}:last-child")) == 1
   }
 }

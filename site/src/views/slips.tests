@@ -8,30 +8,30 @@ import ../rules/desk { Desk }
 import ../rules/evidence { Question, tag_questions }
 import ../rules/game { Game }
 import ../rules/hints { next_hint, pencil_in }
+import ../testing/steps {
+  cross_out, go_to, pin_by_hints, switch_to_tag, take_hint, trace_everything,
+}
+import ../testing/targets { crossed_out, hint, open_tag, pinned }
 import ../words/advice { nudge }
 import ../words/names { capitalized }
-import ./playing { cross_out, go_to, pin_tag, take_hint, trace_everything }
 
 with test_tabs
 
-const hint = css(".keeper .hint")
-const open_tag = css("[role=tab][aria-selected=true]")
-const crossed = css(".struck")
 const about_case_a = "Case A has a band whose night you already know."
 
 test "a hint opens the tag with the slip, then names its row, then rubs it out" {
   tab = open_tab("/")
   cross_out(tab, "Seed pearls", ["Col. Brack"])
-  pin_tag(tab, "Gold curls", [])
+  switch_to_tag(tab, "Gold curls")
   tab.click("Give me a hint")
   expect tab.texts(open_tag) == ["Seed pearls"]
   expect tab.texts(hint) == ["Something on the seed pearls' tag was crossed out too soon."]
   tab.click("Spell it out")
   expect tab.texts(hint)
     == ["Something in the Owner row of the seed pearls' tag was crossed out too soon."]
-  expect tab.texts(crossed) == ["Col. Brack"]
+  expect tab.texts(crossed_out) == ["Col. Brack"]
   tab.click("Mark it for me")
-  expect tab.count(crossed) == 0 and tab.count(hint) == 0
+  expect tab.count(crossed_out) == 0 and tab.count(hint) == 0
   tab.click("Give me a hint")
   expect tab.texts(hint) == [about_case_a]
 }
@@ -41,10 +41,10 @@ test "rubbing out a slip spares the crossings that are justified, and every pin"
   for _ in 0..7 { take_hint(tab) }
   cross_out(tab, "Seed pearls", ["Widow Ashby", "Col. Brack"])
   take_hint(tab)
-  expect tab.texts(open_tag) == ["Seed pearls"] and tab.texts(crossed) == ["Dr. Quill"]
-  expect tab.count(css(".choice[aria-pressed=true]")) == 2
-  for pinned in ["Tanners' Bridge", "Tuesday 2 July"] {
-    expect tab.attribute(pinned, "aria-pressed") == "true"
+  expect tab.texts(open_tag) == ["Seed pearls"] and tab.texts(crossed_out) == ["Dr. Quill"]
+  expect tab.count(pinned) == 2
+  for answer in ["Tanners' Bridge", "Tuesday 2 July"] {
+    expect tab.attribute(answer, "aria-pressed") == "true"
   }
 
   tab.click("Give me a hint")
@@ -63,7 +63,7 @@ test "slips are taken in the order of the tags, and then of the rows" {
     for button in ["Give me a hint", "Spell it out"] { tab.click(button) }
     expect tab.texts(open_tag) == [find] and tab.has_text(hint, "the {row} row")
     tab.click("Mark it for me")
-    expect tab.count(crossed) == still_crossed
+    expect tab.count(crossed_out) == still_crossed
   }
 
   tab.click("Give me a hint")
@@ -76,7 +76,7 @@ test "crossing out a wrong answer is no slip, however early" {
   tab.click("Give me a hint")
   expect tab.texts(hint) == [about_case_a]
   for button in ["Spell it out", "Mark it for me"] { tab.click(button) }
-  expect tab.texts(crossed) == ["Widow Ashby"]
+  expect tab.texts(crossed_out) == ["Widow Ashby"]
 }
 
 test "a hint that's showing goes on as it would have, slip or no slip" {
@@ -130,7 +130,7 @@ test "a hint keeps to its own slip, goes once that's mended, and doesn't come ba
   if each(true, false) { tab.click("Mark it for me") } else { tab.right_click("Market Bridge") }
   expect tab.count(hint) == 0
   tab.right_click("Market Bridge")
-  expect tab.texts(crossed) == ["Market Bridge"] and tab.count(hint) == 0
+  expect tab.texts(crossed_out) == ["Market Bridge"] and tab.count(hint) == 0
 }
 
 test "hints solve a river in which every answer on every tag is crossed out" {
@@ -148,7 +148,7 @@ test "hints solve a river in which every answer on every tag is crossed out" {
   for _ in 0..18 { take_hint(tab) }
   mended = saved_desk(tab, site)
   expect mended.struck.is_empty() and mended.pins.is_empty() and mended.hint_count() == 18
-  while not tab.is_visible("Everything has a pin. Check each tag.") { take_hint(tab) }
+  pin_by_hints(tab)
   for question, answer in saved_desk(tab, site).pins {
     expect answer == game.mystery.truth.answer(question)
   }

@@ -3,7 +3,8 @@
 import test_tabs { BoundingBox, BrowserTab, css, open_tab }
 import ../making/generator { mystery_at }
 import ../making/waters { Site }
-import ./playing { go_to, take_hint }
+import ../testing/steps { go_to, take_hint }
+import ../testing/targets { advice, keepers_button, lit }
 
 with test_tabs
 
@@ -83,9 +84,6 @@ test "below the mill, a wake covers all three nights whether or not the pond ove
   expect dates_of(tab, ".wake") == [[10, 11, 12]]
 }
 
-const lit = css(".lane.dated .label")
-const advice = css(".keeper p")
-
 // Case H has the first storm and case A the second, and they share confetti.
 test "nothing is lit or dated until a case on each storm is linked to the other" {
   tab = open_spate()
@@ -142,7 +140,7 @@ test "nothing in the first brook, or its hints, suggests a second storm or an ov
   var said = tab.texts(css(".page"))
   tab.click("Back to the river")
   while not tab.has_text(advice, "You need no hint.") {
-    tab.click(css(".keeper button"))
+    tab.click(keepers_button)
     said.extend(tab.texts(advice))
   }
 

@@ -1,9 +1,9 @@
 import test_tabs { css, open_tab }
-import ./playing { pin_tag, trace_pearls }
+import ../testing/steps { check_tag, pin_tag, switch_to_tag, trace_pearls }
+import ../testing/targets { crossed_out, pinned }
 
 with test_tabs
 
-const pinned = css(".choice[aria-pressed=true]")
 const refusal = "That doesn't fit. At least one pin is wrong."
 
 test "a right tag is traced, and stays so after a reload" {
@@ -42,10 +42,11 @@ test "each find keeps its own pins and crossings" {
   tab = open_tab("/")
   pin_tag(tab, "Crystals", ["Widow Ashby"])
   tab.right_click("Dr. Quill")
-  pin_tag(tab, "Gold curls", ["Market Bridge", "Cross out", "Kissing Bridge"])
-  expect tab.texts(pinned) == ["Market Bridge"] and tab.texts(css(".struck")) == ["Kissing Bridge"]
-  pin_tag(tab, "Crystals", [])
-  expect tab.texts(pinned) == ["Widow Ashby"] and tab.texts(css(".struck")) == ["Dr. Quill"]
+  pin_tag(tab, "Gold curls", ["Market Bridge"])
+  for button in ["Cross out", "Kissing Bridge"] { tab.click(button) }
+  expect tab.texts(pinned) == ["Market Bridge"] and tab.texts(crossed_out) == ["Kissing Bridge"]
+  switch_to_tag(tab, "Crystals")
+  expect tab.texts(pinned) == ["Widow Ashby"] and tab.texts(crossed_out) == ["Dr. Quill"]
 }
 
 test "two tabs work on one desk" {
@@ -72,10 +73,10 @@ test "a pin's wake covers three nights, from its bridge down to the mill" {
 
 test "a refusal stays beside its tag, after a look at another and after a reload" {
   tab = open_tab("/")
-  pin_tag(tab, "Seed pearls", ["Widow Ashby", "Market Bridge", "Friday 5 July", "Check this tag"])
+  check_tag(tab, "Seed pearls", ["Widow Ashby", "Market Bridge", "Friday 5 July"])
   pin_tag(tab, "Crystals", ["Widow Ashby", "Market Bridge", "Friday 5 July"])
   expect not tab.is_visible(refusal)
-  pin_tag(tab, "Seed pearls", [])
+  switch_to_tag(tab, "Seed pearls")
   expect tab.is_visible(refusal)
   tab.reload()
   expect tab.is_visible(refusal) and tab.is_disabled("Check this tag")

@@ -1,15 +1,12 @@
 import test_tabs { BrowserTab, css, open_tab }
-import ./playing { cross_out, go_to, pin_tag, take_hint, trace_everything, trace_pearls }
+import ../testing/steps {
+  check_tag, cross_out, go_to, pin_tag, switch_to_tag, take_hint, trace_everything, trace_pearls,
+}
+import ../testing/targets { crossed_out, doubted, hint, lit, open_tag, pinned }
 
 with test_tabs
 
-const lit = css(".lane.dated .label")
 const dates = css(".key b")
-const open_tag = css("[role=tab][aria-selected=true]")
-const pinned = css(".choice[aria-pressed=true]")
-const crossed = css(".struck")
-const doubted = css(".doubted b")
-const hint = css(".keeper .hint")
 
 fn place_of(tab: BrowserTab, case: Str) -> Text? { tab.attribute("Case {case}", "aria-valuetext") }
 
@@ -56,7 +53,7 @@ test "a pin that a move lifted comes back, and what's undone stays so after a re
   pin_tag(tab, "Seed pearls", ["Widow Ashby", "Col. Brack"])
   tab.right_click("Col. Brack")
   tab.click("Undo")
-  expect tab.texts(pinned) == ["Col. Brack"] and tab.count(crossed) == 0
+  expect tab.texts(pinned) == ["Col. Brack"] and tab.count(crossed_out) == 0
   tab.click("Undo")
   expect tab.texts(pinned) == ["Widow Ashby"]
   tab.reload()
@@ -67,9 +64,9 @@ test "undo opens the tag that it changes, and puts a doubt back" {
   tab = open_tab("/")
   for writer in ["Dr. Quill", "Widow Ashby"] { doubt(tab, writer) }
   cross_out(tab, "Crystals", ["Kissing Bridge"])
-  pin_tag(tab, "Gold curls", [])
+  switch_to_tag(tab, "Gold curls")
   tab.click("Undo")
-  expect tab.texts(open_tag) == ["Crystals"] and tab.count(crossed) == 0
+  expect tab.texts(open_tag) == ["Crystals"] and tab.count(crossed_out) == 0
   expect tab.texts(doubted) == ["Widow Ashby"]
   tab.click("Undo")
   expect tab.texts(doubted) == ["Dr. Quill"]
@@ -82,7 +79,7 @@ test "all that a hint crosses out goes in one press, and the player's own crossi
   take_hint(tab)
   expect tab.texts(css(".calendar .choice:not(.struck)")) == ["Mo 8", "Tu 9"]
   tab.click("Undo")
-  expect tab.texts(open_tag) == ["Crystals"] and tab.texts(crossed) == ["Mo 1"]
+  expect tab.texts(open_tag) == ["Crystals"] and tab.texts(crossed_out) == ["Mo 1"]
   expect tab.count(hint) == 0
 }
 
@@ -132,7 +129,7 @@ test "a traced tag stays traced, and undo goes on to the move before its pins" {
 test "hints and wrong answers stay in the tally, and a closed mystery stays closed" {
   tab = open_tab("/")
   take_hint(tab)
-  pin_tag(tab, "Crystals", ["Dr. Quill", "Market Bridge", "Friday 5 July", "Check this tag"])
+  check_tag(tab, "Crystals", ["Dr. Quill", "Market Bridge", "Friday 5 July"])
   for _ in 0..4 { tab.click("Undo") }
   expect is_rolled_up(tab, "A") and tab.is_disabled("Undo")
   trace_everything(tab)
@@ -151,9 +148,9 @@ test "undoing the rubbing out of a slip brings back its crossings, and not its h
   tab = open_tab("/")
   cross_out(tab, "Seed pearls", ["Widow Ashby", "Col. Brack"])
   take_hint(tab)
-  expect tab.count(crossed) == 0
+  expect tab.count(crossed_out) == 0
   tab.click("Undo")
-  expect tab.texts(crossed) == ["Widow Ashby", "Col. Brack"] and tab.count(hint) == 0
+  expect tab.texts(crossed_out) == ["Widow Ashby", "Col. Brack"] and tab.count(hint) == 0
 }
 
 test "a move can be undone while the storage is full" {
