@@ -1,4 +1,5 @@
 import test_tabs { css, open_tab }
+import ./testing/save { saved_text }
 import ./testing/steps { accuse_the_doubted, go_to, trace_by_hints, trace_everything }
 import ./testing/targets { hint }
 
@@ -103,7 +104,7 @@ test "the last spate is counted once it's closed, and leads on to the first" {
 test "a damaged save gives a fresh desk" {
   tab = open_tab("/")
   tab.click("Unroll case B")
-  saved = tab.stored(:local, "desks") else panic("the move was saved")
+  saved = saved_text(tab)
   tab.store(:local, "desks", each("silt", saved.replace(`{"start":1}`, `{"start":99}`)))
   tab.reload()
   expect tab.count(css(".rolled")) == 4

@@ -1,5 +1,6 @@
 import random
 import test_tabs { BrowserTab, css, open_blank_tab, open_tab }
+import ./testing/save { desks_in_save, saved_text }
 import ./testing/steps { confirm_start_over, go_to, take_hint, trace_everything, trace_pearls }
 import ./testing/targets { crossed_out, hint, pinned }
 
@@ -204,12 +205,11 @@ fn open_player(browser: Str, place: Site) -> Player {
   Player { tab, site: place }
 }
 
-fn crossings_shown(tab: BrowserTab) -> List<Int> {
+fn crossed_evenings_shown(tab: BrowserTab) -> List<Int> {
   tab.texts(css(".calendar .struck")).map(day => (day[3..].to_int() else panic("a date")) - 1)
 }
 
-fn crossings_saved(text: Text?, place: Site) -> List<Int> {
-  desks = json.decode<Map<Site, Desk>>(text else "[]") catch _ { panic("the save can be read") }
+fn crossed_evenings(desks: Map<Site, Desk>, place: Site) -> List<Int> {
   (desks.get(place) else Desk {}).struck.map(choice => choice.answer).sorted()
 }
 
@@ -227,7 +227,8 @@ test "whenever there's room, a move is saved, other tabs' work is kept, and the 
     turn = rng.below(players.size)
     Player { tab, site: place, is_overtaken } = copy players[turn]
     (has_room, starts_over) = (rng.chance(0.6), rng.chance(0.15))
-    (before, shown) = (tab.stored(:local, "desks"), crossings_shown(tab))
+    old_text = tab.stored(:local, "desks")
+    (before, shown) = (desks_in_save(tab), crossed_evenings_shown(tab))
     tab.set_storage_full(not has_room)
     if starts_over {
       confirm_start_over(tab)
@@ -236,23 +237,23 @@ test "whenever there's room, a move is saved, other tabs' work is kept, and the 
     }
 
     tab.set_storage_full(false)
-    after = tab.stored(:local, "desks")
+    (new_text, after) = (tab.stored(:local, "desks"), desks_in_save(tab))
     for other in players {
       if other.site == place { continue }
-      expect crossings_saved(after, other.site) == crossings_saved(before, other.site)
+      expect crossed_evenings(after, other.site) == crossed_evenings(before, other.site)
     }
 
     if has_room {
-      earlier = if is_overtaken { crossings_saved(before, place) } else { shown }
-      expect crossings_saved(after, place) == if starts_over { [] } else { earlier + [evening] }
-      expect crossings_shown(tab) == crossings_saved(after, place)
+      earlier = if is_overtaken { crossed_evenings(before, place) } else { shown }
+      expect crossed_evenings(after, place) == if starts_over { [] } else { earlier + [evening] }
+      expect crossed_evenings_shown(tab) == crossed_evenings(after, place)
       expect tab.count(css("[role=alert]"), showing: "couldn't be saved") == 0
     }
 
     players[turn].is_overtaken = false
     for index, edit other in players {
-      if index == turn or after == before { continue }
-      other.tab.store(:local, "desks", after, is_heard: rng.chance(0.5))
+      if index == turn or new_text == old_text { continue }
+      other.tab.store(:local, "desks", new_text, is_heard: rng.chance(0.5))
       other.is_overtaken = true
     }
   }
@@ -264,7 +265,7 @@ test "a desk that can't be read doesn't cost the work at another site" {
   go_to(tab, "Brook", 2)
   tab.click("Unroll case B")
   go_to(tab, "Brook", 1)
-  saved = tab.stored(:local, "desks") else panic("the moves were saved")
+  saved = saved_text(tab)
   tab.store(:local, "desks", saved.replace(`"number":2`, `"number":9999`))
   tab.reload()
   tab.click("Market Bridge")
@@ -272,11 +273,8 @@ test "a desk that can't be read doesn't cost the work at another site" {
   expect tab.texts(pinned) == ["Col. Brack", "Market Bridge"]
 }
 
-// One site and its desk, as they're saved.
-fn only_entry(tab: BrowserTab) -> Text {
-  saved = tab.stored(:local, "desks") else panic("the moves were saved")
-  saved[1..saved.size - 1]
-}
+// The save is a list, so for one site this gives just that site and its desk.
+fn unbracketed(list: Str) -> Text { list[1..list.size - 1] }
 
 test "whichever name or number is damaged in one site's save, another site keeps its work" {
   set_time_limit(2m)
@@ -288,7 +286,7 @@ test "whichever name or number is damaged in one site's save, another site keeps
   go_to(other, water, number)
   take_hint(other)
   other.right_click("Friday 5 July")
-  (sound, victim) = (only_entry(tab), only_entry(other))
+  (sound, victim) = (unbracketed(saved_text(tab)), unbracketed(saved_text(other)))
   for at, byte in victim.bytes {
     if byte is not 'a'..='z' | '0'..='9' or victim[at - 1] is 'a'..='z' | '0'..='9' { continue }
     damaged = "{victim[..at]}{if byte.is_digit() { "-1" } else { "?" }}{victim[at + 1..]}"
@@ -336,7 +334,7 @@ test "a save from before tabs had their own mysteries opens at its site, with it
   tab.visit("/")
   expect site_shown(tab) == "Stream no. 5" and tab.count(css("[data-case=B] .slider")) == 1
   tab.click("Unroll case A")
-  [(_, kept)] = json.decode<List<(Site, Desk)>>("[{only_entry(tab)}]") else panic("one was played")
+  [kept] = desks_in_save(tab).values() else panic("one was played")
   expect kept.pins.size == 2 and kept.hint_count() == 1 and kept.misses == 2
 }
 

@@ -1,10 +1,5 @@
 // What a player does, for the page tests to share.
-import json
-import test_tabs { BrowserTab, css, open_blank_tab }
-import ../making/generator { mystery_at }
-import ../making/waters { Site }
-import ../rules/desk { Desk }
-import ../rules/evidence { tag_questions }
+import test_tabs { BrowserTab, css }
 import ./targets { doubted }
 
 pub fn go_to(tab: BrowserTab, water: Str, number: Int) {
@@ -77,27 +72,3 @@ pub fn trace_by_hints(tab: BrowserTab, closes_by_escape: Bool = false) {
 
 // The hints leave a doubt on the thrower.
 pub fn accuse_the_doubted(tab: BrowserTab) { tab.click("Accuse {tab.texts(doubted)[0]}") }
-
-// Opens any mystery on a touch screen, with the right pins on every tag and the first few
-// unchecked.
-pub fn open_pinned(
-  site: Site,
-  window: (Int, Int),
-  unchecked: Int,
-  browser: Str = "tab",
-) -> BrowserTab {
-  mystery = mystery_at(site)
-  var saved = Desk {}
-  for index, piece in mystery.evidence.finds {
-    for question in tag_questions(piece) { saved.pins[question] = mystery.truth.answer(question) }
-    if index >= unchecked { saved.confirmed.extend(tag_questions(piece)) }
-  }
-
-  tab = open_blank_tab(browser: browser)
-  tab.add_touch_screen()
-  tab.resize(window.0, window.1)
-  tab.store(:local, "site", json.encode(site))
-  tab.store(:local, "desks", "[[{json.encode(site)},{json.encode(saved)}]]")
-  tab.visit("/")
-  tab
-}

@@ -1,6 +1,7 @@
 // In the first brook the storm was on Sunday 7 July. Case B has 7 rings, with brick in the third
 // and flood grit in the fifth.
-import test_tabs { css, open_blank_tab, open_tab }
+import test_tabs { css, open_tab }
+import ../testing/screen { open_touch_screen }
 import ../testing/steps { go_to, take_hint }
 import ../testing/targets { lit }
 
@@ -66,9 +67,7 @@ test "a dragged case settles on the nearest night, with its grit drawn in the st
 }
 
 test "a finger slides a case, unless it's interrupted" {
-  tab = open_blank_tab()
-  tab.add_touch_screen()
-  tab.visit("/")
+  tab = open_touch_screen((1280, 800))
   tab.tap("Unroll case B")
   night = tab.bounding_box("Case B").width / 7.0
   is_interrupted = each(false, true)

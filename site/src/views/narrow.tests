@@ -1,8 +1,9 @@
 // From 320 px up, only the sheet scrolls sideways.
-import test_tabs { BoundingBox, BrowserTab, css, open_blank_tab, wait }
+import test_tabs { BrowserTab, css, wait }
 import ../making/generator { mystery_at }
 import ../making/waters { Site, Water }
-import ../testing/steps { open_pinned, trace_pearls }
+import ../testing/screen { all_pinned, holds, open_touch_screen, window_frame }
+import ../testing/steps { trace_pearls }
 import ../testing/targets { tag }
 import ../words/names { owner_name }
 
@@ -10,27 +11,10 @@ with test_tabs
 
 const height = 568
 
-fn holds(outer: BoundingBox, inner: BoundingBox) -> Bool {
-  outer.x <= inner.x
-    and inner.x + inner.width <= outer.x + outer.width
-    and outer.y <= inner.y
-    and inner.y + inner.height <= outer.y + outer.height
-}
-
-fn shows_undo(tab: BrowserTab, width: Int) -> Bool {
-  holds(
-    BoundingBox { x: 0.0, y: 0.0, width: F64(width), height: F64(height) },
-    tab.bounding_box("Undo"),
-  )
-}
-
 test "a traced tag can be read whole, and Undo stays on screen" {
   set_time_limit(2m)
   width = each(320, 344)
-  tab = open_blank_tab()
-  tab.add_touch_screen()
-  tab.resize(width, height)
-  tab.visit("/")
+  tab = open_touch_screen((width, height))
   trace_pearls(tab)
   tab.click("Back to the river")
   expect not tab.overflows_horizontally(css("html"))
@@ -41,7 +25,7 @@ test "a traced tag can be read whole, and Undo stays on screen" {
   for distance in [3000.0, -200.0, -3000.0] {
     tab.scroll_by(tag, 0.0, distance)
     wait(1s)
-    expect shows_undo(tab, width)
+    expect holds(window_frame((width, height)), tab.bounding_box("Undo"))
   }
 }
 
@@ -90,17 +74,17 @@ test "in every water and at every stage, only the sheet scrolls sideways, and Un
 
   thrower = owner_name(mystery.evidence, mystery.truth.answer(:liar))
   steps.extend(["Accuse {thrower}", "Post it back", "Back to the river"])
-  tab = open_pinned(site, (width, height), finds)
+  tab = open_touch_screen((width, height), work: all_pinned(site, finds))
   for step in steps {
     tab.click(step)
     expect (step, spilling(tab)) == (step, [])
-    expect shows_undo(tab, width)
+    expect holds(window_frame((width, height)), tab.bounding_box("Undo"))
   }
 }
 
 test "a river's row of traced tags doesn't scroll sideways in a wider window either" {
   set_time_limit(2m)
-  tab = open_pinned(Site { water: :river, number: 4 }, (320, height), 0)
+  tab = open_touch_screen((320, height), work: all_pinned(Site { water: :river, number: 4 }, 0))
   for width in 321..1300 by 30 {
     tab.resize(width, height)
     expect (width, spilling(tab)) == (width, [])

@@ -1,25 +1,24 @@
 // What stays in view when the window is too narrow for the sheet.
-import test_tabs { BoundingBox, BrowserTab, becomes_true, css, open_blank_tab, open_tab, wait }
+import test_tabs { BoundingBox, BrowserTab, becomes_true, css, open_tab, wait }
 import ../making/generator { mystery_at }
 import ../making/waters { Site, Water }
-import ../testing/steps { check_tag, go_to, open_pinned, switch_to_tag, take_hint, trace_by_hints }
+import ../testing/screen { all_pinned, comes_into_view, holds, open_touch_screen, phone }
+import ../testing/steps { check_tag, go_to, switch_to_tag, take_hint, trace_by_hints }
 import ../testing/targets { last_question, scroller, tag }
 import ../words/names { case_name }
 
 with test_tabs
 
 fn open_phone(water: Str, number: Int) -> BrowserTab {
-  tab = open_blank_tab()
-  tab.add_touch_screen()
-  tab.resize(390, 844)
-  tab.visit("/")
+  tab = open_touch_screen(phone)
   go_to(tab, water, number)
   tab
 }
 
-fn is_in_sight(tab: BrowserTab, box: BoundingBox) -> Bool {
+// The part of the sheet that's scrolled into sight, with a pixel to spare on each side.
+fn sight(tab: BrowserTab) -> BoundingBox {
   frame = tab.bounding_box(scroller)
-  frame.x - 1.0 <= box.x and box.x + box.width <= frame.x + frame.width + 1.0
+  BoundingBox { ..frame, x: frame.x - 1.0, width: frame.width + 2.0 }
 }
 
 fn points_to(tab: BrowserTab, pointers: List<Text>) -> Bool {
@@ -36,7 +35,7 @@ test "the first brook says which way its storm lies, just while it's out of sigh
   tab.resize(390, 844)
   expect points_to(tab, ["The storm →"])
   tab.scroll_by(scroller, 200.0, 0.0)
-  expect points_to(tab, []) and is_in_sight(tab, tab.bounding_box(css(".dated-night")))
+  expect points_to(tab, []) and holds(sight(tab), tab.bounding_box(css(".dated-night")))
 }
 
 test "a spate points to each storm that's out of sight, on either side" {
@@ -55,7 +54,7 @@ fn shows_each_letter(tab: BrowserTab) -> Bool {
   cases = tab.bounding_boxes(css(".handle"))
   for case, letter in tab.bounding_boxes(css(".lane .label")) {
     middle = letter.y + letter.height / 2.0
-    if not is_in_sight(tab, letter) { return false }
+    if not holds(sight(tab), letter) { return false }
     if not (cases[case].y < middle < cases[case].y + cases[case].height) { return false }
   }
 
@@ -78,7 +77,7 @@ fn shows_case(tab: BrowserTab, name: Str) -> Bool {
     (case, days) = (tab.bounding_box("Case {name}"), tab.bounding_boxes(css(".sheet .day")))
     start = tab.attribute("Case {name}", "aria-valuenow")?.to_int() else panic("it's unrolled")
     has_arrived = 0.0 < days[start].x - case.x < (days[1].x - days[0].x) / 2.0
-    has_arrived and is_in_sight(tab, case) and shows_each_letter(tab)
+    has_arrived and holds(sight(tab), case) and shows_each_letter(tab)
   })
 }
 
@@ -108,7 +107,7 @@ test "a case is in sight once it's unrolled, and as a finger drags it past the e
   tab.finger_down(scroller, across, down)
   tab.finger_move(scroller, across + 5.0 * case.width / 7.0, down)
   expect tab.count(css(".held")) == 1
-  expect becomes_true(5s, () => is_in_sight(tab, tab.bounding_box("Case B")))
+  expect becomes_true(5s, () => holds(sight(tab), tab.bounding_box("Case B")))
   tab.finger_up()
   expect tab.attribute("Case B", "aria-valuenow") == "5" and shows_case(tab, "B")
 }
@@ -127,18 +126,6 @@ test "each case that a hint places is brought into sight, even in a short window
   }
 }
 
-// Whether all of it is in a window of this size, and clear of the Undo button.
-fn is_on_screen(tab: BrowserTab, target: Str, width: F64 = 390.0, height: F64 = 844.0) -> Bool {
-  becomes_true(5s, () => {
-    box = tab.bounding_box(target)
-    (target == "Undo" or not box.overlaps(tab.bounding_box("Undo")))
-      and -1.0 <= box.x
-      and box.x + box.width <= width
-      and -1.0 <= box.y
-      and box.y + box.height <= height
-  })
-}
-
 const evening_row = css("[aria-label=Evening]")
 
 test "an undone case is in sight, and Undo is on screen from the sheet and from a tag" {
@@ -146,12 +133,12 @@ test "an undone case is in sight, and Undo is on screen from the sheet and from 
   tab = open_phone("River", 35)
   tab.click("Unroll case F")
   for key in ["end", "home"] { tab.press(key) }
-  expect is_on_screen(tab, "Undo")
+  expect comes_into_view(tab, "Undo", phone)
   tab.click("Undo")
   expect tab.attribute("Case F", "aria-valuetext") == "Begins on Saturday 20 July"
-  expect shows_case(tab, "F") and is_on_screen(tab, "Case F")
+  expect shows_case(tab, "F") and comes_into_view(tab, "Case F", phone)
   tab.scroll_by(css(".key"), 0.0, 900.0)
-  expect is_on_screen(tab, evening_row) and is_on_screen(tab, "Undo")
+  expect comes_into_view(tab, evening_row, phone) and comes_into_view(tab, "Undo", phone)
 }
 
 test "a case that's rolled up again is brought into sight, by the button or by the keys" {
@@ -162,7 +149,8 @@ test "a case that's rolled up again is brought into sight, by the button or by t
   tab.scroll_by(scroller, 0.0, 900.0)
   expect becomes_true(5s, () => tab.bounding_box("Case A").y < 0.0)
   if each(false, true) { tab.tap("Undo") } else { tab.press("ctrl+z") }
-  expect is_on_screen(tab, "Unroll case A") and is_in_sight(tab, tab.bounding_box("Unroll case A"))
+  expect comes_into_view(tab, "Unroll case A", phone)
+    and holds(sight(tab), tab.bounding_box("Unroll case A"))
 }
 
 test "undo scrolls to the row, the letter or the case that it changes, at any width" {
@@ -170,7 +158,7 @@ test "undo scrolls to the row, the letter or the case that it changes, at any wi
   (width, height) = each((390, 844), (1280, 400))
   tab = open_phone("Brook", 1)
   tab.resize(width, height)
-  (across, down, letter) = (F64(width), F64(height), css("summary", showing: "Dr. Quill"))
+  letter = css("summary", showing: "Dr. Quill")
   for target in [letter, "Doubt the day that Dr. Quill gives", "Unroll case A", "Friday 12 July"] {
     tab.click(target)
   }
@@ -179,7 +167,7 @@ test "undo scrolls to the row, the letter or the case that it changes, at any wi
   tab.hover(css("h1"))
   for changed in [evening_row, "Unroll case A", letter] {
     tab.press("ctrl+z")
-    expect is_on_screen(tab, changed, width: across, height: down)
+    expect comes_into_view(tab, changed, (width, height))
   }
 }
 
@@ -193,7 +181,8 @@ test "closing the last tag's drawing leads to the last question, and no other dr
   ] {
     check_tag(tab, find, [owner, bridge, evening])
     tab.click("Back to the river")
-    expect is_on_screen(tab, if find == "Gold curls" { last_question } else { css(".traced h3") })
+    next = if find == "Gold curls" { last_question } else { css(".traced h3") }
+    expect comes_into_view(tab, next, phone)
   }
 
   tab.press("enter")
@@ -202,7 +191,7 @@ test "closing the last tag's drawing leads to the last question, and no other dr
   expect tab.is_focused("Accuse Widow Ashby")
   tab.scroll_by(last_question, 0.0, tab.bounding_box(tag).y - 300.0)
   for button in ["See the exploded view", "Back to the river"] { tab.click(button) }
-  expect is_on_screen(tab, tag) and tab.bounding_box(last_question).y < 0.0
+  expect comes_into_view(tab, tag, phone) and tab.bounding_box(last_question).y < 0.0
 }
 
 test "on a laptop, Escape from the last drawing leads to the last question" {
@@ -211,7 +200,7 @@ test "on a laptop, Escape from the last drawing leads to the last question" {
   tab.resize(1366, 768)
   go_to(tab, "River", 35)
   trace_by_hints(tab, closes_by_escape: true)
-  expect is_on_screen(tab, last_question, width: 1366.0, height: 768.0)
+  expect comes_into_view(tab, last_question, (1366, 768))
 }
 
 test "in any window, however the last drawing is closed, the question is in view and next for Tab" {
@@ -223,7 +212,7 @@ test "in any window, however the last drawing is closed, the question is in view
     (Water.river, 1140, 400),
     (Water.brook, 1920, 1080),
   )
-  tab = open_pinned(Site { water }, (width, height), 1)
+  tab = open_touch_screen((width, height), work: all_pinned(Site { water }, 1))
   tab.click("Check this tag")
   match each("tap", "enter", "escape") {
     "tap" => tab.tap("Back to the river")
@@ -233,7 +222,7 @@ test "in any window, however the last drawing is closed, the question is in view
 
   saved = tab.stored(:local, "desks")
   tab.press("enter")
-  expect is_on_screen(tab, last_question, width: F64(width), height: F64(height))
+  expect comes_into_view(tab, last_question, (width, height))
   expect tab.stored(:local, "desks") == saved and tab.count(css("dialog")) == 0
   tab.press("tab")
   expect tab.is_focused(css(".finale button:first-of-type"))
@@ -251,14 +240,14 @@ test "a second tap presses nothing that has come under the finger, but a later o
   button = each("Accuse Widow Ashby", "Accuse Col. Brack", "Accuse Dr. Quill", "Give me a hint")
 
   // The first tab only finds out where the button will be.
-  scout = open_pinned(Site {}, (390, 1000), 1, browser: "scout")
+  scout = open_touch_screen((390, 1000), work: all_pinned(Site {}, 1), browser: "scout")
   for step in ["Check this tag", "Back to the river"] { scout.click(step) }
-  expect is_on_screen(scout, last_question, height: 1000.0)
+  expect comes_into_view(scout, last_question, (390, 1000))
   box = scout.bounding_box(button)
   (x, y) = (box.x + box.width / 2.0, box.y + box.height / 2.0)
 
   // That's outside the drawing, where a tap closes it.
-  tab = open_pinned(Site {}, (390, 1000), 1)
+  tab = open_touch_screen((390, 1000), work: all_pinned(Site {}, 1))
   tab.click("Check this tag")
   saved = tab.stored(:local, "desks")
   tap_at(tab, css("dialog"), x, y)

@@ -1,13 +1,14 @@
 // What the keeper does about a right answer that's been crossed out.
 import json
 import random { Rng }
-import test_tabs { BrowserTab, css, open_tab }
+import test_tabs { css, open_tab }
 import ../making/generator { mystery_at }
 import ../making/waters { Site, Water, last_number }
 import ../rules/desk { Desk }
 import ../rules/evidence { Question, tag_questions }
 import ../rules/game { Game }
 import ../rules/hints { next_hint, pencil_in }
+import ../testing/save { saved_desk }
 import ../testing/steps {
   cross_out, go_to, pin_by_hints, switch_to_tag, take_hint, trace_everything,
 }
@@ -209,9 +210,4 @@ fn muddled(site: Site, edit rng: Rng) -> Game {
   }
 
   game
-}
-
-fn saved_desk(tab: BrowserTab, site: Site) -> Desk {
-  saved = tab.stored(:local, "desks") else panic("the moves were saved")
-  json.decode<Map<Site, Desk>>(saved).get(site) else panic("this site was played")
 }
