@@ -1,5 +1,4 @@
 import test_tabs { css, open_tab }
-import ./testing/save { saved_text }
 import ./testing/steps { accuse_the_doubted, go_to, trace_by_hints, trace_everything }
 import ./testing/targets { hint }
 
@@ -99,22 +98,6 @@ test "the last spate is counted once it's closed, and leads on to the first" {
     expect tab.texts(css("[aria-label=Spate] span")) == ["5 finds", "8 cases", "28 evenings"]
     tab.reload()
   }
-}
-
-test "a damaged save gives a fresh desk" {
-  tab = open_tab("/")
-  tab.click("Unroll case B")
-  saved = saved_text(tab)
-  tab.store(:local, "desks", each("silt", saved.replace(`{"start":1}`, `{"start":99}`)))
-  tab.reload()
-  expect tab.count(css(".rolled")) == 4
-}
-
-test "the largest river fits a phone" {
-  tab = open_tab("/")
-  tab.resize(390, 800)
-  go_to(tab, "River", 1)
-  expect not tab.overflows_horizontally(css("html"))
 }
 
 test "nothing that a restless player does makes the page panic" {

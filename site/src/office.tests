@@ -11,6 +11,14 @@ fn sleep_through(sleeper: BrowserTab, worker: BrowserTab) {
   sleeper.store(:local, "desks", worker.stored(:local, "desks"), is_heard: false)
 }
 
+test "two tabs work on one desk" {
+  (first, second) = (open_tab("/"), open_tab("/"))
+  first.click("Col. Brack")
+  second.click("Market Bridge")
+  first.reload()
+  expect first.texts(pinned) == ["Col. Brack", "Market Bridge"]
+}
+
 test "a move in a tab that has slept keeps a find that another tab has traced" {
   (sleeper, worker) = (open_tab("/"), open_tab("/", browser: "awake"))
   trace_pearls(worker)
@@ -257,6 +265,15 @@ test "whenever there's room, a move is saved, other tabs' work is kept, and the 
       other.is_overtaken = true
     }
   }
+}
+
+test "a damaged save gives a fresh desk" {
+  tab = open_tab("/")
+  tab.click("Unroll case B")
+  saved = saved_text(tab)
+  tab.store(:local, "desks", each("silt", saved.replace(`{"start":1}`, `{"start":99}`)))
+  tab.reload()
+  expect tab.count(css(".rolled")) == 4
 }
 
 test "a desk that can't be read doesn't cost the work at another site" {

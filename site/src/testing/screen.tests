@@ -64,3 +64,8 @@ pub fn comes_into_view(tab: BrowserTab, target: Str, window: (Int, Int)) -> Bool
       and (target == "Undo" or not box.overlaps(tab.bounding_box("Undo")))
   })
 }
+
+pub fn middle_across(tab: BrowserTab, target: Str) -> F64 {
+  box = tab.bounding_box(target)
+  box.x + box.width / 2.0
+}

@@ -1,16 +1,12 @@
-import test_tabs { BrowserTab, becomes_true, css, open_tab }
+import test_tabs { css, open_tab }
 import ../making/generator { mystery_at }
 import ../making/waters { Site }
 import ../rules/evidence { Content }
-import ../testing/steps { go_to, trace_by_hints }
+import ../testing/screen { middle_across }
+import ../testing/steps { go_to }
 import ../words/names { case_name }
 
 with test_tabs
-
-fn middle_across(tab: BrowserTab, target: Str) -> F64 {
-  box = tab.bounding_box(target)
-  box.x + box.width / 2.0
-}
 
 test "the first brook's bridges, cases and mill are drawn in their order down the river" {
   tab = open_tab("/")
@@ -63,39 +59,5 @@ test "every ring of a large river is drawn with what it holds" {
   for mark in evidence.marks {
     ring = "[data-case={case_name(mark.case)}] .slider > g:nth-child({mark.ring + 1})"
     expect tab.count(css("{ring} .{class_of(mark.content)}")) == 1
-  }
-}
-
-test "hints alone get every tag of a large river right" {
-  set_time_limit(5m)
-  tab = open_tab("/")
-  go_to(tab, "River", 3)
-  trace_by_hints(tab)
-  expect tab.count(css("[role=tab]")) == 6
-  expect tab.is_visible("Whose letter gets the day wrong?")
-}
-
-test "in a narrow window, the arrow keys scroll the blueprint to its last day" {
-  tab = open_tab("/")
-  tab.resize(640, 700)
-  for case in 0..4 { tab.press_in("Unroll case {case_name(case)}", "enter") }
-  tab.press_in("Case A", "shift+tab")
-  for _ in 0..10 { tab.press("right") }
-  expect becomes_true(5s, () => middle_across(tab, css(".sheet .day", text: "14")) < 640.0)
-}
-
-test "at any width, the keyboard can bring each end of the blueprint into the window" {
-  set_time_limit(2m)
-  width = each(320, 500, 790, 1280)
-  tab = open_tab("/")
-  tab.resize(width, 700)
-  go_to(tab, "River", 1)
-  tab.press_in("Unroll case A", "shift+tab")
-  for (key, end) in [("right", 1.0), ("left", 0.0)] {
-    for _ in 0..15 { tab.press(key) }
-    expect becomes_true(5s, () => {
-      sheet = tab.bounding_box(css(".sheet"))
-      0.0 <= sheet.x + end * sheet.width <= F64(width)
-    })
   }
 }

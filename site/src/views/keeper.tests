@@ -2,7 +2,9 @@ import test_tabs { BrowserTab, css, open_tab }
 import ../making/generator { mystery_at }
 import ../making/waters { Site }
 import ../rules/evidence { tag_questions }
-import ../testing/steps { cross_out, switch_to_tag, take_hint, trace_everything }
+import ../testing/steps {
+  cross_out, go_to, switch_to_tag, take_hint, trace_by_hints, trace_everything,
+}
 import ../testing/targets { hint, keepers_button, open_tag }
 import ../words/names { answer_name, capitalized }
 
@@ -208,4 +210,13 @@ fn remarks_until_asked(tab: BrowserTab) -> List<Text> {
     if tab.is_visible("Give me a hint") { return said }
     tab.click(keepers_button)
   }
+}
+
+test "hints alone get every tag of a large river right" {
+  set_time_limit(5m)
+  tab = open_tab("/")
+  go_to(tab, "River", 3)
+  trace_by_hints(tab)
+  expect tab.count(css("[role=tab]")) == 6
+  expect tab.is_visible("Whose letter gets the day wrong?")
 }

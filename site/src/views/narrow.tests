@@ -1,9 +1,9 @@
 // From 320 px up, only the sheet scrolls sideways.
-import test_tabs { BrowserTab, css, wait }
+import test_tabs { BrowserTab, css, open_tab, wait }
 import ../making/generator { mystery_at }
 import ../making/waters { Site, Water }
 import ../testing/screen { all_pinned, holds, open_touch_screen, window_frame }
-import ../testing/steps { trace_pearls }
+import ../testing/steps { go_to, trace_pearls }
 import ../testing/targets { tag }
 import ../words/names { owner_name }
 
@@ -89,4 +89,11 @@ test "a river's row of traced tags doesn't scroll sideways in a wider window eit
     tab.resize(width, height)
     expect (width, spilling(tab)) == (width, [])
   }
+}
+
+test "the largest river fits a phone" {
+  tab = open_tab("/")
+  tab.resize(390, 800)
+  go_to(tab, "River", 1)
+  expect not tab.overflows_horizontally(css("html"))
 }

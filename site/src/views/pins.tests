@@ -82,3 +82,17 @@ fn expect_each_drawn(tab: BrowserTab, falls: [Fall]) {
     }
   }
 }
+
+test "a pin's wake covers three nights, from its bridge down to the mill" {
+  tab = open_tab("/")
+  pin_tag(tab, "Gold curls", ["Market Bridge", "Sunday 7 July"])
+  wake = tab.bounding_box(css(".wake"))
+  storm = tab.bounding_box(css(".dated-night.grit"))
+  expect (wake.x - storm.x).abs() < 2.0 and (wake.width - 3.0 * storm.width).abs() < 3.0
+  expect wake.y < tab.bounding_box("Unroll case A").y
+  expect tab.bounding_box("Unroll case B").y
+    < wake.y + wake.height
+    < tab.bounding_box(css(".pond")).y
+  pin = tab.bounding_box(css(".pin.gold"))
+  expect storm.x < pin.x < storm.x + storm.width and pin.y < wake.y < pin.y + pin.height
+}

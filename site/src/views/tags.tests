@@ -49,28 +49,6 @@ test "each find keeps its own pins and crossings" {
   expect tab.texts(pinned) == ["Widow Ashby"] and tab.texts(crossed_out) == ["Dr. Quill"]
 }
 
-test "two tabs work on one desk" {
-  (first, second) = (open_tab("/"), open_tab("/"))
-  first.click("Col. Brack")
-  second.click("Market Bridge")
-  first.reload()
-  expect first.texts(pinned) == ["Col. Brack", "Market Bridge"]
-}
-
-test "a pin's wake covers three nights, from its bridge down to the mill" {
-  tab = open_tab("/")
-  pin_tag(tab, "Gold curls", ["Market Bridge", "Sunday 7 July"])
-  wake = tab.bounding_box(css(".wake"))
-  storm = tab.bounding_box(css(".dated-night.grit"))
-  expect (wake.x - storm.x).abs() < 2.0 and (wake.width - 3.0 * storm.width).abs() < 3.0
-  expect wake.y < tab.bounding_box("Unroll case A").y
-  expect tab.bounding_box("Unroll case B").y
-    < wake.y + wake.height
-    < tab.bounding_box(css(".pond")).y
-  pin = tab.bounding_box(css(".pin.gold"))
-  expect storm.x < pin.x < storm.x + storm.width and pin.y < wake.y < pin.y + pin.height
-}
-
 test "a refusal stays beside its tag, after a look at another and after a reload" {
   tab = open_tab("/")
   check_tag(tab, "Seed pearls", ["Widow Ashby", "Market Bridge", "Friday 5 July"])

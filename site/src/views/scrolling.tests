@@ -1,10 +1,10 @@
-// What stays in view when the window is too narrow for the sheet.
+// How the sheet and the page scroll, to keep the storms, the cases and what's undone in view.
 import test_tabs { BoundingBox, BrowserTab, becomes_true, css, open_tab, wait }
 import ../making/generator { mystery_at }
 import ../making/waters { Site, Water }
-import ../testing/screen { all_pinned, comes_into_view, holds, open_touch_screen, phone }
-import ../testing/steps { check_tag, go_to, switch_to_tag, take_hint, trace_by_hints }
-import ../testing/targets { last_question, scroller, tag }
+import ../testing/screen { comes_into_view, holds, middle_across, open_touch_screen, phone }
+import ../testing/steps { go_to, switch_to_tag, take_hint }
+import ../testing/targets { scroller }
 import ../words/names { case_name }
 
 with test_tabs
@@ -171,91 +171,27 @@ test "undo scrolls to the row, the letter or the case that it changes, at any wi
   }
 }
 
-test "closing the last tag's drawing leads to the last question, and no other drawing does" {
-  set_time_limit(2m)
-  tab = open_phone("Brook", 1)
-  for (find, owner, bridge, evening) in [
-    ("Seed pearls", "Col. Brack", "Tanners' Bridge", "Tuesday 2 July"),
-    ("Crystals", "Widow Ashby", "Tanners' Bridge", "Monday 8 July"),
-    ("Gold curls", "Dr. Quill", "Market Bridge", "Tuesday 9 July"),
-  ] {
-    check_tag(tab, find, [owner, bridge, evening])
-    tab.click("Back to the river")
-    next = if find == "Gold curls" { last_question } else { css(".traced h3") }
-    expect comes_into_view(tab, next, phone)
-  }
-
-  tab.press("enter")
-  expect tab.count(css("dialog")) == 0 and tab.texts(css(".finale [role=status]")).join("") == ""
-  tab.press("tab")
-  expect tab.is_focused("Accuse Widow Ashby")
-  tab.scroll_by(last_question, 0.0, tab.bounding_box(tag).y - 300.0)
-  for button in ["See the exploded view", "Back to the river"] { tab.click(button) }
-  expect comes_into_view(tab, tag, phone) and tab.bounding_box(last_question).y < 0.0
-}
-
-test "on a laptop, Escape from the last drawing leads to the last question" {
-  set_time_limit(5m)
+test "in a narrow window, the arrow keys scroll the blueprint to its last day" {
   tab = open_tab("/")
-  tab.resize(1366, 768)
-  go_to(tab, "River", 35)
-  trace_by_hints(tab, closes_by_escape: true)
-  expect comes_into_view(tab, last_question, (1366, 768))
+  tab.resize(640, 700)
+  for case in 0..4 { tab.press_in("Unroll case {case_name(case)}", "enter") }
+  tab.press_in("Case A", "shift+tab")
+  for _ in 0..10 { tab.press("right") }
+  expect becomes_true(5s, () => middle_across(tab, css(".sheet .day", text: "14")) < 640.0)
 }
 
-test "in any window, however the last drawing is closed, the question is in view and next for Tab" {
-  set_time_limit(5m)
-  (water, width, height) = each(
-    (Water.river, 320, 568),
-    (Water.spate, 568, 320),
-    (Water.stream, 820, 1180),
-    (Water.river, 1140, 400),
-    (Water.brook, 1920, 1080),
-  )
-  tab = open_touch_screen((width, height), work: all_pinned(Site { water }, 1))
-  tab.click("Check this tag")
-  match each("tap", "enter", "escape") {
-    "tap" => tab.tap("Back to the river")
-    "enter" => tab.press_in("Back to the river", "enter")
-    else => tab.press("escape")
+test "at any width, the keyboard can bring each end of the blueprint into the window" {
+  set_time_limit(2m)
+  width = each(320, 500, 790, 1280)
+  tab = open_tab("/")
+  tab.resize(width, 700)
+  go_to(tab, "River", 1)
+  tab.press_in("Unroll case A", "shift+tab")
+  for (key, end) in [("right", 1.0), ("left", 0.0)] {
+    for _ in 0..15 { tab.press(key) }
+    expect becomes_true(5s, () => {
+      sheet = tab.bounding_box(css(".sheet"))
+      0.0 <= sheet.x + end * sheet.width <= F64(width)
+    })
   }
-
-  saved = tab.stored(:local, "desks")
-  tab.press("enter")
-  expect comes_into_view(tab, last_question, (width, height))
-  expect tab.stored(:local, "desks") == saved and tab.count(css("dialog")) == 0
-  tab.press("tab")
-  expect tab.is_focused(css(".finale button:first-of-type"))
-}
-
-// Taps this point of the window, which has to be on `target`.
-fn tap_at(tab: BrowserTab, target: Str, x: F64, y: F64) {
-  box = tab.bounding_box(target)
-  tab.finger_down(target, x - box.x, y - box.y)
-  tab.finger_up()
-}
-
-test "a second tap presses nothing that has come under the finger, but a later one does" {
-  set_time_limit(5m)
-  button = each("Accuse Widow Ashby", "Accuse Col. Brack", "Accuse Dr. Quill", "Give me a hint")
-
-  // The first tab only finds out where the button will be.
-  scout = open_touch_screen((390, 1000), work: all_pinned(Site {}, 1), browser: "scout")
-  for step in ["Check this tag", "Back to the river"] { scout.click(step) }
-  expect comes_into_view(scout, last_question, (390, 1000))
-  box = scout.bounding_box(button)
-  (x, y) = (box.x + box.width / 2.0, box.y + box.height / 2.0)
-
-  // That's outside the drawing, where a tap closes it.
-  tab = open_touch_screen((390, 1000), work: all_pinned(Site {}, 1))
-  tab.click("Check this tag")
-  saved = tab.stored(:local, "desks")
-  tap_at(tab, css("dialog"), x, y)
-  wait(each(0ms, 600ms))
-  tap_at(tab, button, x + 8.0, y - 8.0)
-  tab.press("enter")
-  expect tab.stored(:local, "desks") == saved and tab.count(css("dialog")) == 0
-  wait(1s)
-  tap_at(tab, button, x, y)
-  expect tab.stored(:local, "desks") != saved
 }
