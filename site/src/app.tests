@@ -30,6 +30,15 @@ test "each site keeps its own work, and a hint doesn't follow to another" {
   expect tab.count(css(".rolled")) == 3
 }
 
+test "the chooser opens at the mystery that's being played, and gives its size" {
+  tab = open_tab("/")
+  go_to(tab, "River", 1)
+  tab.click("Other waters")
+  expect tab.texts(css(".waters [aria-pressed=true] b")) == ["River"]
+  expect tab.value(css("dialog input")) == "1"
+  expect tab.texts(css("[aria-label=River] span")) == ["6 finds", "9 cases", "28 evenings"]
+}
+
 test "there's no going to a number that doesn't exist" {
   tab = open_tab("/")
   tab.click("Other waters")
@@ -70,6 +79,21 @@ test "a closed brook is counted, and leads on to a stream" {
   expect tab.texts(css(".waters i")) == ["1 closed", "0 closed", "0 closed", "0 closed"]
   tab.click("Cancel")
   expect tab.count(css(".letter")) == 4
+}
+
+test "Enter goes to the last stream, which leads on to the last river and is counted" {
+  set_time_limit(5m)
+  tab = open_tab("/")
+  for button in ["Other waters", "Stream"] { tab.click(button) }
+  tab.type(css("dialog input"), "200")
+  tab.press("enter")
+  expect tab.texts(css(".site")) == ["Stream no. 200"]
+  trace_by_hints(tab)
+  accuse_the_doubted(tab)
+  for button in ["Leave it to the river", "On to River no. 200"] { tab.click(button) }
+  expect tab.texts(css(".site")) == ["River no. 200"]
+  tab.click("Other waters")
+  expect tab.texts(css(".waters i")) == ["0 closed", "1 closed", "0 closed", "0 closed"]
 }
 
 test "a river leads on to the spate of the same number" {

@@ -152,6 +152,27 @@ test "moves that are made while the storage is full are saved once there's room"
 
 fn unrolled_cases(tab: BrowserTab) -> Text { tab.texts(css(".lane:has(.slider) .label")).join("") }
 
+fn warns_of_failure(tab: BrowserTab) -> Bool {
+  tab.count(css("[role=alert]"), showing: "couldn't be saved") > 0
+}
+
+test "a notice that's been dismissed only comes again once a save has succeeded" {
+  tab = open_tab("/")
+  tab.click("Unroll case A")
+  tab.set_storage_full(true)
+  tab.click("Unroll case B")
+  expect warns_of_failure(tab)
+  for button in ["Dismiss", "Unroll case C"] { tab.click(button) }
+  expect not warns_of_failure(tab)
+  tab.set_storage_full(false)
+  tab.click("Unroll case D")
+  tab.set_storage_full(true)
+  tab.click("Col. Brack")
+  expect warns_of_failure(tab)
+  tab.reload()
+  expect unrolled_cases(tab) == "ABCD" and tab.count(pinned) == 0
+}
+
 fn make_unsaved_moves(tab: BrowserTab, buttons: [Str]) {
   tab.set_storage_full(true)
   for button in buttons { tab.click(button) }
@@ -255,7 +276,7 @@ test "whenever there's room, a move is saved, other tabs' work is kept, and the 
       earlier = if is_overtaken { crossed_evenings(before, place) } else { shown }
       expect crossed_evenings(after, place) == if starts_over { [] } else { earlier + [evening] }
       expect crossed_evenings_shown(tab) == crossed_evenings(after, place)
-      expect tab.count(css("[role=alert]"), showing: "couldn't be saved") == 0
+      expect not warns_of_failure(tab)
     }
 
     players[turn].is_overtaken = false
@@ -274,6 +295,19 @@ test "a damaged save gives a fresh desk" {
   tab.store(:local, "desks", each("silt", saved.replace(`{"start":1}`, `{"start":99}`)))
   tab.reload()
   expect tab.count(css(".rolled")) == 4
+}
+
+test "a save that's cut short starts afresh with no notice, and its text is kept" {
+  tab = open_tab("/")
+  tab.click("Unroll case A")
+  whole = saved_text(tab)
+  cut_short = whole[..whole.size - 20]
+  tab.store(:local, "desks", cut_short)
+  tab.reload()
+  expect tab.count(css(".rolled")) == 4 and tab.texts(css("[role=alert]")).join("") == ""
+  tab.click("Unroll case B")
+  tab.reload()
+  expect unrolled_cases(tab) == "B" and tab.stored(:local, "desks.unread") == cut_short
 }
 
 test "a desk that can't be read doesn't cost the work at another site" {

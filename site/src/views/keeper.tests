@@ -5,7 +5,7 @@ import ../rules/evidence { tag_questions }
 import ../testing/steps {
   cross_out, go_to, switch_to_tag, take_hint, trace_by_hints, trace_everything,
 }
-import ../testing/targets { hint, keepers_button, open_tag }
+import ../testing/targets { advice, doubted, hint, keepers_button, lit, open_tag }
 import ../words/names { answer_name, capitalized }
 
 with test_tabs
@@ -219,4 +219,32 @@ test "hints alone get every tag of a large river right" {
   trace_by_hints(tab)
   expect tab.count(css("[role=tab]")) == 6
   expect tab.is_visible("Whose letter gets the day wrong?")
+}
+
+fn advises(tab: BrowserTab, opening: Str) -> Bool { tab.texts(advice)[0].starts_with(opening) }
+
+test "the keeper's advice follows the first brook from its start to the naming of the thrower" {
+  set_time_limit(2m)
+  tab = open_tab("/")
+  expect advises(tab, "Caddis larvae have built")
+  take_hint(tab)
+  expect advises(tab, "A matched case lights up.")
+  for _ in 0..3 { take_hint(tab) }
+  expect advises(tab, "Now trace each find.")
+  trace_everything(tab)
+  expect advises(tab, "Every find has an owner. Compare")
+  expect tab.count(css(".letter button:enabled")) == 3
+  for button in ["Accuse Col. Brack", "Let me think"] { tab.click(button) }
+  expect tab.texts(advice) == ["Every find has an owner, and you know which one was thrown."]
+  expect tab.texts(doubted) == ["Col. Brack"]
+  expect tab.count(css(".letter button:disabled")) == 3
+}
+
+test "in a river, the keeper turns to the case with no band once the other eight are lit" {
+  set_time_limit(2m)
+  tab = open_tab("/")
+  go_to(tab, "River", 1)
+  for _ in 0..8 { take_hint(tab) }
+  expect tab.count(lit) == 8 and tab.texts(css(".lane:has(.rolled) .label")) == ["G"]
+  expect advises(tab, "One case has no band")
 }

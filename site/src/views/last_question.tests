@@ -2,7 +2,9 @@
 import test_tabs { BrowserTab, css, open_tab, wait }
 import ../making/waters { Site, Water }
 import ../testing/screen { all_pinned, comes_into_view, open_touch_screen, phone }
-import ../testing/steps { check_tag, go_to, trace_by_hints }
+import ../testing/steps {
+  check_tag, go_to, trace_by_hints, trace_crystals, trace_gold, trace_pearls,
+}
 import ../testing/targets { last_question, tag }
 
 with test_tabs
@@ -94,4 +96,18 @@ test "a second tap presses nothing that has come under the finger, but a later o
   wait(1s)
   tap_at(tab, button, x, y)
   expect tab.stored(:local, "desks") != saved
+}
+
+test "a quick tap on another spot is meant, and counts" {
+  set_time_limit(2m)
+  tab = open_touch_screen(phone)
+  trace_pearls(tab)
+  tab.click("Back to the river")
+  trace_crystals(tab)
+  tab.click("Back to the river")
+  trace_gold(tab)
+  tab.tap("Back to the river")
+  wait(500ms)
+  tab.tap("Accuse Widow Ashby")
+  expect tab.is_visible("No, Widow Ashby has the day right.")
 }

@@ -126,6 +126,23 @@ test "each case that a hint places is brought into sight, even in a short window
   }
 }
 
+test "a hint scrolls to the case that it places just when the keeper is above the sheet" {
+  set_time_limit(2m)
+  (width, height) = (each(1130, 1131), 320)
+  tab = open_tab("/")
+  tab.resize(width, height)
+  for _ in 0..3 { take_hint(tab) }
+  tab.scroll_by(css("h1"), 0.0, -3000.0)
+  expect becomes_true(5s, () => tab.bounding_box(css(".page")).y == 0.0)
+  take_hint(tab)
+  if width == 1130 {
+    expect comes_into_view(tab, "Case D", (width, height))
+  } else {
+    wait(1s)
+    expect tab.bounding_box(css(".page")).y == 0.0 and tab.bounding_box("Case D").y > F64(height)
+  }
+}
+
 const evening_row = css("[aria-label=Evening]")
 
 test "an undone case is in sight, and Undo is on screen from the sheet and from a tag" {

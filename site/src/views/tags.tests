@@ -1,6 +1,8 @@
 import test_tabs { css, open_tab }
-import ../testing/steps { check_tag, pin_tag, switch_to_tag, trace_pearls }
-import ../testing/targets { crossed_out, pinned }
+import ../testing/steps {
+  check_tag, confirm_start_over, go_to, pin_tag, switch_to_tag, trace_pearls,
+}
+import ../testing/targets { crossed_out, open_tag, pinned }
 
 with test_tabs
 
@@ -58,4 +60,17 @@ test "a refusal stays beside its tag, after a look at another and after a reload
   expect tab.is_visible(refusal)
   tab.reload()
   expect tab.is_visible(refusal) and tab.is_disabled("Check this tag")
+}
+
+test "the open tag outlasts starting over, and the tool outlasts going to another mystery too" {
+  in_hand = css(".segmented [aria-pressed=true]")
+  tab = open_tab("/")
+  switch_to_tag(tab, "Gold curls")
+  tab.click("Cross out")
+  confirm_start_over(tab)
+  expect tab.texts(open_tag) == ["Gold curls"] and tab.texts(in_hand) == ["Cross out"]
+  for number in [2, 1] { go_to(tab, "Brook", number) }
+  expect tab.texts(open_tag) == ["Seed pearls"] and tab.texts(in_hand) == ["Cross out"]
+  tab.reload()
+  expect tab.texts(in_hand) == ["Pin"]
 }
