@@ -1,13 +1,13 @@
 // Proposes summers at random, until one of them is certified.
 import random { Rng }
-import ../rules/evidence { Case, Evidence, Mark }
+import ../rules/evidence { Case, Deposit, Evidence }
 import ../rules/memories { Band, Writer }
 import ../rules/mystery { Mystery, certify }
 import ../rules/pieces { Piece }
 import ../rules/solver { solve }
 import ../rules/story { Story }
 import ./landscape { Landscape, lay_out }
-import ./losses { Loss, drift_marks, drop_pieces }
+import ./losses { Loss, drift_deposits, drop_pieces }
 import ./recollections { write_letter }
 import ./spates { drop_in_spate }
 import ./waters { Site, Water }
@@ -25,18 +25,18 @@ pub fn mystery_at(site: Site) -> Mystery {
 fn propose(edit rng: Rng, water: Water, has_decoy: Bool) -> Mystery? {
   land = try lay_out(edit rng, water)
   liar = rng.below(water.finds)
-  var marks = drift_marks(land)
+  var deposits = drift_deposits(land)
   losses = try if water == :spate {
-    drop_in_spate(edit rng, land, edit marks, water, liar, has_decoy)
+    drop_in_spate(edit rng, land, edit deposits, water, liar, has_decoy)
   } else {
-    drop_pieces(edit rng, land, edit marks, water, liar)
+    drop_pieces(edit rng, land, edit deposits, water, liar)
   }
 
   above_mill = losses.count(loss => land.river.is_above_mill(loss.bridge))
   if above_mill == 0 or above_mill == losses.size { return none }
 
   truth = story_of(land, losses, liar)
-  var evidence = gather(land, water, marks, losses)
+  var evidence = gather(land, water, deposits, losses)
   known = solve(evidence).known
   if evidence.questions().any(asked => asked is :start(_) and known.settled(asked) is none) {
     return none
@@ -74,14 +74,14 @@ fn story_of(land: Landscape, losses: [Loss], liar: Int) -> Story {
 
 // The evidence before any letter has come. Its lists are in a fixed order, which gives nothing
 // away.
-fn gather(land: Landscape, water: Water, marks: [Mark], losses: [Loss]) -> Evidence {
+fn gather(land: Landscape, water: Water, deposits: [Deposit], losses: [Loss]) -> Evidence {
   Evidence {
     evenings: water.evenings,
     river: land.river,
     weather: land.weather,
     bands: Band.all.filter(band => land.bands.any((_, other) => other == band)),
     cases: land.larvae.map(larva => Case { reach: larva.reach, rings: larva.nights }),
-    marks: marks.sorted_by(mark => (mark.case, mark.ring)),
+    deposits: deposits.sorted_by(deposit => (deposit.case, deposit.ring)),
     finds: Piece.all.filter(piece => losses.any(loss => loss.piece == piece)),
     letters: [],
   }

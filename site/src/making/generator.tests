@@ -7,8 +7,9 @@ test "every site has a mystery of its size, with one thing to a ring" {
     evidence = mystery_at(Site { water, number }).evidence
     expect evidence.finds.size == water.finds and evidence.letters.size == water.finds
     expect evidence.cases.size == water.cases + water.strays
-    expect Set.of(evidence.marks.map(mark => (mark.case, mark.ring))).size == evidence.marks.size
-    expect evidence.marks.all(mark => mark.ring < evidence.cases[mark.case].rings)
+    expect Set.of(evidence.deposits.map(deposit => (deposit.case, deposit.ring))).size
+      == evidence.deposits.size
+    expect evidence.deposits.all(deposit => deposit.ring < evidence.cases[deposit.case].rings)
   }
 }
 

@@ -1,6 +1,6 @@
 // Drops jewelry in the river, and lets the larvae pick it up.
 import random { Rng }
-import ../rules/evidence { Mark, numbers_below }
+import ../rules/evidence { Deposit, numbers_below }
 import ../rules/pieces { Piece }
 import ./landscape { Landscape }
 import ./waters { Water }
@@ -11,24 +11,24 @@ pub data Loss { piece: Piece, bridge: Int, evening: Int }
 // below the mill, while the pond overflows.
 pub type Spread = anywhere | past_next_bridge | overflow_only
 
-pub fn drift_marks(land: Landscape) -> List<Mark> {
-  var marks = List<Mark>()
+pub fn drift_deposits(land: Landscape) -> List<Deposit> {
+  var deposits = List<Deposit>()
   for case, larva in land.larvae {
     for ring in 0..larva.nights {
       if land.drift_on(larva.start + ring) is some(content) {
-        marks.push(Mark { case, ring, content })
+        deposits.push(Deposit { case, ring, content })
       }
     }
   }
 
-  marks
+  deposits
 }
 
 // Returns the losses in the order of their owners.
 pub fn drop_pieces(
   edit rng: Rng,
   land: Landscape,
-  edit marks: List<Mark>,
+  edit deposits: List<Deposit>,
   water: Water,
   liar: Int,
 ) -> List<Loss>? {
@@ -38,19 +38,28 @@ pub fn drop_pieces(
     is_exact = owner == liar or rng.chance(0.3)
     bridge = rng.below(water.bridges)
     losses.push(
-      try drop_piece(edit rng, land, edit marks, piece, bridge, water.evenings, is_exact, :anywhere)
+      try drop_piece(
+        edit rng,
+        land,
+        edit deposits,
+        piece,
+        bridge,
+        water.evenings,
+        is_exact,
+        :anywhere,
+      )
     )
   }
 
   losses
 }
 
-// Adds the piece's fragments to `marks`. With `is_exact`, they span all three nights that they lie
-// loose, so the cases give the evening without any help from a letter.
+// Adds the piece's fragments to `deposits`. With `is_exact`, they span all three nights that they
+// lie loose, so the cases give the evening without any help from a letter.
 pub fn drop_piece(
   edit rng: Rng,
   land: Landscape,
-  edit marks: List<Mark>,
+  edit deposits: List<Deposit>,
   piece: Piece,
   bridge: Int,
   evenings: Size,
@@ -60,9 +69,9 @@ pub fn drop_piece(
   for evening in rng.sample(numbers_below(evenings), evenings) {
     loss = Loss { piece, bridge, evening }
     delays = if is_exact { [0, 2] } else if rng.chance(0.5) { [0, 1] } else { [1, 2] }
-    rings = delays.map(delay => free_rings(land, marks, loss, evening + delay, spread))
+    rings = delays.map(delay => free_rings(land, deposits, loss, evening + delay, spread))
     if rings.any(choices => choices.is_empty()) { continue }
-    for choices in rings { marks.append(rng.sample(choices, 2)) }
+    for choices in rings { deposits.append(rng.sample(choices, 2)) }
 
     return loss
   }
@@ -73,13 +82,13 @@ pub fn drop_piece(
 // The rings of that night which the fragments could get to, and which hold nothing yet.
 fn free_rings(
   land: Landscape,
-  marks: [Mark],
+  deposits: [Deposit],
   loss: Loss,
   night: Int,
   spread: Spread,
-) -> List<Mark> {
+) -> List<Deposit> {
   is_overflowing = land.weather.overflows_on(night)
-  var free = List<Mark>()
+  var free = List<Deposit>()
   for case, larva in land.larvae {
     if not larva.builds_on(night) { continue }
     if not land.river.carries(loss.bridge, larva.reach, is_overflowing) { continue }
@@ -91,8 +100,8 @@ fn free_rings(
 
     if not is_wanted { continue }
     ring = night - larva.start
-    if marks.any(mark => mark.case == case and mark.ring == ring) { continue }
-    free.push(Mark { case, ring, content: :fragment(loss.piece) })
+    if deposits.any(deposit => deposit.case == case and deposit.ring == ring) { continue }
+    free.push(Deposit { case, ring, content: :fragment(loss.piece) })
   }
 
   free

@@ -27,7 +27,7 @@ test "and finds more than one when a clue is taken away" {
 test "the sample spate has one solution, and more once a case's only fragment is taken away" {
   var evidence = spate_evidence()
   expect solutions(evidence, []) == [spate_truth().answers]
-  evidence.marks.retain(mark => mark.case != 2 or mark.content is not :fragment(_))
+  evidence.deposits.retain(deposit => deposit.case != 2 or deposit.content is not :fragment(_))
   expect solutions(evidence, []).size > 1
 }
 
@@ -73,11 +73,11 @@ fn Guess.answers(self) -> Answers {
 fn band_nights(evidence: Evidence, starts: [Int]) -> Map<Band, Int>? {
   var nights = Map<Band, Int>()
   nights[:grit] = evidence.weather.storm
-  for mark in evidence.marks {
-    night = mark.ring + (starts.get(mark.case) else continue)
-    if mark.content == :lint and night % 7 != 0 { return none }
-    if mark.content == :band(:grit) and storm_nights(evidence).has(night) { continue }
-    if mark.content is :band(band) and nights.get_or_insert(band, night) != night { return none }
+  for deposit in evidence.deposits {
+    night = deposit.ring + (starts.get(deposit.case) else continue)
+    if deposit.content == :lint and night % 7 != 0 { return none }
+    if deposit.content == :band(:grit) and storm_nights(evidence).has(night) { continue }
+    if deposit.content is :band(band) and nights.get_or_insert(band, night) != night { return none }
   }
 
   nights
@@ -107,8 +107,10 @@ fn hand_out(evidence: Evidence, guess: Guess, owners: List<Int>) -> List<Answers
 // Each bridge and evening from which this owner could have dropped this piece.
 fn falls(evidence: Evidence, guess: Guess, piece: Piece, owner: Int) -> List<(Int, Int)> {
   letter = evidence.letters[owner]
-  marks = evidence.marks.filter(mark => mark.content == :fragment(piece))
-  used = marks.map(mark => (evidence.cases[mark.case].reach, guess.starts[mark.case] + mark.ring))
+  deposits = evidence.deposits.filter(deposit => deposit.content == :fragment(piece))
+  used = deposits.map(
+    deposit => (evidence.cases[deposit.case].reach, guess.starts[deposit.case] + deposit.ring)
+  )
   var bridges = List<Int>(), evenings = List<Int>()
   for bridge in 0..evidence.river.bridges.size {
     is_cut_off = used.any(

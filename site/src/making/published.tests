@@ -31,13 +31,15 @@ fn fingerprint(texts: [Text]) -> Text { codec.hex(sha256.sha256(texts.join("\n\n
 // These texts don't use the page's wording, which is free to change.
 fn evidence_text(take evidence: Evidence) -> Text {
   // A field that's added to Evidence has to be added here too.
-  Evidence { evenings, river, weather, bands, cases, marks, finds, letters } = take evidence
+  Evidence { evenings, river, weather, bands, cases, deposits, finds, letters } = take evidence
   lines: List<Text> = [
     "{evenings} {river.mill} {weather.storms().map(storm => "{storm}").join(" ")}",
     river.bridges.map(bridge => "{bridge.name} {bridge.build.name} {bridge.has_lamp}").join(", "),
     bands.map(band => band.name).join(", "),
     cases.map(case => "{case.reach} {case.rings}").join(", "),
-    marks.map(mark => "{mark.case} {mark.ring} {content_text(mark.content)}").join(", "),
+    deposits
+      .map(deposit => "{deposit.case} {deposit.ring} {content_text(deposit.content)}")
+      .join(", "),
     finds.map(piece => "{piece.name} {piece.color.name} {piece.form.name}").join(", "),
     letters.map(letter_text).join(", "),
   ]

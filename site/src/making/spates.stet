@@ -1,6 +1,6 @@
 // Drops a spate's jewelry, so that the highest fragment is a poor guide to the bridge.
 import random { Rng }
-import ../rules/evidence { Mark }
+import ../rules/evidence { Deposit }
 import ../rules/pieces { Piece }
 import ./landscape { Landscape }
 import ./losses { Loss, Spread, drop_piece }
@@ -11,7 +11,7 @@ import ./waters { Water }
 pub fn drop_in_spate(
   edit rng: Rng,
   land: Landscape,
-  edit marks: List<Mark>,
+  edit deposits: List<Deposit>,
   water: Water,
   liar: Int,
   has_decoy: Bool,
@@ -33,27 +33,28 @@ pub fn drop_in_spate(
     // The last piece is the liar's.
     is_exact = rank == water.finds - 1 or (spread != :overflow_only and rng.chance(0.4))
     losses.push(
-      try drop_piece(edit rng, land, edit marks, piece, bridge, water.evenings, is_exact, spread)
+      try drop_piece(edit rng, land, edit deposits, piece, bridge, water.evenings, is_exact, spread)
     )
   }
 
-  if not are_hard_to_place(land, marks, losses) { return none }
+  if not are_hard_to_place(land, deposits, losses) { return none }
   thrown = try losses.pop()
   rng.shuffle(edit losses)
   losses.insert(liar, thrown)
   losses
 }
 
-fn are_hard_to_place(land: Landscape, marks: [Mark], losses: [Loss]) -> Bool {
+fn are_hard_to_place(land: Landscape, deposits: [Deposit], losses: [Loss]) -> Bool {
   var misleading = 0
   for loss in losses {
-    fragments = marks.filter(mark => mark.content == :fragment(loss.piece))
-    highest = fragments.map(mark => land.larvae[mark.case].reach).min()
+    fragments = deposits.filter(deposit => deposit.content == :fragment(loss.piece))
+    highest = fragments.map(deposit => land.larvae[deposit.case].reach).min()
     if highest != loss.bridge { misleading += 1 }
 
     // If the cases ruled out no bridge, no hint would say why the find could have passed the pond.
-    could_have_passed =
-      fragments.all(mark => land.weather.overflows_on(land.larvae[mark.case].start + mark.ring))
+    could_have_passed = fragments.all(
+      deposit => land.weather.overflows_on(land.larvae[deposit.case].start + deposit.ring)
+    )
     if could_have_passed and highest == land.river.bridges.size - 1 { return false }
   }
 

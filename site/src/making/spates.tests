@@ -10,8 +10,8 @@ fn every_spate() -> List<Mystery> {
   List.filled_by(last_number, index => mystery_at(Site { water: :spate, number: index + 1 }))
 }
 
-fn night_of(mystery: Mystery, mark: Mark) -> Int {
-  mystery.truth.answer(:start(mark.case)) + mark.ring
+fn night_of(mystery: Mystery, deposit: Deposit) -> Int {
+  mystery.truth.answer(:start(deposit.case)) + deposit.ring
 }
 
 fn other_bands(mystery: Mystery, case: Int) -> List<Band> {
@@ -28,16 +28,16 @@ test "no case has both storms, two with one each share a band, and just one has 
     expect evidence.cases.size == 8 and evidence.finds.size == 5
     expect numbers_below(28).count(night => is_overflow(evidence, night)) == 4
 
-    grit = evidence.marks.filter(mark => mark.content == :band(:grit))
-    expect Set.of(grit.map(mark => mark.case)).size == grit.size
+    grit = evidence.deposits.filter(deposit => deposit.content == :band(:grit))
+    expect Set.of(grit.map(deposit => deposit.case)).size == grit.size
     beside = storm_nights(evidence).map(
       storm => grit
-        .filter(mark => night_of(mystery, mark) == storm)
-        .flat_map(mark => other_bands(mystery, mark.case))
+        .filter(deposit => night_of(mystery, deposit) == storm)
+        .flat_map(deposit => other_bands(mystery, deposit.case))
     )
     expect beside[0].any(band => beside[1].has(band))
 
-    [lone] = grit.filter(mark => other_bands(mystery, mark.case).is_empty())
+    [lone] = grit.filter(deposit => other_bands(mystery, deposit.case).is_empty())
       else panic("just one case should have only grit")
     for storm in storm_nights(evidence) {
       expect 0 <= storm - lone.ring <= 28 - evidence.cases[lone.case].rings
@@ -50,11 +50,14 @@ data Fall { bridge: Int, highest: Int, is_only_on_overflows: Bool }
 fn falls(mystery: Mystery) -> List<Fall> {
   evidence = mystery.evidence
   evidence.finds.map(piece => {
-    marks = evidence.marks.filter(mark => mark.content == :fragment(piece))
+    deposits = evidence.deposits.filter(deposit => deposit.content == :fragment(piece))
     Fall {
       bridge: mystery.truth.answer(:bridge(piece)),
-      highest: marks.map(mark => evidence.cases[mark.case].reach).min() else panic("no fragments"),
-      is_only_on_overflows: marks.all(mark => is_overflow(evidence, night_of(mystery, mark))),
+      highest: deposits.map(deposit => evidence.cases[deposit.case].reach).min()
+        else panic("no fragments"),
+      is_only_on_overflows: deposits.all(
+        deposit => is_overflow(evidence, night_of(mystery, deposit))
+      ),
     }
   })
 }

@@ -1,6 +1,6 @@
 // What the cases show as they lie on the desk. This never looks at the solution.
 import ./desk { Desk }
-import ./evidence { Evidence, Mark }
+import ./evidence { Deposit, Evidence }
 import ./memories { Band }
 import ./story { Story }
 import ./weather { Weather, week }
@@ -16,11 +16,11 @@ pub fn crossdate(evidence: Evidence, desk: Desk) -> Dating {
   }
 
   // The key dates the storm and the bands of the lit cases, and gives nothing else away.
-  claim result.nights.has(:grit) and result.dates_just_lit_bands(evidence.marks)
+  claim result.nights.has(:grit) and result.dates_just_lit_bands(evidence.deposits)
 
   // A case does light up once one of its bands lies on that band's only date.
   claim if is_playable(evidence, desk) {
-    result.lights_every_match(evidence.weather, desk, evidence.marks)
+    result.lights_every_match(evidence.weather, desk, evidence.deposits)
   }
 
   // In a spate, a case is lit just when its linked group has grit on both storms.
@@ -36,7 +36,7 @@ pub fn crossdate(evidence: Evidence, desk: Desk) -> Dating {
   dating.nights[:grit] = evidence.weather.storm
   if evidence.weather.is_spate {
     for case in 0..evidence.cases.size {
-      invariant dating.nights.has(:grit) and dating.dates_just_lit_bands(evidence.marks)
+      invariant dating.nights.has(:grit) and dating.dates_just_lit_bands(evidence.deposits)
       invariant dating.is_read_off_cases(evidence, desk)
       invariant every lit in dating.cases { group_has_both_storms(evidence, desk, lit) }
       invariant every story: Story {
@@ -122,10 +122,10 @@ fn linked_group(evidence: Evidence, desk: Desk, case: Int, start: Int) -> Set<In
 fn has_grit_on(evidence: Evidence, desk: Desk, cases: Set<Int>, night: Int) -> Bool {
   claim result == has_band_on(evidence, desk, cases, :grit, night)
 
-  evidence.marks.any(
-    mark => mark.content == :band(:grit)
-      and cases.has(mark.case)
-      and desk.pin_on(:start(mark.case)) == night - mark.ring
+  evidence.deposits.any(
+    deposit => deposit.content == :band(:grit)
+      and cases.has(deposit.case)
+      and desk.pin_on(:start(deposit.case)) == night - deposit.ring
   )
 }
 
@@ -135,8 +135,8 @@ fn spread(edit dating: Dating, evidence: Evidence, desk: Desk) {
 
   claim every case in (old dating).cases { dating.cases.has(case) }
   claim if (old dating).nights.has(:grit) { dating.nights.has(:grit) }
-  claim if (old dating).dates_just_lit_bands(evidence.marks) {
-    dating.dates_just_lit_bands(evidence.marks)
+  claim if (old dating).dates_just_lit_bands(evidence.deposits) {
+    dating.dates_just_lit_bands(evidence.deposits)
   }
 
   claim every story: Story {
@@ -148,34 +148,36 @@ fn spread(edit dating: Dating, evidence: Evidence, desk: Desk) {
   claim keeps_in_step(evidence, desk, old dating, dating)
   claim follows_links(evidence, desk, old dating, dating)
   claim if is_playable(evidence, desk) {
-    dating.lights_every_match(evidence.weather, desk, evidence.marks)
+    dating.lights_every_match(evidence.weather, desk, evidence.deposits)
   }
 
   // Each pass either dates another case, or changes nothing.
   for pass in 0..evidence.cases.size {
     invariant dating.cases.size >= pass
-      or dating.lights_every_match(evidence.weather, desk, evidence.marks)
+      or dating.lights_every_match(evidence.weather, desk, evidence.deposits)
 
     invariant keeps_in_step(evidence, desk, old dating, dating)
     invariant follows_links(evidence, desk, old dating, dating)
 
     spec before = dating
-    for at, mark in evidence.marks {
+    for at, deposit in evidence.deposits {
       invariant keeps_in_step(evidence, desk, old dating, dating)
       invariant follows_links(evidence, desk, old dating, dating)
       invariant every case in dating.cases { desk.pins.has(:start(case)) }
 
       // Nothing changes until the pass comes to a match that isn't lit yet.
-      invariant if before.lights_every_match(evidence.weather, desk, evidence.marks[..at]) {
+      invariant if before.lights_every_match(evidence.weather, desk, evidence.deposits[..at]) {
         identical(dating, before)
       } else {
         dating.cases.size > before.cases.size
       }
 
-      :band(band) = mark.content else continue
+      :band(band) = deposit.content else continue
       if evidence.weather.repeats(band) { continue }
-      start = desk.pin_on(:start(mark.case)) else continue
-      if dating.nights.get(band) == start + mark.ring { dating.add(evidence, mark.case, start) }
+      start = desk.pin_on(:start(deposit.case)) else continue
+      if dating.nights.get(band) == start + deposit.ring {
+        dating.add(evidence, deposit.case, start)
+      }
     }
   }
 
@@ -183,7 +185,9 @@ fn spread(edit dating: Dating, evidence: Evidence, desk: Desk) {
 }
 
 fn Dating.add(edit self, evidence: Evidence, case: Int, start: Int) {
-  claim if (old self).dates_just_lit_bands(evidence.marks) { @dates_just_lit_bands(evidence.marks) }
+  claim if (old self).dates_just_lit_bands(evidence.deposits) {
+    @dates_just_lit_bands(evidence.deposits)
+  }
 
   claim if (old @nights).has(:grit) { @nights.has(:grit) }
   claim every other: Int {
@@ -192,24 +196,26 @@ fn Dating.add(edit self, evidence: Evidence, case: Int, start: Int) {
 
   claim every band, night in @nights {
     (old @nights).get(band) == night
-      or (not evidence.weather.repeats(band) and any mark in evidence.marks {
-        mark.case == case and mark.content == :band(band) and night == start + mark.ring
+      or (not evidence.weather.repeats(band) and any deposit in evidence.deposits {
+        deposit.case == case and deposit.content == :band(band) and night == start + deposit.ring
       })
   }
 
   if @cases.has(case) { return }
   @cases.add(case)
-  for at, mark in evidence.marks {
+  for at, deposit in evidence.deposits {
     invariant every band: Band {
       band == :grit
         or @nights.has(band)
-          == ((old @nights).has(band) or any done in evidence.marks[..at] {
+          == ((old @nights).has(band) or any done in evidence.deposits[..at] {
             done.case == case and done.content == :band(band)
           })
     }
 
-    if mark.case == case and mark.content is :band(band) and not evidence.weather.repeats(band) {
-      @nights[band] = start + mark.ring
+    if deposit.case == case
+        and deposit.content is :band(band)
+        and not evidence.weather.repeats(band) {
+      @nights[band] = start + deposit.ring
     }
   }
 }
@@ -236,11 +242,11 @@ spec fn group_has_both_storms(evidence: Evidence, desk: Desk, case: Int) -> Bool
 spec fn is_closed(evidence: Evidence, desk: Desk, cases: Set<Int>) -> Bool {
   opaque
 
-  every mark in evidence.marks {
-    if mark.content is :band(band)
+  every deposit in evidence.deposits {
+    if deposit.content is :band(band)
         and band != :grit
-        and desk.pin_on(:start(mark.case)) is some(start) {
-      cases.has(mark.case) or not has_band_on(evidence, desk, cases, band, start + mark.ring)
+        and desk.pin_on(:start(deposit.case)) is some(start) {
+      cases.has(deposit.case) or not has_band_on(evidence, desk, cases, band, start + deposit.ring)
     }
   }
 }
@@ -252,10 +258,10 @@ spec fn has_band_on(
   band: Band,
   night: Int,
 ) -> Bool {
-  any mark in evidence.marks {
-    cases.has(mark.case)
-      and mark.content == :band(band)
-      and desk.pin_on(:start(mark.case)) == night - mark.ring
+  any deposit in evidence.deposits {
+    cases.has(deposit.case)
+      and deposit.content == :band(band)
+      and desk.pin_on(:start(deposit.case)) == night - deposit.ring
   }
 }
 
@@ -321,27 +327,27 @@ spec fn Dating.is_off_by(self, nights: Int, desk: Desk, story: Story) -> Bool {
   }) and every band, night in @nights { night == story.answer(:night(band)) + nights }
 }
 
-spec fn Dating.dates_just_lit_bands(self, marks: [Mark]) -> Bool {
+spec fn Dating.dates_just_lit_bands(self, deposits: [Deposit]) -> Bool {
   every band: Band {
     band == :grit
       or @nights.has(band)
-        == any mark in marks { mark.content == :band(band) and @cases.has(mark.case) }
+        == any deposit in deposits { deposit.content == :band(band) and @cases.has(deposit.case) }
   }
 }
 
-spec fn Dating.lights_every_match(self, weather: Weather, desk: Desk, marks: [Mark]) -> Bool {
-  every mark in marks {
-    if @matches(weather, desk, mark) { @cases.has(mark.case) }
+spec fn Dating.lights_every_match(self, weather: Weather, desk: Desk, deposits: [Deposit]) -> Bool {
+  every deposit in deposits {
+    if @matches(weather, desk, deposit) { @cases.has(deposit.case) }
   }
 }
 
-// Whether this mark is a dated band, and lies on its only night.
-spec fn Dating.matches(self, weather: Weather, desk: Desk, mark: Mark) -> Bool {
-  mark.content is :band(band)
+// Whether this deposit is a dated band, and lies on its only night.
+spec fn Dating.matches(self, weather: Weather, desk: Desk, deposit: Deposit) -> Bool {
+  deposit.content is :band(band)
     and not weather.repeats(band)
-    and desk.pin_on(:start(mark.case)) is some(start)
+    and desk.pin_on(:start(deposit.case)) is some(start)
     and @nights.get(band) is some(night)
-    and night == start + mark.ring
+    and night == start + deposit.ring
 }
 
 // If every pass dated a case, then each case on the desk is lit.
@@ -349,7 +355,7 @@ proof fn none_is_left(evidence: Evidence, desk: Desk, dating: Dating) {
   require is_playable(evidence, desk)
   require every case in dating.cases { desk.pins.has(:start(case)) }
   claim if dating.cases.size >= evidence.cases.size {
-    dating.lights_every_match(evidence.weather, desk, evidence.marks)
+    dating.lights_every_match(evidence.weather, desk, evidence.deposits)
   }
 
   pigeonhole_in_range(dating.cases.keys(), case => case, 0, evidence.cases.size)
@@ -360,7 +366,7 @@ proof fn none_is_left(evidence: Evidence, desk: Desk, dating: Dating) {
 
 proof fn leaves_no_link(evidence: Evidence, desk: Desk, group: Dating, story: Story, case: Int) {
   require story.fits(evidence) and group.is_off_by(lateness(desk, story, case), desk, story)
-  require group.dates_just_lit_bands(evidence.marks)
-  require group.lights_every_match(evidence.weather, desk, evidence.marks)
+  require group.dates_just_lit_bands(evidence.deposits)
+  require group.lights_every_match(evidence.weather, desk, evidence.deposits)
   claim is_closed(evidence, desk, group.cases)
 }

@@ -35,9 +35,9 @@ test "linked cases with grit on both storms light up, and the one with only grit
 test "the link between the storms may go through a case that has no grit" {
   // Case B has weed on 16 July in place of its brick, and so has case D.
   var evidence = spate_evidence()
-  evidence.marks.retain(mark => mark.case != 1 or mark.content != :band(:brick))
-  evidence.marks.push(Mark { case: 1, ring: 4, content: :band(:weed) })
-  evidence.marks.push(Mark { case: 3, ring: 5, content: :band(:weed) })
+  evidence.deposits.retain(deposit => deposit.case != 1 or deposit.content != :band(:brick))
+  evidence.deposits.push(Deposit { case: 1, ring: 4, content: :band(:weed) })
+  evidence.deposits.push(Deposit { case: 3, ring: 5, content: :band(:weed) })
   expect crossdate(evidence, laid_on([8, 12, 7, 10])).cases.size == 0
   expect crossdate(evidence, laid_on([8, 12, 7, 11])).cases == Set.of([0, 1, 3])
 }

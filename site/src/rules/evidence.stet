@@ -11,8 +11,8 @@ pub data Case { reach: Int, rings: Size }
 // Lint comes from the wash, on every Monday.
 pub type Content = band(Band) | lint | fragment(Piece)
 
-// A ring that holds more than sand. Ring 0 is the oldest, at the tail of its case.
-pub data Mark { case: Int, ring: Size, content: Content }
+// What a ring holds, if that's more than sand. Ring 0 is the oldest, at the tail of its case.
+pub data Deposit { case: Int, ring: Size, content: Content }
 
 pub data Evidence {
   evenings: Size,
@@ -20,7 +20,7 @@ pub data Evidence {
   weather: Weather,
   bands: List<Band>,
   cases: List<Case>,
-  marks: List<Mark>,
+  deposits: List<Deposit>,
   finds: List<Piece>,
   letters: List<Letter>,
 }
@@ -113,17 +113,17 @@ pub fn Evidence.can_reach(self, bridge: Int, case: Int, night: Int) -> Bool {
 
 // This is none for a ring of plain sand.
 pub fn Evidence.content_at(self, case: Int, ring: Int) -> Content? {
-  @marks.first_where(mark => mark.case == case and mark.ring == ring)?.content
+  @deposits.first_where(deposit => deposit.case == case and deposit.ring == ring)?.content
 }
 
 // The first ring of this case that holds this.
 pub fn Evidence.ring_with(self, case: Int, content: Content) -> Int? {
-  @marks.first_where(mark => mark.case == case and mark.content == content)?.ring
+  @deposits.first_where(deposit => deposit.case == case and deposit.content == content)?.ring
 }
 
 // The bands in this case, from its tail.
 pub fn Evidence.bands_in(self, case: Int) -> List<Band> {
-  @marks.filter_map(mark => if mark.case == case and mark.content is :band(band) {
+  @deposits.filter_map(deposit => if deposit.case == case and deposit.content is :band(band) {
     some(band)
   } else {
     none

@@ -70,28 +70,34 @@ pub fn Reason.allows(self, evidence: Evidence, known: Options, answer: Int) -> B
 }
 
 fn band_could_come(evidence: Evidence, known: Options, case: Int, band: Band, night: Int) -> Bool {
-  evidence.marks.all(
-    mark => mark.case != case
-      or mark.content != :band(band)
-      or known.could(:start(case), start => evidence.weather.brings(band, night, start + mark.ring))
+  evidence.deposits.all(
+    deposit => deposit.case != case
+      or deposit.content != :band(band)
+      or known.could(
+        :start(case),
+        start => evidence.weather.brings(band, night, start + deposit.ring),
+      )
   )
 }
 
 fn band_lines_up(evidence: Evidence, known: Options, case: Int, band: Band, start: Int) -> Bool {
-  evidence.marks.all(
-    mark => mark.case != case
-      or mark.content != :band(band)
-      or known.could(:night(band), night => evidence.weather.brings(band, night, start + mark.ring))
+  evidence.deposits.all(
+    deposit => deposit.case != case
+      or deposit.content != :band(band)
+      or known.could(
+        :night(band),
+        night => evidence.weather.brings(band, night, start + deposit.ring),
+      )
   )
 }
 
 // Lint gives a case's weekday, and a fragment that's already been dated gives its week.
 fn lint_lines_up(evidence: Evidence, known: Options, case: Int, piece: Piece, start: Int) -> Bool {
-  evidence.marks.all(mark => {
-    night = start + mark.ring
-    if mark.case != case { return true }
-    if mark.content == :lint { return weekday_of(night) == :monday }
-    mark.content != :fragment(piece)
+  evidence.deposits.all(deposit => {
+    night = start + deposit.ring
+    if deposit.case != case { return true }
+    if deposit.content == :lint { return weekday_of(night) == :monday }
+    deposit.content != :fragment(piece)
       or known.could(:evening(piece), fell => lies_loose(fell, night))
   })
 }
@@ -126,19 +132,19 @@ fn grit_lines_up(evidence: Evidence, case: Int, start: Int) -> Bool {
 }
 
 fn falls_in_time(evidence: Evidence, known: Options, piece: Piece, evening: Int) -> Bool {
-  evidence.marks.all(mark => {
-    if mark.content != :fragment(piece) { return true }
-    start = known.settled(:start(mark.case)) else return true
-    lies_loose(evening, start + mark.ring)
+  evidence.deposits.all(deposit => {
+    if deposit.content != :fragment(piece) { return true }
+    start = known.settled(:start(deposit.case)) else return true
+    lies_loose(evening, start + deposit.ring)
   })
 }
 
 fn falls_upstream(evidence: Evidence, known: Options, piece: Piece, bridge: Int) -> Bool {
-  evidence.marks.all(
-    mark => mark.content != :fragment(piece)
+  evidence.deposits.all(
+    deposit => deposit.content != :fragment(piece)
       or known.could(
-        :start(mark.case),
-        start => evidence.can_reach(bridge, mark.case, start + mark.ring),
+        :start(deposit.case),
+        start => evidence.can_reach(bridge, deposit.case, start + deposit.ring),
       )
   )
 }

@@ -146,11 +146,11 @@ fn follow(evidence: Evidence, reasons: [Reason]) -> List<Step> {
 pub proof fn obeys_the_river(mystery: Mystery) {
   spec cases = mystery.evidence.cases
   spec truth = mystery.truth
-  claim every mark in mystery.evidence.marks {
-    if mark.content is :fragment(piece) {
-      cases.get(mark.case) is some(case)
+  claim every deposit in mystery.evidence.deposits {
+    if deposit.content is :fragment(piece) {
+      cases.get(deposit.case) is some(case)
         and truth.answer(:bridge(piece)) <= case.reach
-        and truth.answer(:evening(piece)) <= truth.answer(:start(mark.case)) + mark.ring
+        and truth.answer(:evening(piece)) <= truth.answer(:start(deposit.case)) + deposit.ring
     }
   }
 }
@@ -159,9 +159,9 @@ pub proof fn obeys_the_river(mystery: Mystery) {
 pub proof fn obeys_the_silt_and_the_mill(mystery: Mystery) {
   spec evidence = mystery.evidence
   spec truth = mystery.truth
-  claim every mark in evidence.marks {
-    if mark.content is :fragment(piece) and evidence.cases.get(mark.case) is some(case) {
-      night = truth.answer(:start(mark.case)) + mark.ring
+  claim every deposit in evidence.deposits {
+    if deposit.content is :fragment(piece) and evidence.cases.get(deposit.case) is some(case) {
+      night = truth.answer(:start(deposit.case)) + deposit.ring
       night - truth.answer(:evening(piece)) < 3
         and if truth.answer(:bridge(piece)) < evidence.river.mill <= case.reach {
           evidence.weather.is_spate and night - evidence.weather.storm is 1 | 2 | 8 | 9

@@ -7,7 +7,7 @@
 //
 // G is flood grit, W is cut weed and L is lint. The small letters are garnets, pearls and coral.
 import ./desk { Desk }
-import ./evidence { Case, Evidence, Mark, Question }
+import ./evidence { Case, Deposit, Evidence, Question }
 import ./game { Game }
 import ./memories { Letter }
 import ./mystery { certify }
@@ -30,17 +30,17 @@ pub fn sample_evidence() -> Evidence {
     weather: Weather { storm: 4 },
     bands: [:grit, :weed],
     cases: [Case { reach: 0, rings: 5 }, Case { reach: 1, rings: 6 }, Case { reach: 2, rings: 5 }],
-    marks: [
-      Mark { case: 0, ring: 1, content: :fragment(:garnets) },
-      Mark { case: 0, ring: 2, content: :band(:grit) },
-      Mark { case: 0, ring: 3, content: :fragment(:garnets) },
-      Mark { case: 1, ring: 0, content: :fragment(:pearls) },
-      Mark { case: 1, ring: 2, content: :fragment(:pearls) },
-      Mark { case: 1, ring: 3, content: :band(:grit) },
-      Mark { case: 1, ring: 5, content: :band(:weed) },
-      Mark { case: 2, ring: 1, content: :band(:weed) },
-      Mark { case: 2, ring: 2, content: :lint },
-      Mark { case: 2, ring: 3, content: :fragment(:coral) },
+    deposits: [
+      Deposit { case: 0, ring: 1, content: :fragment(:garnets) },
+      Deposit { case: 0, ring: 2, content: :band(:grit) },
+      Deposit { case: 0, ring: 3, content: :fragment(:garnets) },
+      Deposit { case: 1, ring: 0, content: :fragment(:pearls) },
+      Deposit { case: 1, ring: 2, content: :fragment(:pearls) },
+      Deposit { case: 1, ring: 3, content: :band(:grit) },
+      Deposit { case: 1, ring: 5, content: :band(:weed) },
+      Deposit { case: 2, ring: 1, content: :band(:weed) },
+      Deposit { case: 2, ring: 2, content: :lint },
+      Deposit { case: 2, ring: 3, content: :fragment(:coral) },
     ],
     finds: [:pearls, :coral, :garnets],
     letters: [

@@ -9,7 +9,7 @@
 //
 // G is flood grit, B is brick and L is lint. The small letters are garnets and pearls.
 import ./desk { Desk }
-import ./evidence { Case, Evidence, Mark, Question }
+import ./evidence { Case, Deposit, Evidence, Question }
 import ./game { Game }
 import ./memories { Letter }
 import ./mystery { certify }
@@ -42,22 +42,22 @@ pub fn spate_evidence() -> Evidence {
       Case { reach: 4, rings: 6 },
       Case { reach: 4, rings: 6 },
     ],
-    marks: [
-      Mark { case: 0, ring: 0, content: :lint },
-      Mark { case: 0, ring: 2, content: :band(:grit) },
-      Mark { case: 0, ring: 3, content: :fragment(:garnets) },
-      Mark { case: 0, ring: 5, content: :band(:brick) },
-      Mark { case: 0, ring: 7, content: :lint },
-      Mark { case: 1, ring: 1, content: :band(:brick) },
-      Mark { case: 1, ring: 3, content: :lint },
-      Mark { case: 1, ring: 5, content: :band(:grit) },
-      Mark { case: 2, ring: 1, content: :lint },
-      Mark { case: 2, ring: 3, content: :band(:grit) },
-      Mark { case: 2, ring: 5, content: :fragment(:garnets) },
-      Mark { case: 3, ring: 1, content: :fragment(:pearls) },
-      Mark { case: 3, ring: 2, content: :band(:brick) },
-      Mark { case: 3, ring: 3, content: :fragment(:pearls) },
-      Mark { case: 3, ring: 4, content: :lint },
+    deposits: [
+      Deposit { case: 0, ring: 0, content: :lint },
+      Deposit { case: 0, ring: 2, content: :band(:grit) },
+      Deposit { case: 0, ring: 3, content: :fragment(:garnets) },
+      Deposit { case: 0, ring: 5, content: :band(:brick) },
+      Deposit { case: 0, ring: 7, content: :lint },
+      Deposit { case: 1, ring: 1, content: :band(:brick) },
+      Deposit { case: 1, ring: 3, content: :lint },
+      Deposit { case: 1, ring: 5, content: :band(:grit) },
+      Deposit { case: 2, ring: 1, content: :lint },
+      Deposit { case: 2, ring: 3, content: :band(:grit) },
+      Deposit { case: 2, ring: 5, content: :fragment(:garnets) },
+      Deposit { case: 3, ring: 1, content: :fragment(:pearls) },
+      Deposit { case: 3, ring: 2, content: :band(:brick) },
+      Deposit { case: 3, ring: 3, content: :fragment(:pearls) },
+      Deposit { case: 3, ring: 4, content: :lint },
     ],
     finds: [:pearls, :garnets],
     letters: [

@@ -55,18 +55,19 @@ fn reasons_to_try(evidence: Evidence) -> List<Reason> {
 
 fn dating_reasons(evidence: Evidence) -> List<Reason> {
   var nights = List<Reason>(), by_band = List<Reason>(), by_fragment = List<Reason>()
-  for mark in evidence.marks {
-    match mark.content {
+  for deposit in evidence.deposits {
+    match deposit.content {
       :band(band) => if not evidence.weather.repeats(band) {
-        nights.push(:dated_case(mark.case, band))
-        by_band.push(:shared_band(mark.case, band))
+        nights.push(:dated_case(deposit.case, band))
+        by_band.push(:shared_band(deposit.case, band))
       }
-      :fragment(piece) => if evidence.weather.is_spate and evidence.bands_in(mark.case) == [:grit] {
+      :fragment(piece) => if evidence.weather.is_spate
+          and evidence.bands_in(deposit.case) == [:grit] {
         for other in 0..evidence.cases.size {
-          by_fragment.push(:which_storm(mark.case, other, piece))
+          by_fragment.push(:which_storm(deposit.case, other, piece))
         }
-      } else if evidence.ring_with(mark.case, :lint) is not none {
-        by_fragment.push(:wash_day(mark.case, piece))
+      } else if evidence.ring_with(deposit.case, :lint) is not none {
+        by_fragment.push(:wash_day(deposit.case, piece))
       }
       :lint => {}
     }

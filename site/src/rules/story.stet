@@ -1,6 +1,6 @@
 // What it means for an account of the summer to fit the evidence. These are the puzzle's rules.
 import ./calendar { weekday_of }
-import ./evidence { Evidence, Mark, Question }
+import ./evidence { Deposit, Evidence, Question }
 import ./memories { Day }
 import ./pieces { Piece }
 import ./river { lies_loose }
@@ -16,17 +16,17 @@ pub fn Story.answer(self, question: Question) -> Int { @answers.get(question) el
 pub fn Story.fits(self, evidence: Evidence) -> Bool {
   evidence.questions().all(question => 0 <= @answer(question) < evidence.answer_count(question))
     and @answer(:night(:grit)) == evidence.weather.storm
-    and evidence.marks.all(mark => @explains(evidence, mark))
+    and evidence.deposits.all(deposit => @explains(evidence, deposit))
     and evidence.finds.all(piece => @agrees_with_letter(evidence, piece))
     and @gives_one_find_each(evidence)
 }
 
-fn Story.explains(self, evidence: Evidence, mark: Mark) -> Bool {
-  night = @answer(:start(mark.case)) + mark.ring
-  match mark.content {
+fn Story.explains(self, evidence: Evidence, deposit: Deposit) -> Bool {
+  night = @answer(:start(deposit.case)) + deposit.ring
+  match deposit.content {
     :band(band) => evidence.weather.brings(band, @answer(:night(band)), night)
     :lint => weekday_of(night) == :monday
-    :fragment(piece) => evidence.can_reach(@answer(:bridge(piece)), mark.case, night)
+    :fragment(piece) => evidence.can_reach(@answer(:bridge(piece)), deposit.case, night)
       and lies_loose(@answer(:evening(piece)), night)
   }
 }

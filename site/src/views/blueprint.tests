@@ -55,9 +55,9 @@ test "every ring of a large river is drawn with what it holds" {
   tab = open_tab("/")
   go_to(tab, "River", 3)
   for case in 0..evidence.cases.size { tab.click("Unroll case {case_name(case)}") }
-  expect tab.count(css(".ring .band, .ring .lint, .ring .fragment")) == evidence.marks.size
-  for mark in evidence.marks {
-    ring = "[data-case={case_name(mark.case)}] .slider > g:nth-child({mark.ring + 1})"
-    expect tab.count(css("{ring} .{class_of(mark.content)}")) == 1
+  expect tab.count(css(".ring .band, .ring .lint, .ring .fragment")) == evidence.deposits.size
+  for deposit in evidence.deposits {
+    ring = "[data-case={case_name(deposit.case)}] .slider > g:nth-child({deposit.ring + 1})"
+    expect tab.count(css("{ring} .{class_of(deposit.content)}")) == 1
   }
 }

@@ -143,9 +143,11 @@ fn lone_grounds(evidence: Evidence, step: Step, case: Int, other: Int, piece: Pi
 }
 
 fn night_grounds(evidence: Evidence, step: Step, piece: Piece) -> Text {
-  nights = evidence.marks
-    .filter(mark => mark.content == :fragment(piece))
-    .filter_map(mark => step.before.settled(:start(mark.case)).map(start => start + mark.ring))
+  nights = evidence.deposits
+    .filter(deposit => deposit.content == :fragment(piece))
+    .filter_map(
+      deposit => step.before.settled(:start(deposit.case)).map(start => start + deposit.ring)
+    )
     .sorted()
   (first, last) = (date_name(nights[0]), date_name(nights[nights.size - 1]))
   used = if first == last { "only on {first}" } else { "first on {first} and last on {last}" }
@@ -154,11 +156,11 @@ fn night_grounds(evidence: Evidence, step: Step, piece: Piece) -> Text {
 }
 
 fn reach_grounds(evidence: Evidence, step: Step, piece: Piece) -> Text {
-  mark = evidence.marks
-      .filter(mark => mark.content == :fragment(piece))
-      .min_by(mark => evidence.cases[mark.case].reach)
+  deposit = evidence.deposits
+      .filter(deposit => deposit.content == :fragment(piece))
+      .min_by(deposit => evidence.cases[deposit.case].reach)
     else panic("every find has a fragment")
-  reach = evidence.cases[mark.case].reach
+  reach = evidence.cases[deposit.case].reach
   mill = if evidence.weather.is_spate {
     overflow_grounds(evidence, step, piece)
   } else if evidence.river.is_above_mill(reach) {
@@ -167,7 +169,7 @@ fn reach_grounds(evidence: Evidence, step: Step, piece: Piece) -> Text {
     ", and none gets past the mill pond"
   }
 
-  "Case {case_name(mark.case)} has the {piece.fragments}, and is from just below "
+  "Case {case_name(deposit.case)} has the {piece.fragments}, and is from just below "
     + "{bridge_name(evidence, reach)}. Fragments only travel downstream{mill}."
 }
 
@@ -175,12 +177,12 @@ fn reach_grounds(evidence: Evidence, step: Step, piece: Piece) -> Text {
 fn overflow_grounds(evidence: Evidence, step: Step, piece: Piece) -> Text {
   rule = ", and pass the mill pond only on the two nights after a storm."
   var nights = List<Int>()
-  for mark in evidence.marks {
-    if mark.content != :fragment(piece) { continue }
-    if evidence.river.is_above_mill(evidence.cases[mark.case].reach) { continue }
-    night = start_of(step, mark.case) + mark.ring
+  for deposit in evidence.deposits {
+    if deposit.content != :fragment(piece) { continue }
+    if evidence.river.is_above_mill(evidence.cases[deposit.case].reach) { continue }
+    night = start_of(step, deposit.case) + deposit.ring
     if not evidence.weather.overflows_on(night) {
-      return "{rule} Below it, case {case_name(mark.case)} uses these on {date_name(night)}, "
+      return "{rule} Below it, case {case_name(deposit.case)} uses these on {date_name(night)}, "
         + "when it didn't overflow, so they can't have passed it"
     }
 

@@ -17,7 +17,9 @@ pub fn guidance(evidence: Evidence, desk: Desk) -> Text {
     "Caddis larvae have built this summer's lost jewelry into their cases, one ring a night. "
       + "To learn who lost what, unroll them. Then slide each band of white flood grit "
       + "under the storm's."
-  } else if evidence.marks.any(mark => mark.content is :band(_) and not dated.has(mark.case)) {
+  } else if evidence.deposits.any(
+    deposit => deposit.content is :band(_) and not dated.has(deposit.case)
+  ) {
     "A matched case lights up. The same band in two cases is the same night, so line up the rest."
   } else if dated.size < evidence.cases.size {
     "One case has no band, and won't light up. Place it by its Monday lint and its fragments, "
@@ -33,8 +35,8 @@ fn spate_guidance(evidence: Evidence, dated: Set<Int>) -> Text {
     "Two storms came a week apart, so grit and lint can't date a case. Unroll them, and find two "
       + "that share another band, one with grit before it and one after. Line that band up, with "
       + "grit under each storm."
-  } else if evidence.marks.any(
-    mark => mark.content is :band(band) and band != :grit and not dated.has(mark.case)
+  } else if evidence.deposits.any(
+    deposit => deposit.content is :band(band) and band != :grit and not dated.has(deposit.case)
   ) {
     "Linked cases light up when they have grit on both storms. Any other band came down on just "
       + "one night, so link the rest by those."

@@ -73,11 +73,11 @@ pub fn loss_described(mystery: Mystery, piece: Piece) -> Text {
 pub fn rings_described(evidence: Evidence, case: Int) -> Text {
   found = evidence.cases[case]
   side = if evidence.river.is_above_mill(found.reach) { "above" } else { "below" }
-  marks = evidence.marks
-    .filter(mark => mark.case == case)
-    .map(mark => "{content_name(mark.content)} in ring {mark.ring + 1}")
+  deposits = evidence.deposits
+    .filter(deposit => deposit.case == case)
+    .map(deposit => "{content_name(deposit.content)} in ring {deposit.ring + 1}")
   "From just below {bridge_name(evidence, found.reach)}, {side} the mill. "
-    + "It has {found.rings} rings, with {marks.join(", ")}."
+    + "It has {found.rings} rings, with {deposits.join(", ")}."
 }
 
 expect listed(["a"], "or") == "a" and listed(["a", "b", "c"], "or") == "a, b or c"

@@ -424,9 +424,9 @@ fn Skeptic.certain(self, question: Question, name: Str) -> Int {
 }
 
 fn Skeptic.rings(self, case: Int, content: Content) -> List<Int> {
-  @evidence.marks
-    .filter(mark => mark.case == case and mark.content == content)
-    .map(mark => Int(mark.ring))
+  @evidence.deposits
+    .filter(deposit => deposit.case == case and deposit.content == content)
+    .map(deposit => Int(deposit.ring))
 }
 
 fn Skeptic.ring(self, case: Int, content: Content) -> Int {
