@@ -90,7 +90,7 @@ def shows_every_text(browser, theme, width, height, water):
         tab.click(*(f".choices:nth-child({row}) .choice" for row in [1, 2, 3]), "Check this tag")
         tab.click(".choice:last-child", event="contextmenu")
         tab.click(".letter button", "Give me a hint")
-        assert tab.has(".refused") and tab.has(".struck") and tab.has(".hint")
+        assert tab.has(".refused") and tab.has(".crossed-out") and tab.has(".hint")
         check_all_texts(tab, theme)
 
         tab.run("""async () => {

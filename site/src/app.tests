@@ -6,7 +6,7 @@ with test_tabs
 
 test "the first brook has three bridges, and only the storm is dated" {
   tab = open_tab("/")
-  expect tab.count(css(".crossing")) == 3
+  expect tab.count(css(".bridge")) == 3
   expect tab.count(css(".dated-night")) == 1
 }
 

@@ -235,11 +235,11 @@ fn open_player(browser: Str, place: Site) -> Player {
 }
 
 fn crossed_evenings_shown(tab: BrowserTab) -> List<Int> {
-  tab.texts(css(".calendar .struck")).map(day => (day[3..].to_int() else panic("a date")) - 1)
+  tab.texts(css(".calendar .crossed-out")).map(day => (day[3..].to_int() else panic("a date")) - 1)
 }
 
 fn crossed_evenings(desks: Map<Site, Desk>, place: Site) -> List<Int> {
-  (desks.get(place) else Desk {}).struck.map(choice => choice.answer).sorted()
+  (desks.get(place) else Desk {}).crossed_out.map(choice => choice.answer).sorted()
 }
 
 test "whenever there's room, a move is saved, other tabs' work is kept, and the page shows the save" {
@@ -345,6 +345,17 @@ test "whichever name or number is damaged in one site's save, another site keeps
     tab.reload()
     expect tab.texts(pinned) == ["Col. Brack"]
   }
+}
+
+test "work is saved under the names that earlier releases used" {
+  tab = open_tab("/")
+  for button in ["Unroll case A", "Col. Brack"] { tab.click(button) }
+  tab.right_click("Market Bridge")
+  tab.click("Give me a hint")
+  expect saved_text(tab)
+    == `[[{"water":"brook","number":1},{"pins":[[{"start":0},0],[{"owner":"pearls"},1]],`
+      + `"struck":[{"question":{"bridge":"pearls"},"answer":0}],"confirmed":[],"refused":[],`
+      + `"misses":0,"hinted":[1],"hinted_rows":[]}]]`
 }
 
 test "a save from the first release still opens" {

@@ -6,7 +6,7 @@ test "every site has a mystery of its size, with one thing to a ring" {
   for number in 1..=last_number {
     evidence = mystery_at(Site { water, number }).evidence
     expect evidence.finds.size == water.finds and evidence.letters.size == water.finds
-    expect evidence.cases.size == water.cases + water.strays
+    expect evidence.cases.size == water.cases
     expect Set.of(evidence.deposits.map(deposit => (deposit.case, deposit.ring))).size
       == evidence.deposits.size
     expect evidence.deposits.all(deposit => deposit.ring < evidence.cases[deposit.case].rings)

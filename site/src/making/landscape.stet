@@ -90,14 +90,15 @@ fn build_river(edit rng: Rng, water: Water) -> River {
   River { bridges, mill: rng.between(water.bridges / 2, water.bridges.ceil_div(2)) }
 }
 
-// Spreads the larvae over the summer and along the river.
+// Spreads the larvae, other than the strays, over the summer and along the river.
 fn hatch(edit rng: Rng, water: Water) -> List<Larva> {
-  var reaches = List.filled_by(water.cases, index => water.bridges - 1 - index % water.bridges)
+  count = water.cases - water.strays
+  var reaches = List.filled_by(count, index => water.bridges - 1 - index % water.bridges)
   rng.shuffle(edit reaches)
-  List.filled_by(water.cases, index => {
+  List.filled_by(count, index => {
     nights = water.shortest_case + rng.below(3)
     latest = water.evenings - nights
-    start = index * latest / (water.cases - 1) + rng.between(-1, 1)
+    start = index * latest / (count - 1) + rng.between(-1, 1)
     Larva { reach: reaches[index], start: start.clamp(0, latest), nights }
   })
 }

@@ -1,13 +1,14 @@
 // The sizes of mystery, and the numbers that tell one from another.
 import json { Json }
 
-// `strays` are extra cases that never light up. A river's has no band, and a spate's has only grit.
+// `strays` says how many of the cases never light up. A river's stray has no band, and a spate's
+// has only grit.
 pub table Water | title: Str | evenings: Size | bridges: Size | cases: Size | strays: Size
     | shortest_case: Size | finds: Size {
   brook  | "Brook"  | 14 | 3 | 4 | 0 | 6 | 3
   stream | "Stream" | 21 | 4 | 6 | 0 | 7 | 4
-  river  | "River"  | 28 | 5 | 8 | 1 | 8 | 6
-  spate  | "Spate"  | 28 | 5 | 7 | 1 | 8 | 5
+  river  | "River"  | 28 | 5 | 9 | 1 | 8 | 6
+  spate  | "Spate"  | 28 | 5 | 8 | 1 | 8 | 5
 }
 
 pub const last_number = 200

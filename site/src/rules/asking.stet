@@ -1,8 +1,8 @@
 // What a player gets by asking for a hint, and for how long it's shown.
 import ./desk { Choice, Desk }
 import ./evidence { Question }
-import ./game { Game, is_crossing }
-import ./hints { is_on_desk, next_hint, pencil_in }
+import ./game { Game, only_crosses_out }
+import ./hints { is_on_desk, mark_step, next_hint }
 import ./mystery { Mystery }
 import ./pieces { Piece }
 import ./slips { first_slip, has_slip, mend_slip }
@@ -27,7 +27,7 @@ pub fn hint_for(game: Game) -> Hint {
 
 // Adds the hint that's due to the tally.
 pub fn count_hint(edit game: Game) {
-  claim game.desk.pins == old game.desk.pins and game.desk.struck == old game.desk.struck
+  claim game.desk.pins == old game.desk.pins and game.desk.crossed_out == old game.desk.crossed_out
 
   match hint_for(game) {
     :slip(row) => game.note_slip(row)
@@ -47,7 +47,7 @@ pub fn carry_out(edit game: Game, hint: Hint) {
 
   match hint {
     :slip(row) => mend_slip(edit game, row)
-    :step(position) => pencil_in(edit game, position)
+    :step(position) => mark_step(edit game, position)
     :needless(_) => {}
   }
 }
@@ -77,7 +77,7 @@ pub fn Hint.stands(self, game: Game) -> Bool {
       and steps[..position].all(
         earlier => earlier.reason.question().find() is not none or is_on_desk(earlier, game)
       )
-    :needless(desk) => game.desk.pins == desk.pins and game.desk.struck == desk.struck
+    :needless(desk) => game.desk.pins == desk.pins and game.desk.crossed_out == desk.crossed_out
   }
 }
 
@@ -86,7 +86,7 @@ pub fn Hint.stands(self, game: Game) -> Bool {
 pub proof fn crossing_out_tells_nothing(hint: Hint, before: Game, after: Game, crossed: Choice) {
   require if hint is :step(position) { 0 <= position < before.mystery.steps.size }
   require hint.stands(before)
-  require crossed.question.find() is not none and is_crossing(before, after, crossed)
+  require crossed.question.find() is not none and only_crosses_out(before, after, crossed)
 
   claim if hint.stands(after) returns stays {
     match hint {

@@ -10,13 +10,13 @@ pub data Choice { question: Question, answer: Int }
 // What a check found on one question. A check's replies are refused all together.
 pub data Reply { question: Question, answer: Int? }
 
-// One question's pin, and the answers to it that are crossed out.
-pub data Marks { question: Question, pin: Int?, struck: List<Int> }
+// The player's marks on one question: its pin, and the answers to it that are crossed out.
+pub data Marks { question: Question, pin: Int?, crossed_out: List<Int> }
 
 pub data Desk {
   // A case is unrolled once its start has a pin, which says where it lies.
   pins: Map<Question, Int> = Map(),
-  struck: List<Choice> = [],
+  crossed_out: List<Choice> = [],
   confirmed: List<Question> = [],
   refused: List<List<Reply>> = [],
   // An older save may have misses that aren't in `refused`.
@@ -31,31 +31,36 @@ pub data Desk {
 pub Fate is Json
 pub Choice is Json
 pub Reply is Json
-pub Desk is Json
+
+// Saves have always called the crossings-out "struck", so that name has to stay.
+pub Desk is Json { crossed_out as "struck" }
 
 pub fn Desk.pin_on(self, question: Question) -> Int? { @pins.get(question) }
 
-pub fn Desk.is_struck(self, question: Question, answer: Int) -> Bool {
-  @struck.has(Choice { question, answer })
+pub fn Desk.is_crossed_out(self, question: Question, answer: Int) -> Bool {
+  @crossed_out.has(Choice { question, answer })
 }
 
 pub fn Desk.marks_on(self, question: Question) -> Marks {
   claim result.question == question and @shows(result)
 
-  struck = @struck.filter(choice => choice.question == question).map(choice => choice.answer)
-  Marks { question, pin: @pin_on(question), struck }
+  crossed_out =
+    @crossed_out.filter(choice => choice.question == question).map(choice => choice.answer)
+  Marks { question, pin: @pin_on(question), crossed_out }
 }
 
 // Whether its question has just these marks, in whatever order they were made.
 pub fn Desk.shows(self, marks: Marks) -> Bool {
   claim result
     == (@pin_on(marks.question) == marks.pin and every answer: Int {
-      @is_struck(marks.question, answer) == marks.struck.has(answer)
+      @is_crossed_out(marks.question, answer) == marks.crossed_out.has(answer)
     })
 
   @pin_on(marks.question) == marks.pin
-    and marks.struck.all(answer => @is_struck(marks.question, answer))
-    and @struck.all(choice => choice.question != marks.question or marks.struck.has(choice.answer))
+    and marks.crossed_out.all(answer => @is_crossed_out(marks.question, answer))
+    and @crossed_out.all(
+      choice => choice.question != marks.question or marks.crossed_out.has(choice.answer)
+    )
 }
 
 pub fn Desk.has_confirmed(self, questions: [Question]) -> Bool {
@@ -78,7 +83,7 @@ pub fn Desk.has_refused(self, questions: [Question]) -> Bool {
 // Whether this question has just the pin and the crossings-out that it had before.
 pub spec fn Desk.keeps_marks(self, before: Desk, question: Question) -> Bool {
   @pin_on(question) == before.pin_on(question) and every answer: Int {
-    @is_struck(question, answer) == before.is_struck(question, answer)
+    @is_crossed_out(question, answer) == before.is_crossed_out(question, answer)
   }
 }
 
@@ -86,7 +91,7 @@ pub spec fn Desk.keeps_marks(self, before: Desk, question: Question) -> Bool {
 pub spec fn Desk.keeps_other_marks(self, before: Desk, question: Question) -> Bool {
   (every other: Question { other == question or @pin_on(other) == before.pin_on(other) })
     and every choice: Choice {
-      choice.question == question or @struck.has(choice) == before.struck.has(choice)
+      choice.question == question or @crossed_out.has(choice) == before.crossed_out.has(choice)
     }
 }
 
@@ -94,7 +99,7 @@ pub spec fn Desk.keeps_other_marks(self, before: Desk, question: Question) -> Bo
 pub spec fn Desk.differs_only_at(self, before: Desk, question: Question, answer: Int) -> Bool {
   @keeps_other_marks(before, question)
     and (every choice: Choice {
-      choice.answer == answer or @struck.has(choice) == before.struck.has(choice)
+      choice.answer == answer or @crossed_out.has(choice) == before.crossed_out.has(choice)
     })
-    and identical(self, Desk { ..before, pins: @pins, struck: @struck })
+    and identical(self, Desk { ..before, pins: @pins, crossed_out: @crossed_out })
 }

@@ -27,7 +27,7 @@ pub data Evidence {
 
 // Every answer is a number: that of an evening, a bridge or a letter. `start` asks for the night of
 // a case's first ring, `night` for the first on which a band came down, and `liar` for the letter
-// of whoever threw their piece in.
+// of whoever threw their piece in. Elsewhere that's the thrower, but these names are in the saves.
 pub type Question =
   | start(case: Int)
   | night(Band)

@@ -68,14 +68,14 @@ fn Game.can_mark(self, question: Question, answer: Int) -> Bool {
 pub fn Game.pin(edit self, question: Question, answer: Int) {
   claim @desk.differs_only_at(old @desk, question, answer)
   claim if old @can_mark(question, answer) {
-    @desk.pin_on(question) == answer and not @desk.is_struck(question, answer)
+    @desk.pin_on(question) == answer and not @desk.is_crossed_out(question, answer)
   } else {
     identical(self, old self)
   }
 
   if not @can_mark(question, answer) { return }
   @desk.pins[question] = answer
-  @desk.struck.retain(other => other != Choice { question, answer })
+  @desk.crossed_out.retain(other => other != Choice { question, answer })
 }
 
 pub fn Game.toggle_pin(edit self, question: Question, answer: Int) {
@@ -83,57 +83,58 @@ pub fn Game.toggle_pin(edit self, question: Question, answer: Int) {
   claim if not old @can_mark(question, answer) {
     identical(self, old self)
   } else if (old @desk).pin_on(question) == answer {
-    @desk.pin_on(question) is none and @desk.struck == old @desk.struck
+    @desk.pin_on(question) is none and @desk.crossed_out == old @desk.crossed_out
   } else {
-    @desk.pin_on(question) == answer and not @desk.is_struck(question, answer)
+    @desk.pin_on(question) == answer and not @desk.is_crossed_out(question, answer)
   }
 
   if @desk.pin_on(question) != answer { return @pin(question, answer) }
   if @can_mark(question, answer) { _ = @desk.pins.swap_remove(question) }
 }
 
-pub fn Game.toggle_strike(edit self, question: Question, answer: Int) {
-  spec was_struck = (old @desk).is_struck(question, answer)
+pub fn Game.toggle_crossed_out(edit self, question: Question, answer: Int) {
+  spec was_crossed_out = (old @desk).is_crossed_out(question, answer)
   spec pinned = (old @desk).pin_on(question)
   claim @desk.differs_only_at(old @desk, question, answer)
   claim if old @can_mark(question, answer) {
-    @desk.is_struck(question, answer) != was_struck
-      and @desk.pin_on(question) == if pinned == answer and not was_struck { none } else { pinned }
+    @desk.is_crossed_out(question, answer) != was_crossed_out
+      and @desk.pin_on(question)
+        == if pinned == answer and not was_crossed_out { none } else { pinned }
   } else {
     identical(self, old self)
   }
 
-  claim if @desk.is_struck(question, answer) and not was_struck {
-    is_crossing(old self, self, Choice { question, answer })
+  claim if @desk.is_crossed_out(question, answer) and not was_crossed_out {
+    only_crosses_out(old self, self, Choice { question, answer })
   }
 
   if not @can_mark(question, answer) { return }
   choice = Choice { question, answer }
-  if @desk.struck.has(choice) { return @desk.struck.retain(other => other != choice) }
-  @desk.struck.push(choice)
+  if @desk.crossed_out.has(choice) { return @desk.crossed_out.retain(other => other != choice) }
+  @desk.crossed_out.push(choice)
   if @desk.pin_on(question) == answer { _ = @desk.pins.swap_remove(question) }
 }
 
 // Whether all that's happened is that this answer has been crossed out, and has lost any pin.
-pub spec fn is_crossing(before: Game, after: Game, crossed: Choice) -> Bool {
+pub spec fn only_crosses_out(before: Game, after: Game, crossed: Choice) -> Bool {
   (was, now) = (before.desk, after.desk)
   pinned = was.pin_on(crossed.question)
   identical(after.mystery, before.mystery)
     and now.differs_only_at(was, crossed.question, crossed.answer)
-    and now.struck.has(crossed)
-    and not was.struck.has(crossed)
+    and now.crossed_out.has(crossed)
+    and not was.crossed_out.has(crossed)
     and now.pin_on(crossed.question) == if pinned == crossed.answer { none } else { pinned }
 }
 
 // Takes back each crossing-out on this question, apart from those of the `spared` answers.
 pub fn Game.rub_out(edit self, question: Question, spared: [Int]) {
-  claim identical(@desk, Desk { ..old @desk, struck: @desk.struck })
+  claim identical(@desk, Desk { ..old @desk, crossed_out: @desk.crossed_out })
   claim every choice: Choice {
     is_spared = choice.question != question or spared.has(choice.answer)
-    @desk.struck.has(choice) == ((old @desk).struck.has(choice) and is_spared)
+    @desk.crossed_out.has(choice) == ((old @desk).crossed_out.has(choice) and is_spared)
   }
 
-  @desk.struck.retain(choice => choice.question != question or spared.has(choice.answer))
+  @desk.crossed_out.retain(choice => choice.question != question or spared.has(choice.answer))
 }
 
 // Gives a question the marks that it once had, unless it's been confirmed since.
@@ -145,7 +146,7 @@ pub fn Game.put_back(edit self, marks: Marks) {
 
   claim if is_open and is_offered { @desk.shows(marks) } else { identical(self, old self) }
   claim @desk.keeps_other_marks(old @desk, marks.question)
-  claim identical(@desk, Desk { ..old @desk, pins: @desk.pins, struck: @desk.struck })
+  claim identical(@desk, Desk { ..old @desk, pins: @desk.pins, crossed_out: @desk.crossed_out })
 
   question = marks.question
   if @desk.confirmed.has(question) { return }
@@ -156,7 +157,7 @@ pub fn Game.put_back(edit self, marks: Marks) {
   }
 
   @rub_out(question, [])
-  @desk.struck.append(marks.struck.map(answer => Choice { question, answer }))
+  @desk.crossed_out.append(marks.crossed_out.map(answer => Choice { question, answer }))
 }
 
 // Confirms all of these answers or none of them, so a miss doesn't say which was wrong.

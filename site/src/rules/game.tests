@@ -16,17 +16,17 @@ test "a tag is confirmed only when all three pins are right, and then it can't b
 
   before = copy game.desk
   game.toggle_pin(:evening(:coral), 6)
-  game.toggle_strike(:owner(:coral), 0)
+  game.toggle_crossed_out(:owner(:coral), 0)
   expect game.check(tag_questions(:coral)) and game.desk == before
 }
 
 test "an answer is never both pinned and crossed out" {
   var game = sample_game()
   game.toggle_pin(:liar, 2)
-  game.toggle_strike(:liar, 2)
-  expect game.desk.pin_on(:liar) is none and game.desk.is_struck(:liar, 2)
+  game.toggle_crossed_out(:liar, 2)
+  expect game.desk.pin_on(:liar) is none and game.desk.is_crossed_out(:liar, 2)
   game.toggle_pin(:liar, 2)
-  expect game.desk.pin_on(:liar) == 2 and not game.desk.is_struck(:liar, 2)
+  expect game.desk.pin_on(:liar) == 2 and not game.desk.is_crossed_out(:liar, 2)
   game.toggle_pin(:liar, 2)
   expect game.desk == Desk {}
 }
@@ -60,7 +60,7 @@ test "a desk that has been tampered with is cleared" {
 // Each u8 chooses a question, an answer or a step.
 type Move =
   | pin(u8, u8)
-  | strike(u8, u8)
+  | cross_out(u8, u8)
   | check(u8)
   | solve(u8)
   | accuse(u8)
@@ -74,7 +74,8 @@ test "any game comes back the same from its save" (moves: List<Move>) {
   for move in moves {
     match move {
       :pin(which, answer) => game.toggle_pin(questions[which % questions.size], answer % 10)
-      :strike(which, answer) => game.toggle_strike(questions[which % questions.size], answer % 10)
+      :cross_out(which, answer) =>
+        game.toggle_crossed_out(questions[which % questions.size], answer % 10)
       :check(which) => _ = game.check([questions[which % questions.size]])
       :solve(which) => confirm(edit game, [questions[which % questions.size]])
       :accuse(owner) => game.accuse(owner % 3)

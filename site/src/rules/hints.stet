@@ -44,11 +44,11 @@ pub fn is_on_desk(step: Step, game: Game) -> Bool {
 
   // A band's night can be read off the case that it came from, which an earlier step dated.
   if question is :night(_) or game.is_right(question) { return true }
-  step.left.size > 1 and step.ruled_out().all(answer => game.desk.is_struck(question, answer))
+  step.left.size > 1 and step.ruled_out().all(answer => game.desk.is_crossed_out(question, answer))
 }
 
 // Makes the marks that the step at this position calls for.
-pub fn pencil_in(edit game: Game, position: Int) {
+pub fn mark_step(edit game: Game, position: Int) {
   require 0 <= position < game.mystery.steps.size
 
   spec steps = old game.mystery.steps
@@ -71,9 +71,9 @@ pub fn pencil_in(edit game: Game, position: Int) {
   for at, answer in wrong {
     invariant is_no_worse(old game, game, question)
     invariant game.is_right(question)
-      or every done in wrong[..at] { game.desk.is_struck(question, done) }
+      or every done in wrong[..at] { game.desk.is_crossed_out(question, done) }
 
-    if not game.desk.is_struck(question, answer) { game.toggle_strike(question, answer) }
+    if not game.desk.is_crossed_out(question, answer) { game.toggle_crossed_out(question, answer) }
   }
 }
 
@@ -84,7 +84,7 @@ pub spec fn is_taken(step: Step, game: Game) -> Bool {
   question is :night(_)
     or game.desk.pin_on(question) == game.mystery.truth.answer(question)
     or (step.left.size > 1 and every answer: Int {
-      if step.rules_out(question, answer) { game.desk.is_struck(question, answer) }
+      if step.rules_out(question, answer) { game.desk.is_crossed_out(question, answer) }
     })
 }
 
@@ -95,7 +95,7 @@ pub spec fn shows_all(known: Options, game: Game) -> Bool {
     question is :night(_)
       or game.desk.pin_on(question) == game.mystery.truth.answer(question)
       or every answer in 0..game.mystery.evidence.answer_count(question) {
-        answers.has(answer) or game.desk.is_struck(question, answer)
+        answers.has(answer) or game.desk.is_crossed_out(question, answer)
       }
   }
 }
@@ -106,8 +106,8 @@ pub spec fn is_no_worse(before: Game, after: Game, question: Question) -> Bool {
   right = before.mystery.truth.answer(question)
   (was, now) = (before.desk, after.desk)
   now.keeps_other_marks(was, question)
-    and identical(now, Desk { ..was, pins: now.pins, struck: now.struck })
-    and (was.is_struck(question, right) or not now.is_struck(question, right))
+    and identical(now, Desk { ..was, pins: now.pins, crossed_out: now.crossed_out })
+    and (was.is_crossed_out(question, right) or not now.is_crossed_out(question, right))
     and (was.pin_on(question) != right or now.pin_on(question) == right)
     and if now.pin_on(question) is some(pinned) {
       pinned == right or was.pin_on(question) == pinned

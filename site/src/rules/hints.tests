@@ -9,7 +9,7 @@ test "the first hint matches the flood grit, and comes back if the case is moved
   var game = sample_game()
   first = next_hint(game) else panic("there's always a hint")
   expect game.mystery.steps[first].reason == :shared_band(0, :grit)
-  pencil_in(edit game, first)
+  mark_step(edit game, first)
   expect game.desk.pin_on(:start(0)) == 2 and next_hint(game) != first
   game.pin(:start(0), 3)
   expect next_hint(game) == first
@@ -20,7 +20,11 @@ test "hints lead to the solution from any muddle" (marks: List<(u8, u8, Bool)>) 
   questions = game.mystery.evidence.questions()
   for (which, answer, is_pin) in marks {
     question = questions[which % questions.size]
-    if is_pin { game.pin(question, answer % 10) } else { game.toggle_strike(question, answer % 10) }
+    if is_pin {
+      game.pin(question, answer % 10)
+    } else {
+      game.toggle_crossed_out(question, answer % 10)
+    }
   }
 
   // Each row of each tag can have a slip.
@@ -37,7 +41,7 @@ test "hints lead to the solution from any muddle" (marks: List<(u8, u8, Bool)>) 
   while next_hint(game) is some(position) {
     expect position > last
     last = position
-    pencil_in(edit game, position)
+    mark_step(edit game, position)
   }
 
   expect game.check(game.mystery.evidence.verdicts())
@@ -50,7 +54,7 @@ test "at every site, the key has each band's date before a hint relies on it" {
   for number in 1..=last_number {
     var game = Game(Frozen.of(mystery_at(Site { water, number })), Desk {})
     follow_hints(edit game)
-    expect crossdate(game.mystery.evidence, game.desk).cases.size == water.cases
+    expect crossdate(game.mystery.evidence, game.desk).cases.size == water.cases - water.strays
   }
 }
 
@@ -79,6 +83,6 @@ fn follow_hints(edit game: Game) {
       expect nights.size == evidence.evenings or (nights is [night] and key.get(band) == night)
     }
 
-    pencil_in(edit game, position)
+    mark_step(edit game, position)
   }
 }

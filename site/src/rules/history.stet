@@ -56,7 +56,7 @@ pub fn History.undo(edit self, edit game: Game) -> Question? {
   claim identical(game.desk, Desk {
     ..old game.desk,
     pins: game.desk.pins,
-    struck: game.desk.struck,
+    crossed_out: game.desk.crossed_out,
   })
 
   // It never touches a question that's confirmed, or that another tab has changed.

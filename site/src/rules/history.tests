@@ -10,11 +10,11 @@ fn play(edit history: History, edit game: Game, move: fn(edit Game)) {
 }
 
 fn has_same_marks(desk: Desk, other: Desk) -> Bool {
-  desk.pins == other.pins and Set.of(desk.struck) == Set.of(other.struck)
+  desk.pins == other.pins and Set.of(desk.crossed_out) == Set.of(other.crossed_out)
 }
 
 // Each u8 chooses a question or an answer.
-type Turn = pin(u8, u8) | strike(u8, u8) | ask | take_hint | accuse_wrongly | undo
+type Turn = pin(u8, u8) | cross_out(u8, u8) | ask | take_hint | accuse_wrongly | undo
 
 test "undo goes back through the desks as a pile of copies would" (turns: List<Turn>) {
   var game = sample_game(), history = History(), pile = List<Desk>()
@@ -24,15 +24,19 @@ test "undo goes back through the desks as a pile of copies would" (turns: List<T
     match turn {
       :pin(which, answer) =>
         play(edit history, edit game, it => it.toggle_pin(questions[which % 15], answer % 4))
-      :strike(which, answer) =>
-        play(edit history, edit game, it => it.toggle_strike(questions[which % 15], answer % 4))
+      :cross_out(which, answer) => play(
+        edit history,
+        edit game,
+        it => it.toggle_crossed_out(questions[which % 15], answer % 4),
+      )
       :ask => play(edit history, edit game, it => count_hint(edit it))
       :take_hint => play(edit history, edit game, it => carry_out(edit it, hint_for(it)))
       :accuse_wrongly => play(edit history, edit game, it => it.accuse(0))
       :undo => {
         expect (history.undo(edit game) is none) == pile.is_empty()
         expect has_same_marks(game.desk, pile.pop() else before)
-        expect game.desk == Desk { ..before, pins: game.desk.pins, struck: game.desk.struck }
+        expect game.desk
+          == Desk { ..before, pins: game.desk.pins, crossed_out: game.desk.crossed_out }
       }
     }
 
@@ -46,7 +50,7 @@ test "undo goes back through the desks as a pile of copies would" (turns: List<T
 test "the moves on a traced tag are passed over, and those before them can still be undone" {
   var game = sample_game(), history = History()
   play(edit history, edit game, it => it.pin(:start(0), 3))
-  play(edit history, edit game, it => it.toggle_strike(:evening(:coral), 2))
+  play(edit history, edit game, it => it.toggle_crossed_out(:evening(:coral), 2))
   for row in tag_questions(:coral) {
     play(edit history, edit game, it => it.pin(row, sample_truth().answer(row)))
   }
@@ -54,7 +58,7 @@ test "the moves on a traced tag are passed over, and those before them can still
   play(edit history, edit game, it => _ = it.check(tag_questions(:coral)))
   expect history.undo(edit game) == some(:start(0)) and not history.can_undo()
   expect game.desk.has_confirmed(tag_questions(:coral)) and game.desk.pins.size == 3
-  expect game.desk.struck == [Choice { question: :evening(:coral), answer: 2 }]
+  expect game.desk.crossed_out == [Choice { question: :evening(:coral), answer: 2 }]
 }
 
 test "naming the thrower can't be undone, and nor can the doubts before it" {

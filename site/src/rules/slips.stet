@@ -8,11 +8,11 @@ import ./mystery { Step }
 pub fn has_slip(game: Game, row: Question) -> Bool {
   spec is_on_tag = any piece in game.mystery.evidence.finds { tag_questions(piece).has(row) }
   spec right = Choice { question: row, answer: game.mystery.truth.answer(row) }
-  claim result == (is_on_tag and game.desk.struck.has(right))
+  claim result == (is_on_tag and game.desk.crossed_out.has(right))
 
   row.find() is not none
     and game.mystery.evidence.asks(row)
-    and game.desk.is_struck(row, game.mystery.truth.answer(row))
+    and game.desk.is_crossed_out(row, game.mystery.truth.answer(row))
 }
 
 // Returns its row.
@@ -26,13 +26,14 @@ pub fn first_slip(game: Game) -> Question? {
   game.mystery.evidence.finds.flat_map(tag_questions).first_where(row => has_slip(game, row))
 }
 
-// Rubs out every crossing in the row that isn't justified, so as not to single out the right one.
+// Rubs out every crossing-out in the row that isn't justified, so as not to single out the right
+// one.
 pub fn mend_slip(edit game: Game, row: Question) {
   claim identical(game.mystery, old game.mystery)
-  claim identical(game.desk, Desk { ..old game.desk, struck: game.desk.struck })
+  claim identical(game.desk, Desk { ..old game.desk, crossed_out: game.desk.crossed_out })
   claim every choice: Choice {
     goes = has_slip(old game, row) and choice.question == row and not is_justified(choice, old game)
-    game.desk.struck.has(choice) == ((old game.desk).struck.has(choice) and not goes)
+    game.desk.crossed_out.has(choice) == ((old game.desk).crossed_out.has(choice) and not goes)
   }
 
   // The slip goes, and the same step is next, so following hints still has to finish the mystery.

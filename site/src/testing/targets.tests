@@ -14,7 +14,7 @@ pub const lit = css(".lane.dated .label")
 pub const tag = css("[role=tabpanel]")
 pub const open_tag = css("[role=tab][aria-selected=true]")
 pub const pinned = css(".choice[aria-pressed=true]")
-pub const crossed_out = css(".struck")
+pub const crossed_out = css(".crossed-out")
 
 // The name on the letter that's doubted.
 pub const doubted = css(".doubted b")

@@ -10,7 +10,7 @@ with test_tabs
 
 test "the first brook's bridges, cases and mill are drawn in their order down the river" {
   tab = open_tab("/")
-  expect tab.texts(css(".crossing .details"))
+  expect tab.texts(css(".bridge .details"))
     == ["timber, lamplit", "timber, unlit", "stone, lamplit"]
   downstream: List<Text> = [
     css(".name", text: "Market"), "Unroll case A", css(".name", text: "Kissing"), "Unroll case B",
@@ -22,7 +22,7 @@ test "the first brook's bridges, cases and mill are drawn in their order down th
 }
 
 test "a lamp is drawn on just the lamplit bridges" {
-  expect open_tab("/").texts(css(".crossing:has(.lamp) .name")) == ["Market", "Tanners'"]
+  expect open_tab("/").texts(css(".bridge:has(.lamp) .name")) == ["Market", "Tanners'"]
 }
 
 test "a dated case's rings are drawn under their days, and described for a screen reader" {

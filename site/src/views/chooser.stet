@@ -26,7 +26,7 @@ pub view Chooser(on.close) {
           >
             <b>{choice.title}</b>
             <span>"{choice.finds} finds"</span>
-            <span>"{choice.cases + choice.strays} cases"</span>
+            <span>"{choice.cases} cases"</span>
             <span>"{choice.evenings} evenings"</span>
             <i>"{office.closed_count(choice)} closed"</i>
           </button>

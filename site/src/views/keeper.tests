@@ -202,7 +202,7 @@ test "whichever hint is showing, crossing out a right answer looks like crossing
 }
 
 // What the keeper says now, and at each stage that's left of the hint that's showing. The guidance
-// is left out: it isn't given the solution, and rightly notices when a crossing lifts a pin.
+// is left out: it isn't given the solution, and rightly notices when a crossing-out lifts a pin.
 fn remarks_until_asked(tab: BrowserTab) -> List<Text> {
   var said = List<Text>()
   loop {

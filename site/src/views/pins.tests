@@ -58,7 +58,7 @@ test "however the finds are heaped, each pin marks its own bridge and evening, a
 }
 
 fn expect_each_drawn(tab: BrowserTab, falls: [Fall]) {
-  levels = tab.bounding_boxes(css(".crossing .level"))
+  levels = tab.bounding_boxes(css(".bridge .level"))
   night_width = tab.bounding_boxes(css(".dated-night"))[0].width
   days = tab.bounding_boxes(css(".sheet .day"))
   unit = tab.bounding_box(css(".sheet")).width / sheet_width

@@ -17,7 +17,7 @@ pub view RiverPlan() {
     />
   }
   for index, bridge in office.evidence.river.bridges key index {
-    <Crossing bridge={bridge} place={midstream(office.sheet.bridges[index])}/>
+    <DrawnBridge bridge={bridge} place={midstream(office.sheet.bridges[index])}/>
   }
   <Mill place={midstream(office.sheet.mill)}/>
 }
@@ -28,8 +28,8 @@ table elevation(build: Build) -> Str {
   :iron   => "M-32 7L-22-7H22L32 7ZM-22-7L-11 7L0-7L11 7L22-7"
 }
 
-view Crossing(bridge: Bridge, place: Point) {
-  <g class="crossing">
+view DrawnBridge(bridge: Bridge, place: Point) {
+  <g class="bridge">
     <path class="level" d="M{calendar_left - 14.0} {place.y}h{calendar_width + 14.0}"/>
     <g transform="translate({place.text()})">
       <path class="structure" d={elevation(bridge.build)}/>

@@ -7,7 +7,7 @@ import ../making/waters { Site, Water, last_number }
 import ../rules/desk { Desk }
 import ../rules/evidence { Question, tag_questions }
 import ../rules/game { Game }
-import ../rules/hints { next_hint, pencil_in }
+import ../rules/hints { mark_step, next_hint }
 import ../testing/save { saved_desk }
 import ../testing/steps {
   cross_out, go_to, pin_by_hints, switch_to_tag, take_hint, trace_everything,
@@ -37,7 +37,7 @@ test "a hint opens the tag with the slip, then names its row, then rubs it out" 
   expect tab.texts(hint) == [about_case_a]
 }
 
-test "rubbing out a slip spares the crossings that are justified, and every pin" {
+test "rubbing out a slip spares the crossings-out that are justified, and every pin" {
   tab = open_tab("/")
   for _ in 0..7 { take_hint(tab) }
   cross_out(tab, "Seed pearls", ["Widow Ashby", "Col. Brack"])
@@ -140,7 +140,7 @@ test "hints solve a river in which every answer on every tag is crossed out" {
   var game = Game(Frozen.of(mystery_at(site)), Desk {})
   evidence = copy game.mystery.evidence
   for row in evidence.finds.flat_map(tag_questions) {
-    for answer in evidence.answers(row) { game.toggle_strike(row, answer) }
+    for answer in evidence.answers(row) { game.toggle_crossed_out(row, answer) }
   }
 
   tab = open_tab("/")
@@ -148,7 +148,7 @@ test "hints solve a river in which every answer on every tag is crossed out" {
   tab.store(:local, "desks", json.encode([(site, game.desk)]))
   for _ in 0..18 { take_hint(tab) }
   mended = saved_desk(tab, site)
-  expect mended.struck.is_empty() and mended.pins.is_empty() and mended.hint_count() == 18
+  expect mended.crossed_out.is_empty() and mended.pins.is_empty() and mended.hint_count() == 18
   pin_by_hints(tab)
   for question, answer in saved_desk(tab, site).pins {
     expect answer == game.mystery.truth.answer(question)
@@ -174,7 +174,7 @@ test "from any muddle, hints deal with each slip in turn, and then go on as they
       ("Evening", :evening(piece)),
     ]
     for (name, row) in rows {
-      if not expected.is_struck(row, game.mystery.truth.answer(row)) { continue }
+      if not expected.is_crossed_out(row, game.mystery.truth.answer(row)) { continue }
       expect tab.count(hint) == 0
       for button in ["Give me a hint", "Spell it out"] { tab.click(button) }
       expect tab.texts(open_tag) == [capitalized(piece.fragments)]
@@ -183,9 +183,9 @@ test "from any muddle, hints deal with each slip in turn, and then go on as they
 
       // What the earlier steps rule out is what the next one no longer has open.
       still_open = steps[next].before.answers(row)
-      expected.struck.retain(it => it.question != row or not still_open.has(it.answer))
+      expected.crossed_out.retain(it => it.question != row or not still_open.has(it.answer))
       saved = saved_desk(tab, site)
-      expect saved.struck == expected.struck and saved.pins == expected.pins
+      expect saved.crossed_out == expected.crossed_out and saved.pins == expected.pins
     }
   }
 
@@ -197,14 +197,14 @@ test "from any muddle, hints deal with each slip in turn, and then go on as they
 // which aren't on a tag.
 fn muddled(site: Site, edit rng: Rng) -> Game {
   var game = Game(Frozen.of(mystery_at(site)), Desk {})
-  for position in 0..rng.below(game.mystery.steps.size) { pencil_in(edit game, position) }
+  for position in 0..rng.below(game.mystery.steps.size) { mark_step(edit game, position) }
   evidence = copy game.mystery.evidence
   for question in evidence.questions() {
     if not rng.chance(if question is :start(_) { 0.05 } else { 0.3 }) { continue }
     for answer in evidence.answers(question) {
       if rng.chance(0.1) { game.pin(question, answer) }
-      if rng.chance(0.6) and not game.desk.is_struck(question, answer) {
-        game.toggle_strike(question, answer)
+      if rng.chance(0.6) and not game.desk.is_crossed_out(question, answer) {
+        game.toggle_crossed_out(question, answer)
       }
     }
   }

@@ -67,7 +67,7 @@
   box-shadow: 1px 2px 2px #0007;
 }
 
-.choice.struck {
+.choice.crossed-out {
   border-color: #0001;
   background: linear-gradient(to top left, #0000 calc(50% - 1px), var(--wax), #0000 calc(50% + 1px));
   color: var(--pencil);
@@ -98,7 +98,7 @@ footer p.refused { color: var(--wax); font-weight: 700 }
 
 /* A contrast theme takes away the background that draws the stroke. */
 @media (forced-colors: active) {
-  .choice.struck::before {
+  .choice.crossed-out::before {
     content: "";
     position: absolute;
     inset: 0;

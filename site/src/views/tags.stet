@@ -12,7 +12,7 @@ import ./glass
 import ./jewel { Miniature, Plate }
 import ./materials { Swatch }
 
-type Tool = pin | pencil
+type Tool = pin | cross_out
 
 var tool = Tool.pin
 
@@ -93,7 +93,7 @@ view Form(piece: Piece) {
       <button aria-pressed={@tool == :pin} on.click={@tool = :pin}>
         <Icon name={icons.pin}/>"Pin"
       </button>
-      <button aria-pressed={@tool == :pencil} on.click={@tool = :pencil}>
+      <button aria-pressed={@tool == :cross_out} on.click={@tool = :cross_out}>
         <Icon name={icons.pencil}/>"Cross out"
       </button>
     </div>
@@ -125,24 +125,24 @@ view Choices(question: Question) {
 
 view Choice(question: Question, answer: Int) {
   live name = answer_name(office.evidence, question, answer)
-  live is_struck = office.desk.is_struck(question, answer)
+  live is_crossed_out = office.desk.is_crossed_out(question, answer)
 
   fn mark(using: Tool) {
     (asked, chosen) = (question, answer)
     office.play(game => match using {
       :pin => game.toggle_pin(asked, chosen)
-      :pencil => game.toggle_strike(asked, chosen)
+      :cross_out => game.toggle_crossed_out(asked, chosen)
     })
   }
 
   <button
     class="plain choice"
-    class.struck={@is_struck}
+    class.crossed-out={@is_crossed_out}
     aria-label={@name}
-    aria-description={if @is_struck { "crossed out" } else { "" }}
+    aria-description={if @is_crossed_out { "crossed out" } else { "" }}
     aria-pressed={office.desk.pin_on(question) == answer}
     on.click={mark(@tool)}
-    on.contextmenu.prevent={mark(:pencil)}
+    on.contextmenu.prevent={mark(:cross_out)}
   >
     if question is :evening(_) {
       <small>{weekday_of(answer).title[..2]}</small>

@@ -40,7 +40,7 @@ test "a tag can't be checked half filled, or twice with the same wrong pins" {
   expect not tab.is_visible(refusal) and not tab.is_disabled("Check this tag")
 }
 
-test "each find keeps its own pins and crossings" {
+test "each find keeps its own pins and crossings-out" {
   tab = open_tab("/")
   pin_tag(tab, "Crystals", ["Widow Ashby"])
   tab.right_click("Dr. Quill")

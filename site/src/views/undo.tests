@@ -72,12 +72,12 @@ test "undo opens the tag that it changes, and puts a doubt back" {
   expect tab.texts(doubted) == ["Dr. Quill"]
 }
 
-test "all that a hint crosses out goes in one press, and the player's own crossing stays" {
+test "all that a hint crosses out goes in one press, and the player's own crossing-out stays" {
   tab = open_tab("/")
   for _ in 0..7 { take_hint(tab) }
   cross_out(tab, "Crystals", ["Monday 1 July"])
   take_hint(tab)
-  expect tab.texts(css(".calendar .choice:not(.struck)")) == ["Mo 8", "Tu 9"]
+  expect tab.texts(css(".calendar .choice:not(.crossed-out)")) == ["Mo 8", "Tu 9"]
   tab.click("Undo")
   expect tab.texts(open_tag) == ["Crystals"] and tab.texts(crossed_out) == ["Mo 1"]
   expect tab.count(hint) == 0
@@ -144,7 +144,7 @@ test "hints and wrong answers stay in the tally, and a closed mystery stays clos
   expect tab.is_disabled("Undo")
 }
 
-test "undoing the rubbing out of a slip brings back its crossings, and not its hint" {
+test "undoing the rubbing out of a slip brings back its crossings-out, and not its hint" {
   tab = open_tab("/")
   cross_out(tab, "Seed pearls", ["Widow Ashby", "Col. Brack"])
   take_hint(tab)
