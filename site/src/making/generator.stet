@@ -6,37 +6,40 @@ import ../rules/mystery { Mystery, certify }
 import ../rules/pieces { Piece }
 import ../rules/solver { solve }
 import ../rules/story { Story }
-import ./landscape { Landscape, lay_out }
-import ./losses { Loss, drift_deposits, drop_pieces }
+import ./landscape { Landscape }
+import ./losses { Loss, Summer }
+import ./one_storm
 import ./recollections { write_letter }
-import ./spates { drop_in_spate }
+import ./spates
 import ./waters { Site, Water }
 
 pub fn mystery_at(site: Site) -> Mystery {
-  var rng = random.stream(site.number, Int(site.water))
-
-  // This is tossed just once, since a summer with a decoy is less likely to pass.
-  has_decoy = site.water == :spate and rng.chance(0.5)
-  loop {
-    if propose(edit rng, site.water, has_decoy) is some(mystery) { return mystery }
+  water = site.water
+  var rng = random.stream(site.number, Int(water))
+  if water == :spate {
+    // This is tossed just once, since a summer with a decoy is less likely to pass.
+    has_decoy = rng.chance(0.5)
+    first_to_pass(edit rng, water, dice => spates.propose(edit dice, water, has_decoy))
+  } else {
+    first_to_pass(edit rng, water, dice => one_storm.propose(edit dice, water))
   }
 }
 
-fn propose(edit rng: Rng, water: Water, has_decoy: Bool) -> Mystery? {
-  land = try lay_out(edit rng, water)
-  liar = rng.below(water.finds)
-  var deposits = drift_deposits(land)
-  losses = try if water == :spate {
-    drop_in_spate(edit rng, land, edit deposits, water, liar, has_decoy)
-  } else {
-    drop_pieces(edit rng, land, edit deposits, water, liar)
+fn first_to_pass(edit rng: Rng, water: Water, propose: fn(edit Rng) -> Summer?) -> Mystery {
+  loop {
+    summer = propose(edit rng) else continue
+    if mystery_of(edit rng, water, summer) is some(mystery) { return mystery }
   }
+}
 
+// Writes the letters, and returns none unless they make a fair mystery of this summer.
+fn mystery_of(edit rng: Rng, water: Water, summer: Summer) -> Mystery? {
+  (land, losses) = (summer.land, summer.losses)
   above_mill = losses.count(loss => land.river.is_above_mill(loss.bridge))
   if above_mill == 0 or above_mill == losses.size { return none }
 
-  truth = story_of(land, losses, liar)
-  var evidence = gather(land, water, deposits, losses)
+  truth = story_of(land, losses, summer.liar)
+  var evidence = gather(land, water, summer.deposits, losses)
   known = solve(evidence).known
   if evidence.questions().any(asked => asked is :start(_) and known.settled(asked) is none) {
     return none

@@ -3,9 +3,12 @@ import random { Rng }
 import ../rules/evidence { Deposit, numbers_below }
 import ../rules/pieces { Piece }
 import ./landscape { Landscape }
-import ./waters { Water }
 
 pub data Loss { piece: Piece, bridge: Int, evening: Int }
+
+// All that happened in a summer that's proposed. The losses are in the order of their owners'
+// letters, and `liar` is the thrower's place in that order.
+pub data Summer { land: Landscape, deposits: List<Deposit>, losses: List<Loss>, liar: Int }
 
 // Which of the larvae that a piece's fragments get to may use them. `overflow_only` is for those
 // below the mill, while the pond overflows.
@@ -22,36 +25,6 @@ pub fn drift_deposits(land: Landscape) -> List<Deposit> {
   }
 
   deposits
-}
-
-// Returns the losses in the order of their owners.
-pub fn drop_pieces(
-  edit rng: Rng,
-  land: Landscape,
-  edit deposits: List<Deposit>,
-  water: Water,
-  liar: Int,
-) -> List<Loss>? {
-  var losses = List<Loss>()
-  for owner, piece in rng.sample(Piece.all, water.finds) {
-    // The liar's letter is no help with the evening. Others are exact too, so that it isn't a tell.
-    is_exact = owner == liar or rng.chance(0.3)
-    bridge = rng.below(water.bridges)
-    losses.push(
-      try drop_piece(
-        edit rng,
-        land,
-        edit deposits,
-        piece,
-        bridge,
-        water.evenings,
-        is_exact,
-        :anywhere,
-      )
-    )
-  }
-
-  losses
 }
 
 // Adds the piece's fragments to `deposits`. With `is_exact`, they span all three nights that they

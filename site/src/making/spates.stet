@@ -1,23 +1,19 @@
-// Drops a spate's jewelry, so that the highest fragment is a poor guide to the bridge.
+// Proposes a spate's summer. It has two storms, and its jewelry is dropped so that the highest
+// fragment is a poor guide to the bridge.
 import random { Rng }
-import ../rules/evidence { Deposit }
+import ../rules/evidence { Deposit, numbers_below }
 import ../rules/pieces { Piece }
-import ./landscape { Landscape }
-import ./losses { Loss, Spread, drop_piece }
+import ../rules/weather { Weather, week }
+import ./landscape { Landscape, Larva, assemble, hatch, is_wash_day, linking_nights }
+import ./losses { Loss, Spread, Summer, drift_deposits, drop_piece }
 import ./waters { Water }
 
-// Returns the losses in the order of their owners. One piece is washed over the pond, and with
-// `has_decoy`, another only looks as if it was.
-pub fn drop_in_spate(
-  edit rng: Rng,
-  land: Landscape,
-  edit deposits: List<Deposit>,
-  water: Water,
-  liar: Int,
-  has_decoy: Bool,
-) -> List<Loss>? {
+// One piece is washed over the pond, and with `has_decoy`, another only looks as if it was.
+pub fn propose(edit rng: Rng, water: Water, has_decoy: Bool) -> Summer? {
+  land = try lay_out(edit rng, water)
+  liar = rng.below(water.finds)
   (mill, last_bridge) = (land.river.mill, water.bridges - 1)
-  var losses = List<Loss>()
+  var deposits = drift_deposits(land), losses = List<Loss>()
   for rank, piece in rng.sample(Piece.all, water.finds) {
     // The overflow nights have few rings, so the pieces that need them go first.
     (bridge, spread) = if rank == 0 {
@@ -41,7 +37,34 @@ pub fn drop_in_spate(
   thrown = try losses.pop()
   rng.shuffle(edit losses)
   losses.insert(liar, thrown)
-  losses
+  Summer { land, deposits, losses, liar }
+}
+
+fn lay_out(edit rng: Rng, water: Water) -> Landscape? {
+  larvae = hatch(edit rng, water)
+  storm = try rng.choice(
+    numbers_below(water.evenings - week).filter(
+      night => not is_wash_day(night)
+        and not larvae.any(larva => larva.builds_on(night) and larva.builds_on(night + week))
+    )
+  )
+
+  // The stray could lie at either storm. No other band comes down in either place, since its
+  // absence from the stray would give the storm away.
+  nights = rng.between(5, 6)
+  early = Larva { reach: rng.below(water.bridges), start: storm - rng.below(nights), nights }
+  late = Larva { ..early, start: early.start + week }
+  if early.start < 0 or late.start + nights > water.evenings { return none }
+  links = try linking_nights(
+    edit rng,
+    larvae,
+    night => is_wash_day(night) or early.builds_on(night) or late.builds_on(night),
+  )
+
+  // The sheet has to show all four nights of the overflow.
+  weather = Weather { storm, is_spate: true }
+  if weather.overflows_on(water.evenings) { return none }
+  assemble(edit rng, water, weather, larvae + [if rng.chance(0.5) { early } else { late }], links)
 }
 
 fn are_hard_to_place(land: Landscape, deposits: [Deposit], losses: [Loss]) -> Bool {

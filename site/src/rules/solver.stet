@@ -73,7 +73,8 @@ fn dating_reasons(evidence: Evidence) -> List<Reason> {
     }
   }
 
-  [Reason.almanac] + opening_pair(evidence) + nights + by_band + by_fragment
+  opening = if evidence.weather.is_spate { opening_pair(evidence) } else { [] }
+  [Reason.almanac] + opening + nights + by_band + by_fragment
 }
 
 // In a spate, the key dates no band until two cases are in place, one with each storm. So they come
