@@ -7,11 +7,8 @@ import ../words/endings { Ending, ending_of }
 import ../words/names { owner_name }
 import ./jewel { Miniature }
 
-// The focus goes to the question and not to a name, so that a stray key accuses nobody.
-pub fn show_last_question() {
-  Window.focus("last-question")
-  Window.scroll_to("last-question")
-}
+// plates.stet leads the player here.
+pub const last_question_id = "last-question"
 
 pub view Finale() {
   var is_reading = false
@@ -22,7 +19,7 @@ pub view Finale() {
     if office.is_liar_caught { @is_reading = true } else { @cleared = owner }
   }
 
-  <section id="last-question" class="finale" aria-label="The last question" tabindex="-1">
+  <section id={last_question_id} class="finale" aria-label="The last question" tabindex="-1">
     if office.is_liar_caught {
       <p>"The {thrown_piece().whole} was thrown on purpose, and its owner has written again."</p>
       <button class="primary" on.click={@is_reading = true}>"Read the last letter"</button>

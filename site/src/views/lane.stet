@@ -5,7 +5,7 @@ import ../office
 import ../rules/evidence { Question }
 import ../words/names { case_name, date_name, rings_described }
 import ./case_drawing { Rolled, Unrolled }
-import ./glass
+import ./pinch { is_pinched, point_on_screen }
 
 const letter_room = 28.0
 const rolled_width = 340.0
@@ -95,7 +95,7 @@ fn Drag.night(self) -> Int {
   @position.round().to_int() else panic("a case stays on the sheet")
 }
 
-fn across(event: PointerEvent) -> F64 { glass.point_at(event.client_x, event.client_y).x }
+fn across(event: PointerEvent) -> F64 { point_on_screen(event.client_x, event.client_y).x }
 
 view Slider(case: Int, start: Int, edit drag: Drag?, takes_focus: Bool) {
   live latest = office.evidence.answer_count(:start(case)) - 1
@@ -123,7 +123,7 @@ view Slider(case: Int, start: Int, edit drag: Drag?, takes_focus: Bool) {
       @drag = Drag { ..drag, position: (F64(start) + nights).clamp(0.0, F64(@latest)) }
 
       // A pinched page would pan away from the finger, so that waits until it's lifted.
-      if not glass.is_pinched() { keep_in_sight(case) }
+      if not is_pinched() { keep_in_sight(case) }
     }
   }
 

@@ -1,25 +1,18 @@
 // Each find has a tag, on which it's pinned to an owner, a bridge and an evening.
 import icons { Icon }
 import widgets/tabs
-import ../drawing/paths { Point }
 import ../office
 import ../rules/calendar { weekday_of }
 import ../rules/evidence { Question, tag_questions }
 import ../rules/pieces { Piece }
 import ../words/names { answer_name, capitalized, loss_described, row_name }
-import ./finale { show_last_question }
-import ./glass
-import ./jewel { Miniature, Plate }
+import ./jewel { Miniature }
 import ./materials { Swatch }
+import ./plates { OpenPlate, show_again, show_newly_traced }
 
 type Tool = pin | cross_out
 
 var tool = Tool.pin
-
-// `is_last` says that this drawing came from checking the tag that completed the set.
-data Drawing { piece: Piece, is_last: Bool = false }
-
-var on_show: Drawing? = none
 
 // Opens this row's tag, and scrolls just as far as it takes to show the row.
 pub fn show_row(question: Question) {
@@ -52,29 +45,7 @@ pub view Tags() {
       }
     </tabs.Panel>
   </section>
-  if @on_show is some(drawing) and office.is_traced(drawing.piece) {
-    if drawing.is_last {
-      <LastPlate piece={drawing.piece}/>
-    } else {
-      <Plate piece={drawing.piece} on.close={@on_show = none}/>
-    }
-  }
-}
-
-view LastPlate(piece: Piece) {
-  var pressed_at: Point? = none
-
-  fn close() {
-    @on_show = none
-    show_last_question()
-    if @pressed_at is some(point) { glass.ignore_second_tap(point) }
-  }
-
-  <Plate
-    piece={piece}
-    on.pointerdown={@pressed_at = glass.point_at(event.client_x, event.client_y)}
-    on.close={close()}
-  />
+  <OpenPlate/>
 }
 
 view Form(piece: Piece) {
@@ -84,7 +55,7 @@ view Form(piece: Piece) {
   fn check() {
     questions = tag_questions(piece)
     office.play(game => _ = game.check(questions))
-    if office.is_traced(piece) { @on_show = Drawing { piece, is_last: office.is_all_traced } }
+    if office.is_traced(piece) { show_newly_traced(piece) }
   }
 
   for question in tag_questions(piece) key question { <Choices question={question}/> }
@@ -159,7 +130,7 @@ view Traced(piece: Piece) {
     <div>
       <h3>"The {piece.whole}"</h3>
       <p>{loss_described(office.game.mystery, piece)}</p>
-      <button on.click={@on_show = Drawing { piece }}>"See the exploded view"</button>
+      <button on.click={show_again(piece)}>"See the exploded view"</button>
     </div>
   </div>
 }
