@@ -1,7 +1,9 @@
 import icons { Icon }
 import widgets/dialog
 import widgets/shortcuts
-import ./office
+import ./state/moves
+import ./state/office
+import ./state/this_tab
 import ./views/blueprint { Blueprint }
 import ./views/chooser { Chooser }
 import ./views/field_guide { FieldGuide }
@@ -12,15 +14,15 @@ import ./views/tags { Tags }
 import ./views/undo { UndoButton, undo }
 
 // No handler starts a mystery over without asking.
-claim before office.start_over(_) { dialog.confirm returned true }
+claim before moves.start_over(_) { dialog.confirm returned true }
 
 // Nothing else writes to the save, so nothing can wipe it by going around `start_over`.
 claim never uses Storage.set except [
-  office.play,
-  office.undo,
-  office.visit,
-  office.keep_site,
-  office.start_over,
+  moves.play,
+  moves.undo,
+  moves.visit,
+  this_tab.keep_site,
+  moves.start_over,
 ]
 
 view Page() {
@@ -34,7 +36,7 @@ view Page() {
   <div class="page light" on.keydown={hear(event)}>
     <Masthead/>
     // The key makes the views forget one sitting's hints and refusals before the next.
-    <Workroom key={(office.site, office.fresh_starts)}/>
+    <Workroom key={(this_tab.site, moves.fresh_starts)}/>
     <dialog.ConfirmDialog/>
   </div>
 }
@@ -46,20 +48,20 @@ view Masthead() {
   action start_over() {
     skip if running
 
-    site = office.site
+    site = this_tab.site
     if await dialog.confirm(
       "Start {site.title()} over?",
       detail: "Its cases will be rolled up, and its tags wiped.",
       accept: "Wipe them",
       is_destructive: true,
     ) {
-      office.start_over(site)
+      moves.start_over(site)
     }
   }
 
   <header class="masthead">
     <h1>"The River's Lost Property"</h1>
-    <p class="site">{office.site.title()}</p>
+    <p class="site">{this_tab.site.title()}</p>
     <button on.click={@is_reading_guide = true}>
       <Icon name={icons.book_open}/>"How to read a case"
     </button>

@@ -1,5 +1,5 @@
 // The parts of the page that several files of tests look at.
-import test_tabs { css }
+import test_tabs { BrowserTab, css }
 
 // What the keeper says, which is a hint if one has been asked for.
 pub const advice = css(".keeper p")
@@ -20,3 +20,9 @@ pub const crossed_out = css(".crossed-out")
 pub const doubted = css(".doubted b")
 
 pub const last_question = css(".finale")
+
+pub fn unrolled_cases(tab: BrowserTab) -> Text {
+  tab.texts(css(".lane:has(.slider) .label")).join("")
+}
+
+pub fn site_shown(tab: BrowserTab) -> Text { tab.texts(css(".site")).join("") }

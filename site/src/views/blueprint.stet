@@ -1,8 +1,8 @@
 import page
 import ../drawing/sheet { calendar_left, calendar_width, ruler_height, sheet_width }
-import ../office
 import ../rules/calendar { week_of, weekday_of }
 import ../rules/memories { Band }
+import ../state/office
 import ../words/names { capitalized, dates_name, storm_name }
 import ./lane { Lane }
 import ./materials { Patch, Swatch }

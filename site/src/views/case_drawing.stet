@@ -1,6 +1,7 @@
 // A case, drawn from its tail at the origin.
-import ../office
 import ../rules/evidence { Content }
+import ../state/office
+import ../state/open_tag
 import ./materials { Fragment, Patch }
 
 // A larva grows as it builds, so each ring is a little wider than the last.
@@ -30,7 +31,7 @@ view Ring(content: Content?, width: F64, height: F64, seed: Int) {
   <Patch content={content} width={width - 4.0} height={height - 4.0} seed={seed}/>
   if content is some(:fragment(piece)) {
     <g transform="scale({min(width, height) / 30.0})">
-      <circle class="setting" class.selected={piece == office.selected} r="13.5"/>
+      <circle class="setting" class.selected={piece == open_tag.find} r="13.5"/>
       <Fragment piece={piece}/>
     </g>
   }

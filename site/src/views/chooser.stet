@@ -1,13 +1,15 @@
 import widgets/dialog
 import ../making/waters { Number, Site, Water, last_number }
-import ../office
+import ../state/moves
+import ../state/saves
+import ../state/this_tab
 
 pub view Chooser(on.close) {
-  var water = office.site.water
-  var number: Number? = office.site.number
+  var water = this_tab.site.water
+  var number: Number? = this_tab.site.number
 
   fn go() {
-    office.visit(Site { water: @water, number: @number else return })
+    moves.visit(Site { water: @water, number: @number else return })
     on.close()
   }
 
@@ -28,7 +30,7 @@ pub view Chooser(on.close) {
             <span>"{choice.finds} finds"</span>
             <span>"{choice.cases} cases"</span>
             <span>"{choice.evenings} evenings"</span>
-            <i>"{office.closed_count(choice)} closed"</i>
+            <i>"{saves.closed_count(choice)} closed"</i>
           </button>
         }
       </div>

@@ -1,7 +1,7 @@
 // The rules, as a player reads them. They have to say all that rules/story.stet does.
 import widgets/dialog
-import ../office
 import ../rules/evidence { Content }
+import ../state/office
 import ./materials { Swatch }
 
 pub view FieldGuide(on.close) {

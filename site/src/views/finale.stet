@@ -1,8 +1,10 @@
 // The end of a mystery: naming who threw their piece, and deciding whether it goes back.
 import widgets/dialog
-import ../office
 import ../rules/desk { Fate }
 import ../rules/pieces { Piece }
+import ../state/moves
+import ../state/office
+import ../state/this_tab
 import ../words/endings { Ending, ending_of }
 import ../words/names { owner_name }
 import ./jewel { Miniature }
@@ -15,7 +17,7 @@ pub view Finale() {
   var cleared: Int? = none
 
   fn accuse(owner: Int) {
-    office.play(game => game.accuse(owner))
+    moves.play(game => game.accuse(owner))
     if office.is_liar_caught { @is_reading = true } else { @cleared = owner }
   }
 
@@ -71,10 +73,10 @@ view LastLetter(on.close) {
       <h3>"Should it go back?"</h3>
       <footer>
         <button class="ghost" on.click={on.close()}>"Let me think"</button>
-        <button class="primary" on.click={office.play(game => game.decide(:sunk))}>
+        <button class="primary" on.click={moves.play(game => game.decide(:sunk))}>
           "Leave it to the river"
         </button>
-        <button class="primary" on.click={office.play(game => game.decide(:posted))}>
+        <button class="primary" on.click={moves.play(game => game.decide(:posted))}>
           "Post it back"
         </button>
       </footer>
@@ -109,8 +111,8 @@ view Afterward(fate: Fate, on.close) {
       "{office.desk.misses.with_noun("wrong answer", "wrong answers")}."
     </p>
     <button on.click={on.close()}>"Back to the river"</button>
-    <button class="primary" on.click={office.visit(office.site.next())}>
-      "On to {office.site.next().title()}"
+    <button class="primary" on.click={moves.visit(this_tab.site.next())}>
+      "On to {this_tab.site.next().title()}"
     </button>
   </footer>
 }

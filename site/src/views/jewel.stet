@@ -1,8 +1,8 @@
 // A piece of jewelry, redrawn from its fragments.
 import widgets/dialog
 import ../drawing/designs { Part, exploded, exploded_height, parts_of }
-import ../office
 import ../rules/pieces { Piece }
+import ../state/office
 import ../words/names { loss_described }
 
 pub view Plate(piece: Piece, on.close, ...dialog) {

@@ -1,7 +1,9 @@
 // The keeper says what to do next, and gives a hint in two stages when asked.
 import icons { Icon }
-import ../office
 import ../rules/asking { Hint, carry_out, count_hint, hint_for }
+import ../state/moves
+import ../state/office
+import ../state/open_tag
 import ../words/advice { explanation, nudge, slip_explanation, slip_nudge }
 import ../words/guidance { guidance }
 import ./lane { keep_in_sight }
@@ -31,9 +33,9 @@ pub view Keeper() {
   fn advance() {
     if @stage == :unasked { return ask() }
     hint = @showing else return
-    open_tag(hint)
+    show_tag(hint)
     if @is_explained {
-      office.play(game => carry_out(edit game, hint))
+      moves.play(game => carry_out(edit game, hint))
       if hint.case(office.game.mystery) is some(case) { keep_in_sight(case) }
     } else {
       @is_explained = true
@@ -42,15 +44,15 @@ pub view Keeper() {
 
   fn ask() {
     // This comes first, since it brings a tab that has slept up to date.
-    office.play(game => count_hint(edit game))
+    moves.play(game => count_hint(edit game))
     hint = hint_for(office.game)
-    open_tag(hint)
+    show_tag(hint)
     @given = hint
     @is_explained = false
   }
 
-  fn open_tag(hint: Hint) {
-    if hint.find(office.game.mystery) is some(piece) { office.select(piece) }
+  fn show_tag(hint: Hint) {
+    if hint.find(office.game.mystery) is some(piece) { open_tag.choose(piece) }
   }
 
   <section class="keeper" aria-label="The keeper's advice">

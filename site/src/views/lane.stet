@@ -1,8 +1,9 @@
 // One case's row of the blueprint, where it's unrolled and slid along.
 import ../drawing/paths { Point }
 import ../drawing/sheet { calendar_left, midstream }
-import ../office
 import ../rules/evidence { Question }
+import ../state/moves
+import ../state/office
 import ../words/names { case_name, date_name, rings_described }
 import ./case_drawing { Rolled, Unrolled }
 import ./pinch { is_pinched, point_on_screen }
@@ -43,7 +44,7 @@ pub view Lane(case: Int, left_edge: F64) {
     question = Question.start(case)
 
     // Another tab may have placed it already.
-    office.play(game => if game.desk.pin_on(question) is none { game.pin(question, 0) })
+    moves.play(game => if game.desk.pin_on(question) is none { game.pin(question, 0) })
     keep_in_sight(case)
   }
 
@@ -106,7 +107,7 @@ view Slider(case: Int, start: Int, edit drag: Drag?, takes_focus: Bool) {
   fn slide_to(night: Int) {
     @drag = none
     question = Question.start(case)
-    office.play(game => game.pin(question, night))
+    moves.play(game => game.pin(question, night))
     keep_in_sight(case)
   }
 

@@ -1,6 +1,7 @@
-import ../office
 import ../rules/memories { Letter }
 import ../rules/pieces { Piece }
+import ../state/moves
+import ../state/office
 import ../words/names { capitalized, date_name }
 import ../words/phrases { day_phrase, look_phrase, place_phrase }
 import ../words/voices { voice_of }
@@ -51,7 +52,7 @@ view Folded(letter: Letter, owner: Int, is_open: Bool) {
         aria-label="Doubt the day that {voice.name} gives"
         aria-pressed={@is_doubted}
         disabled={office.is_liar_caught}
-        on.click={office.play(game => game.toggle_pin(:liar, owner))}
+        on.click={moves.play(game => game.toggle_pin(:liar, owner))}
       >
         "Doubt the day"
       </button>

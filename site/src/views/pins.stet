@@ -1,15 +1,16 @@
 // The tags' pins, as they appear on the blueprint.
-import ../office
 import ../rules/pieces { Piece }
 import ../rules/river { lies_loose }
+import ../state/office
+import ../state/open_tag
 import ./materials { Fragment }
 
 // Shades the rings that the selected find could have got into, if it fell where it's pinned.
 pub view Wake() {
-  bridge = office.desk.pin_on(:bridge(office.selected)) else return
-  evening = office.desk.pin_on(:evening(office.selected)) else return
+  bridge = office.desk.pin_on(:bridge(open_tag.find)) else return
+  evening = office.desk.pin_on(:evening(open_tag.find)) else return
   loose =
-    office.evidence.answers(:evening(office.selected)).filter(night => lies_loose(evening, night))
+    office.evidence.answers(:evening(open_tag.find)).filter(night => lies_loose(evening, night))
   overflowing = loose.filter(night => office.evidence.weather.overflows_on(night))
   (usual_end, far_end) = (wake_end(bridge, false), wake_end(bridge, true))
 
@@ -43,7 +44,7 @@ view Shade(nights: [Int], top: F64, bottom: F64) {
 
 pub view Pins() {
   // The open tag's find is drawn last, so that it's on top.
-  for piece in office.evidence.finds.sorted_by(piece => piece == office.selected) {
+  for piece in office.evidence.finds.sorted_by(piece => piece == open_tag.find) {
     <Pin piece={piece}/>
   }
 }
@@ -61,7 +62,7 @@ view Pin(piece: Piece) {
 
   <g
     class="pin {piece.name}"
-    class.selected={piece == office.selected}
+    class.selected={piece == open_tag.find}
     transform="translate({place.middle.x} {place.middle.y}) scale({0.85 * place.scale})"
   >
     <circle r="14"/>

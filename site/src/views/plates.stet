@@ -1,8 +1,8 @@
 // Which find's plate is open, and the way from the last plate to the last question. A plate is the
 // dialog with a find's exploded view.
 import ../drawing/paths { Point }
-import ../office
 import ../rules/pieces { Piece }
+import ../state/office
 import ./finale { last_question_id }
 import ./jewel { Plate }
 import ./pinch { point_on_screen }

@@ -1,8 +1,8 @@
 // The plan of the river, down the left of the blueprint.
 import ../drawing/paths { Point, line, polygon }
 import ../drawing/sheet { calendar_left, calendar_width, midstream, spillway_height }
-import ../office
 import ../rules/river { Bridge, Build }
+import ../state/office
 import ../words/names { bridge_details, date_name }
 
 pub view RiverPlan() {

@@ -1,10 +1,12 @@
 // Each find has a tag, on which it's pinned to an owner, a bridge and an evening.
 import icons { Icon }
 import widgets/tabs
-import ../office
 import ../rules/calendar { weekday_of }
 import ../rules/evidence { Question, tag_questions }
 import ../rules/pieces { Piece }
+import ../state/moves
+import ../state/office
+import ../state/open_tag
 import ../words/names { answer_name, capitalized, loss_described, row_name }
 import ./jewel { Miniature }
 import ./materials { Swatch }
@@ -16,7 +18,7 @@ var tool = Tool.pin
 
 // Opens this row's tag, and scrolls just as far as it takes to show the row.
 pub fn show_row(question: Question) {
-  office.select(question.find() else panic("a row is on a tag"))
+  open_tag.choose(question.find() else panic("a row is on a tag"))
   Window.scroll_into_view("row-{row_name(question)}")
 }
 
@@ -26,8 +28,8 @@ pub view Tags() {
       id="finds"
       aria-label="Finds"
       items={office.evidence.finds}
-      selected={office.selected}
-      on.select={office.select(value)}
+      selected={open_tag.find}
+      on.select={open_tag.choose(value)}
     >
       view label(piece) {
         <Swatch content={:fragment(piece)}/>
@@ -38,10 +40,10 @@ pub view Tags() {
       }
     </tabs.Tabs>
     <tabs.Panel id="finds" class="tag">
-      if office.is_traced(office.selected) {
-        <Traced piece={office.selected}/>
+      if office.is_traced(open_tag.find) {
+        <Traced piece={open_tag.find}/>
       } else {
-        <Form key={office.selected} piece={office.selected}/>
+        <Form key={open_tag.find} piece={open_tag.find}/>
       }
     </tabs.Panel>
   </section>
@@ -54,7 +56,7 @@ view Form(piece: Piece) {
 
   fn check() {
     questions = tag_questions(piece)
-    office.play(game => _ = game.check(questions))
+    moves.play(game => _ = game.check(questions))
     if office.is_traced(piece) { show_newly_traced(piece) }
   }
 
@@ -100,7 +102,7 @@ view Choice(question: Question, answer: Int) {
 
   fn mark(using: Tool) {
     (asked, chosen) = (question, answer)
-    office.play(game => match using {
+    moves.play(game => match using {
       :pin => game.toggle_pin(asked, chosen)
       :cross_out => game.toggle_crossed_out(asked, chosen)
     })

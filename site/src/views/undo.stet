@@ -1,14 +1,15 @@
 import icons { Icon }
-import ../office
+import ../state/moves
+import ../state/office
 import ./lane { show_case }
 import ./letters { show_letter }
 import ./tags { show_row }
 
 pub fn undo() {
   // The keys get here even while the button is grayed out, and shouldn't write to the save then.
-  if not office.can_undo { return }
+  if not moves.can_undo { return }
   doubted = office.desk.pin_on(:liar)
-  question = office.undo() else return
+  question = moves.undo() else return
   match question {
     :start(case) => show_case(case)
     :owner(_) | :bridge(_) | :evening(_) => show_row(question)
@@ -18,7 +19,7 @@ pub fn undo() {
 }
 
 pub view UndoButton() {
-  <button class="undo" disabled={not office.can_undo} on.click={undo()}>
+  <button class="undo" disabled={not moves.can_undo} on.click={undo()}>
     <Icon name={icons.undo_2}/>"Undo"
   </button>
 }
