@@ -1,6 +1,7 @@
 import test_tabs { css, open_tab }
+import ./testing/screen { dates_under }
 import ./testing/steps { accuse_the_doubted, go_to, trace_by_hints, trace_everything }
-import ./testing/targets { hint }
+import ./testing/targets { hint, lit }
 
 with test_tabs
 
@@ -8,6 +9,25 @@ test "the first brook has three bridges, and only the storm is dated" {
   tab = open_tab("/")
   expect tab.count(css(".bridge")) == 3
   expect tab.count(css(".dated-night")) == 1
+}
+
+test "the README's example runs as it's shown" {
+  tab = open_tab("/")
+  tab.click("Unroll case D")
+  expect tab.texts(lit) == ["D"]
+  tab.click("Unroll case C")
+  for _ in 0..3 { tab.press("right") }
+  expect tab.texts(lit) == ["C", "D"]
+  for (rings, days) in [("[data-case=D] .pearls", [2, 4]), ("[data-case=C] .crystals", [9, 10])] {
+    boxes = tab.bounding_boxes(css("{rings}.fragment"))
+    expect boxes.flat_map(box => dates_under(tab, box)) == days
+  }
+
+  for button in ["Tuesday 2 July", "Tanners' Bridge", "Col. Brack", "Check this tag"] {
+    tab.click(button)
+  }
+
+  expect tab.texts(css("dialog h2")) == ["The seed-pearl necklace"]
 }
 
 test "the field guide gives six rules, and closes again" {

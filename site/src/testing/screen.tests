@@ -1,6 +1,6 @@
 // Sets up a touch screen, and asks what's in view.
 import json
-import test_tabs { BoundingBox, BrowserTab, becomes_true, open_blank_tab }
+import test_tabs { BoundingBox, BrowserTab, becomes_true, css, open_blank_tab }
 import ../making/generator { mystery_at }
 import ../making/waters { Site }
 import ../rules/desk { Desk }
@@ -68,4 +68,14 @@ pub fn comes_into_view(tab: BrowserTab, target: Str, window: (Int, Int)) -> Bool
 pub fn middle_across(tab: BrowserTab, target: Str) -> F64 {
   box = tab.bounding_box(target)
   box.x + box.width / 2.0
+}
+
+// The dates whose columns this box covers.
+pub fn dates_under(tab: BrowserTab, box: BoundingBox) -> List<Int> {
+  var dates = List<Int>()
+  for evening, day in tab.bounding_boxes(css(".sheet .day")) {
+    if box.x < day.x + day.width / 2.0 < box.x + box.width { dates.push(evening + 1) }
+  }
+
+  dates
 }

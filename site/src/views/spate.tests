@@ -1,8 +1,9 @@
 // What the page shows of a spate. Spate no. 43 has the sample spate's storms, on 10 and 17 July,
 // and its bridges are Chapel and Swan above the mill, and Abbot's, Toll and Market below it.
-import test_tabs { BoundingBox, BrowserTab, css, open_tab }
+import test_tabs { BrowserTab, css, open_tab }
 import ../making/generator { mystery_at }
 import ../making/waters { Site }
+import ../testing/screen { dates_under }
 import ../testing/steps { go_to, take_hint }
 import ../testing/targets { advice, keepers_button, lit }
 
@@ -12,16 +13,6 @@ fn open_spate() -> BrowserTab {
   tab = open_tab("/")
   go_to(tab, "Spate", 43)
   tab
-}
-
-// The dates whose columns this box covers.
-fn dates_under(tab: BrowserTab, box: BoundingBox) -> List<Int> {
-  var dates = List<Int>()
-  for evening, day in tab.bounding_boxes(css(".sheet .day")) {
-    if box.x < day.x + day.width / 2.0 < box.x + box.width { dates.push(evening + 1) }
-  }
-
-  dates
 }
 
 fn dates_of(tab: BrowserTab, selector: Str) -> List<List<Int>> {
